@@ -1,0 +1,54 @@
+// Which layer of a fold is in front.
+//
+// Each run of the hem hangs as one layer, and a layer is painted whole, from the rail to the hem.
+// So one order of painting settles what hides what, along the whole of every fold.
+import ./weave { Strip, Thread }
+
+// One of the two layers that meet at a turn, by their order along the hem.
+pub type Side = earlier | later
+
+pub fn Side.opposite(self) -> Side {
+  if self == :earlier { :later } else { :earlier }
+}
+
+// How near each layer is to the viewer. `fronts` has the side that's in front at each turn.
+fn nearness_of(fronts: [Side]) -> List<Int> {
+  claim result.size == fronts.size + 1
+  claim every turn, front in fronts {
+    result[turn + 1] == result[turn] + (if front == :later { 1 } else { -1 })
+  }
+
+  var nearness: List<Int> = [0]
+  for turn, front in fronts {
+    nearness.push(nearness[turn] + (if front == :later { 1 } else { -1 }))
+  }
+
+  nearness
+}
+
+// The numbers of the layers, in the order to paint them. Layers n and n + 1 meet at turn n.
+pub fn back_to_front(fronts: [Side]) -> List<Int> {
+  // Every layer is painted, and only once, so none can be both in front of another and behind it.
+  claim is_permutation(result, range_list(0, fronts.size + 1))
+
+  // At every turn, the layer that was picked as the front is painted over the other.
+  claim every i, earlier in result {
+    every j, later in result {
+      if later == earlier + 1 { (j > i) == (fronts[earlier] == :later) }
+    }
+  }
+
+  nearness = nearness_of(fronts)
+  List.filled_by(nearness.size, layer => layer).sorted_by(layer => nearness[layer])
+}
+
+// The parts of some stripes that are on one layer. A stripe is only ever parted lengthwise, where
+// it goes round a turn, so each part still runs from the rail to the hem.
+pub fn parts_on(layer: Strip, stripes: [Strip]) -> List<Strip> {
+  claim every thread: Thread {
+    result.any(part => part.covers(thread))
+      == (layer.covers(thread) and stripes.any(stripe => stripe.covers(thread)))
+  }
+
+  stripes.filter_map(stripe => stripe.overlap(layer))
+}
