@@ -1,0 +1,129 @@
+// Hangs the cloth between a rail and a hem, by finding where each thread begins and ends.
+//
+// The hem's forward travel is shared out along the rail, and its backward travel gets next to none
+// of it. So a stretch that doubles back narrows to a point at the rail, and each turn of the hem
+// runs up one thread as the edge of a fold.
+import ./line
+import ./point { Point, at, mix }
+import ./runs { Run, find_runs }
+import ./weave { Thread, last_thread }
+
+// A hem's waves are seen almost edge on, so they hold this much more cloth than they seem to.
+const foreshortening = 1.9
+
+// Threads leave the rail at a slant and come to hang straighter. Theirs is a power curve, because
+// every thread then meets its neighbors at the same angle all the way up, and no fold twists.
+const flare = 0.82
+
+// Even cloth that's tucked into a pleat takes a little of the rail, so no stripe dwindles away.
+const least_rail = 0.03
+
+const shortest_drop = 16.0
+
+pub data Fiber {
+  top: Point,
+  foot: Point,
+  // From 0 at the rail's left end to 1 at its right.
+  along_rail: F64,
+}
+
+pub type Cloth {
+  pub readonly rail: List<Point>,
+  pub readonly fibers: List<Fiber>,
+  pub readonly runs: List<Run>,
+}
+
+// Either line may have been drawn in either direction.
+pub fn Cloth.new(drawn_rail: [Point], drawn_hem: [Point]) -> Cloth {
+  rail = tidy_rail(drawn_rail)
+  hem = tidy_hem(drawn_hem, rail)
+
+  // Which way is forward depends on how the threads slant, and that depends on where they're hung.
+  // A few rounds settle both.
+  var fibers = hang(rail, hem, line.steps(hem).map(step => step.x))
+  for _ in 0..4 { fibers = hang(rail, hem, advances(fibers)) }
+
+  progress = line.running_totals(advances(fibers)).map(total => tenths(total))
+  Cloth { rail, fibers, runs: find_runs(progress) }
+}
+
+fn tenths(pixels: F64) -> i32 {
+  i32((pixels * 10.0).round().to_int() else panic("a hem has a finite length"))
+}
+
+fn left_to_right(drawn: [Point]) -> List<Point> {
+  if drawn[0].x <= drawn[drawn.size - 1].x { drawn } else { drawn.reversed() }
+}
+
+// A rail can't double back, so where it does, only its first pass counts.
+pub fn tidy_rail(drawn: [Point]) -> List<Point> {
+  points = left_to_right(drawn)
+  (left, _) = line.extent(points)
+  start = points.find_where(point => point.x == left) else panic("some point is the leftmost")
+  var kept: List<Point> = [points[start], points[start]]
+  for point in points[start..] {
+    if point.x > kept[kept.size - 1].x { kept.push(point) }
+  }
+
+  line.respaced(line.smoothed(line.respaced(kept, 80), 14), 80)
+}
+
+// The rail's height above some x, or that of its nearer end.
+pub fn rail_height(rail: [Point], x: F64) -> F64 {
+  rail[min(rail.partition_point(point => point.x < x), rail.size - 1)].y
+}
+
+// The foot of each thread. Where the hem strays above the rail, it's brought back under.
+fn tidy_hem(drawn: [Point], rail: [Point]) -> List<Point> {
+  curve = line.curve_through(left_to_right(drawn))
+  even = line.respaced(curve, (line.length(curve) / 3.0).to_int_clamped(8, 4000))
+  hanging = even.map(point => at(point.x, max(point.y, rail_height(rail, point.x) + shortest_drop)))
+  line.respaced_by(
+    line.smoothed(hanging, 6),
+    last_thread + 1,
+    step => step.x.hypot(step.y * foreshortening),
+  )
+}
+
+fn hang(rail: [Point], hem: [Point], advances: [F64]) -> List<Fiber> {
+  step = line.length(hem) / F64(last_thread)
+  totals =
+    line.running_totals(advances.map(advance => max(advance, 0.0) + least_rail * step + 1e-6))
+  List.filled_by(hem.size, thread => {
+    along_rail = totals[thread] / totals[last_thread]
+    Fiber { top: line.point_along(rail, along_rail), foot: hem[thread], along_rail }
+  })
+}
+
+// The way that the thread is heading when it reaches the hem.
+fn Fiber.heading(self) -> Point { at((@foot.x - @top.x) * flare, @foot.y - @top.y).direction() }
+
+// The hem's step from one thread to the next, as x across the threads and y down them.
+fn stride(fibers: [Fiber], thread: Int) -> Point {
+  step = fibers[thread + 1].foot - fibers[thread].foot
+  heading = fibers[thread].heading()
+  at(step.dot(heading.sideways()), step.dot(heading))
+}
+
+fn advances(fibers: [Fiber]) -> List<F64> {
+  List.filled_by(last_thread, thread => stride(fibers, thread).x)
+}
+
+// The hem's step after each thread, as x across the cloth and y in depth. That's toward a viewer
+// who is above the hem, and away from one who is below it. A slope that the whole hem shares is
+// how the cloth was cut, so it doesn't count as depth.
+pub fn Cloth.strides(self) -> List<Point> {
+  strides = List.filled_by(last_thread, thread => stride(@fibers, thread))
+  slope = strides.sum(it => it.y) / max(strides.sum(it => it.x), 200.0)
+  strides.map(it => at(it.x, (it.y - slope * it.x) * foreshortening))
+}
+
+// How far a thread has moved from its top's x to its foot's, at some share of the way down.
+pub fn spread_at(down: F64) -> F64 { down.pow(flare) }
+
+pub fn Fiber.resting_at(self, down: F64, spread: F64) -> Point {
+  at(mix(@top.x, @foot.x, spread), mix(@top.y, @foot.y, down))
+}
+
+// Each stretch of the hem that doubles back is one fold.
+pub fn Cloth.fold_count(self) -> Int { @runs.count(run => run.is_doubled_back) }

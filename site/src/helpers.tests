@@ -1,0 +1,30 @@
+// Lines for the tests to hang cloth between.
+import math { tau }
+import ./point { Point, at }
+
+pub const level_rail = [at(200.0, 100.0), at(800.0, 100.0)]
+pub const level_hem = [at(200.0, 600.0), at(800.0, 600.0)]
+
+// One pleat: right to 600, back and up to 400, and right again.
+pub const pleated_hem = [
+  at(200.0, 620.0), at(400.0, 620.0), at(570.0, 620.0), at(600.0, 600.0), at(570.0, 580.0),
+  at(430.0, 580.0), at(400.0, 560.0), at(430.0, 540.0), at(600.0, 540.0), at(800.0, 540.0),
+]
+
+// A hem like a row of handwritten e's. With a swing of less than 600 / (tau * count), it only
+// waves.
+pub fn looping_hem(count: Int, swing: F64) -> List<Point> {
+  List.filled_by(241, i => {
+    share = F64(i) / 240.0
+    angle = share * F64(count) * tau
+    at(200.0 + 600.0 * share + swing * angle.sin(), 580.0 + 25.0 * angle.cos())
+  })
+}
+
+// Any point of the picture, for a test that scribbles.
+pub data Jot { x: u8, y: u8 }
+
+pub fn scribble(start: Jot, next: Jot, rest: [Jot]) -> List<Point> {
+  jots: List<Jot> = [start, next]
+  (jots + rest).map(jot => at(F64(jot.x) * 3.9, F64(jot.y) * 2.9))
+}
