@@ -42,6 +42,13 @@ spec fn reach(runs: [Run], thread: Int) -> Bool {
     }
 }
 
+// Whether every sliver of the cloth is in some run.
+pub spec fn covers_the_cloth(runs: [Run]) -> Bool {
+  every thread in 0..last_thread {
+    any run in runs { run.strip.covers(thread) }
+  }
+}
+
 // Whether a run hides no loop, and really does go back if it says so.
 spec fn is_true_to(progress: [i32], run: Run) -> Bool {
   Strip { first, last } = run.strip
@@ -52,7 +59,7 @@ spec fn is_true_to(progress: [i32], run: Run) -> Bool {
 // `progress` says how far along its way the hem has come at each thread.
 pub fn find_runs(progress: [i32]) -> List<Run> {
   require progress.size == last_thread + 1
-  claim reach(result, last_thread)
+  claim reach(result, last_thread) and covers_the_cloth(result)
   claim every run in result { is_true_to(progress, run) }
 
   var runs = List<Run>(), is_doubled_back = false
@@ -60,6 +67,10 @@ pub fn find_runs(progress: [i32]) -> List<Run> {
   for thread in 1..=last_thread {
     invariant first <= farthest < thread and reach(runs, first)
     invariant if runs.last() is some(run) { run.is_doubled_back != is_doubled_back }
+    invariant every seen in 0..first {
+      any run in runs { run.strip.covers(seen) }
+    }
+
     invariant every run in runs { is_true_to(progress, run) }
     invariant keeps_its_way(progress, first, thread - 1, is_doubled_back)
     invariant every seen in first..thread { gain(progress, seen, farthest, is_doubled_back) >= 0 }
