@@ -1,0 +1,55 @@
+// A hung cloth, with everything about it that stays the same while it moves.
+import ./cloth { Cloth }
+import ./layers { Side }
+import ./plan { Layer, plan }
+import ./point { Point }
+import ./stripes { StripeCount }
+import ./weave { last_thread }
+
+// From below, the higher of two hems is the nearer. From above, it's the lower.
+pub type Viewpoint = below | above
+
+pub type Drape {
+  pub readonly cloth: Cloth,
+  // The side that's in front at each turn.
+  pub readonly fronts: List<Side>,
+  // From back to front.
+  pub readonly layers: List<Layer>,
+}
+
+// The folds in `turned` have their layers the other way round. Folds are numbered from 0.
+pub fn Drape.new(
+  take cloth: Cloth,
+  viewpoint: Viewpoint,
+  turned: [Int],
+  stripe_count: StripeCount,
+) -> Drape {
+  fronts = List.filled_by(cloth.runs.size - 1, turn => {
+    front = natural_front(cloth, turn, viewpoint)
+    if turned.has(fold_at(cloth, turn)) { front.opposite() } else { front }
+  })
+
+  layers = plan(cloth.runs, fronts, stripe_count)
+  Drape { cloth, fronts, layers }
+}
+
+// The side that looks nearer, going by whether the hem climbs or sinks as it turns.
+pub fn natural_front(cloth: Cloth, turn: Int, viewpoint: Viewpoint) -> Side {
+  thread = cloth.runs[turn].strip.last
+  before = cloth.fibers[max(thread - 3, 0)].foot
+  after = cloth.fibers[min(thread + 3, last_thread)].foot
+  if (after.y < before.y) == (viewpoint == :below) { :later } else { :earlier }
+}
+
+// The number of the fold that a turn is at one end of.
+fn fold_at(cloth: Cloth, turn: Int) -> Int {
+  cloth.runs[..turn + 2].count(run => run.is_doubled_back) - 1
+}
+
+// Whether a layer is the one in front at its first thread, and at its last. It's none at an edge
+// of the cloth, where there's no other layer to meet.
+pub fn Drape.is_in_front(self, layer: Layer) -> (Bool?, Bool?) {
+  at_first = @fronts.get(layer.number - 1).map(front => front == :later)
+  at_last = @fronts.get(layer.number).map(front => front == :earlier)
+  (at_first, at_last)
+}

@@ -1,0 +1,41 @@
+// What a picture is made of. It's plain data, so it can be painted on a canvas or tested.
+import math { tau }
+import ./point { Point, at }
+
+pub const picture_width = 1000.0
+pub const picture_height = 750.0
+
+pub const ink = "#261f2e"
+
+pub type Brush = fill | pen(width: F64)
+
+pub data Shape { paths: List<List<Point>>, color: Text, brush: Brush = :fill, opacity: F64 = 1.0 }
+
+pub fn fill(take path: List<Point>, color: Str, opacity: F64 = 1.0) -> Shape {
+  Shape { paths: [path], color, opacity }
+}
+
+pub fn stroke(take path: List<Point>, color: Str, width: F64, opacity: F64 = 1.0) -> Shape {
+  Shape { paths: [path], color, brush: :pen(width), opacity }
+}
+
+// It ends where it began, so a pen closes it too.
+pub fn oval(center: Point, x_radius: F64, y_radius: F64, sides: Int = 24) -> List<Point> {
+  List.filled_by(sides + 1, i => {
+    angle = tau * F64(i) / F64(sides)
+    center + at(x_radius * angle.cos(), y_radius * angle.sin())
+  })
+}
+
+// The outline of a brush stroke, whose width depends on the share of the way along it.
+pub fn brush_stroke(path: [Point], width_at: fn(F64) -> F64) -> List<Point> {
+  last = path.size - 1
+  offsets = List.filled_by(path.size, i => {
+    heading = (path[min(i + 1, last)] - path[max(i - 1, 0)]).direction()
+    heading.sideways() * (width_at(F64(i) / F64(last)) / 2.0)
+  })
+
+  there = List.filled_by(path.size, i => path[i] + offsets[i])
+  back = List.filled_by(path.size, i => path[last - i] - offsets[last - i])
+  there + back
+}
