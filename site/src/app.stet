@@ -17,7 +17,7 @@ const hem = [
 
 fn show(canvas: HTMLCanvasElement) {
   drape = Drape(Cloth(rail, hem.map(((x, y)) => at(F64(x), F64(y)))), :below, [], 14)
-  painter.paint(canvas, drapery.draw(drape, Pose(drape.cloth)))
+  painter.paint(canvas, drapery.draw(drape, -35, Pose(drape.cloth)))
 }
 
 view Page() {

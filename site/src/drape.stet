@@ -11,6 +11,7 @@ pub type Viewpoint = below | above
 
 pub type Drape {
   pub readonly cloth: Cloth,
+  pub readonly viewpoint: Viewpoint,
   // The side that's in front at each turn.
   pub readonly fronts: List<Side>,
   // From back to front.
@@ -30,7 +31,7 @@ pub fn Drape.new(
   })
 
   layers = plan(cloth.runs, fronts, stripe_count)
-  Drape { cloth, fronts, layers }
+  Drape { cloth, viewpoint, fronts, layers }
 }
 
 // The side that looks nearer, going by whether the hem climbs or sinks as it turns.

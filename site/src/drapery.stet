@@ -1,5 +1,7 @@
 // Draws the cloth, one whole layer after another.
 import ./drape { Drape }
+import ./lighting { LightAngle }
+import ./shading
 import ./plan { Layer }
 import ./point { mix }
 import ./pose { Pose }
@@ -8,11 +10,15 @@ import ./weave { hem_row }
 
 const line_width = 2.2
 
-pub fn draw(drape: Drape, pose: Pose) -> List<Shape> {
+pub fn draw(drape: Drape, light: LightAngle, pose: Pose) -> List<Shape> {
+  shades = lighting.shades(drape, light)
   var drawn = List<Shape>()
   for layer in drape.layers {
+    is_doubled_back = drape.cloth.runs[layer.number].is_doubled_back
+    drawn.append(shading.cast_shadow(layer.strip, is_doubled_back, light, pose))
     drawn.push(fill(pose.outline(layer.strip), "#fff7e8"))
     drawn.push(Shape { paths: layer.stripes.map(stripe => pose.outline(stripe)), color: "#e2513f" })
+    drawn.append(shading.light_and_shade(layer.strip, shades, pose))
     drawn.append(inked_edges(drape, layer, pose))
   }
 

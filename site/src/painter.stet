@@ -19,6 +19,7 @@ fn paint_shape(pen: CanvasRenderingContext2D, shape: Shape) {
     for point in path[1..] { pen.line_to(point.x, point.y) }
   }
 
+  pen.global_composite_operation = if shape.is_only_on_cloth { :source_atop } else { :source_over }
   pen.global_alpha = shape.opacity
   match shape.brush {
     :fill => {

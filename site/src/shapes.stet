@@ -9,7 +9,14 @@ pub const ink = "#261f2e"
 
 pub type Brush = fill | pen(width: F64)
 
-pub data Shape { paths: List<List<Point>>, color: Text, brush: Brush = :fill, opacity: F64 = 1.0 }
+pub data Shape {
+  paths: List<List<Point>>,
+  color: Text,
+  brush: Brush = :fill,
+  opacity: F64 = 1.0,
+  // A shadow of one layer on another mustn't spill past the cloth that has been painted so far.
+  is_only_on_cloth: Bool = false,
+}
 
 pub fn fill(take path: List<Point>, color: Str, opacity: F64 = 1.0) -> Shape {
   Shape { paths: [path], color, opacity }

@@ -1,0 +1,55 @@
+// Draws light and shade. Both are built up from thin washes, each inside the last, as in
+// watercolor. Unlike strips laid side by side, those leave no seams.
+import ./lighting { LightAngle, bands_in }
+import ./point { Point, at, mix }
+import ./pose { Pose }
+import ./shapes { Shape }
+import ./weave { Strip, hem_row }
+
+pub const shadow_color = "#241540"
+
+const shade_washes = 18
+const highlight_washes = 4
+const shadow_washes = 6
+
+pub fn light_and_shade(layer: Strip, shades: [F64], pose: Pose) -> List<Shape> {
+  var washes = List<Shape>()
+  for n in 0..shade_washes {
+    level = (F64(n) + 0.5) / F64(shade_washes)
+    paths = bands_in(layer, thread => shades[thread] > level).map(band => pose.outline(band))
+    washes.push(Shape { paths, color: shadow_color, opacity: 0.05 })
+  }
+
+  for n in 0..highlight_washes {
+    level = -0.014 * F64(n + 1)
+    paths = bands_in(layer, thread => shades[thread] < level).map(band => pose.outline(band))
+    washes.push(Shape { paths, color: "#ffffff", opacity: 0.04 })
+  }
+
+  washes.filter(wash => not wash.paths.is_empty())
+}
+
+// The shadow that a layer throws on the cloth behind it.
+pub fn cast_shadow(
+  layer: Strip,
+  is_doubled_back: Bool,
+  light: LightAngle,
+  pose: Pose,
+) -> List<Shape> {
+  List.filled_by(shadow_washes, n => {
+    share = F64(n + 1) / F64(shadow_washes)
+    shift = at(-0.42 * F64(light), 24.0) * share
+    blur = (if is_doubled_back { -9.0 } else { 9.0 }) * share
+    path = shadow_outline(layer, shift, blur, pose)
+    Shape { paths: [path], color: shadow_color, opacity: 0.055, is_only_on_cloth: true }
+  })
+}
+
+// Layers meet at the rail and part toward the hem, so a shadow is shifted and blurred most there.
+pub fn shadow_outline(layer: Strip, shift: Point, blur: F64, pose: Pose) -> List<Point> {
+  layer.outline().map(knot => {
+    across = F64(knot.thread - layer.first) / F64(layer.last - layer.first)
+    gap = (F64(knot.row) / F64(hem_row)).sqrt()
+    pose.knot(knot.thread, knot.row) + (shift + at(mix(-blur, blur, across), 0.0)) * gap
+  })
+}
