@@ -1,7 +1,7 @@
 import browser
 import ./cloth { Cloth }
 import ./drape { Drape }
-import ./drapery
+import ./drapery { Drapery }
 import ./painter
 import ./point { Point, at }
 import ./pose { Pose }
@@ -17,7 +17,7 @@ const hem = [
 
 fn show(canvas: HTMLCanvasElement) {
   drape = Drape(Cloth(rail, hem.map(((x, y)) => at(F64(x), F64(y)))), :below, [], 14)
-  painter.paint(canvas, drapery.draw(drape, -35, Pose(drape.cloth)))
+  painter.paint(canvas, Drapery(drape, :dots, :lemon, -35).draw(Pose(drape.cloth)))
 }
 
 view Page() {

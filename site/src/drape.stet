@@ -12,6 +12,7 @@ pub type Viewpoint = below | above
 pub type Drape {
   pub readonly cloth: Cloth,
   pub readonly viewpoint: Viewpoint,
+  pub readonly stripe_count: StripeCount,
   // The side that's in front at each turn.
   pub readonly fronts: List<Side>,
   // From back to front.
@@ -31,7 +32,7 @@ pub fn Drape.new(
   })
 
   layers = plan(cloth.runs, fronts, stripe_count)
-  Drape { cloth, viewpoint, fronts, layers }
+  Drape { cloth, viewpoint, stripe_count, fronts, layers }
 }
 
 // The side that looks nearer, going by whether the hem climbs or sinks as it turns.

@@ -1,42 +1,64 @@
 // Draws the cloth, one whole layer after another.
 import ./drape { Drape }
+import ./fabric { Palette, Pattern }
+import ./inking
 import ./lighting { LightAngle }
-import ./shading
+import ./motifs { Repeat }
 import ./plan { Layer }
-import ./point { mix }
+import ./point { Point }
 import ./pose { Pose }
-import ./shapes { Shape, brush_stroke, fill, ink, stroke }
-import ./weave { hem_row }
+import ./shading
+import ./shapes { Shape, fill }
 
-const line_width = 2.2
-
-pub fn draw(drape: Drape, light: LightAngle, pose: Pose) -> List<Shape> {
-  shades = lighting.shades(drape, light)
-  var drawn = List<Shape>()
-  for layer in drape.layers {
-    is_doubled_back = drape.cloth.runs[layer.number].is_doubled_back
-    drawn.append(shading.cast_shadow(layer.strip, is_doubled_back, light, pose))
-    drawn.push(fill(pose.outline(layer.strip), "#fff7e8"))
-    drawn.push(Shape { paths: layer.stripes.map(stripe => pose.outline(stripe)), color: "#e2513f" })
-    drawn.append(shading.light_and_shade(layer.strip, shades, pose))
-    drawn.append(inked_edges(drape, layer, pose))
-  }
-
-  drawn
+// A drape with its print and its light worked out, ready to be drawn in any pose.
+pub type Drapery {
+  pub readonly drape: Drape,
+  pattern: Pattern,
+  palette: Palette,
+  light: LightAngle,
+  shades: List<F64>,
+  // The dots or the bands on each layer, from back to front.
+  motifs: List<List<List<Point>>>,
 }
 
-// A turn is inked with the layer that's in front there, so that layer doesn't paint over the line.
-fn inked_edges(drape: Drape, layer: Layer, pose: Pose) -> List<Shape> {
-  var edges: List<Shape> = [
-    stroke(pose.row(0, layer.strip), ink, line_width / 2.0),
-    stroke(pose.row(hem_row, layer.strip), ink, line_width),
-  ]
-  (at_first, at_last) = drape.is_in_front(layer)
-  for (thread, is_in_front) in [(layer.strip.first, at_first), (layer.strip.last, at_last)] {
-    if is_in_front == false { continue }
-    at_rail = if is_in_front is none { line_width } else { 0.3 }
-    edges.push(fill(brush_stroke(pose.thread(thread), down => mix(at_rail, line_width, down)), ink))
+pub fn Drapery.new(
+  take drape: Drape,
+  pattern: Pattern,
+  palette: Palette,
+  light: LightAngle,
+) -> Drapery {
+  repeat = Repeat(drape.cloth, drape.stripe_count)
+  motifs = drape.layers.map(layer => match pattern {
+    :stripes => List<List<Point>>()
+    :dots => repeat.dots_on(layer.strip)
+    :checks => repeat.bands_on(layer.strip)
+  })
+
+  shades = lighting.shades(drape, light)
+  Drapery { drape, pattern, palette, light, shades, motifs }
+}
+
+pub fn Drapery.draw(self, pose: Pose) -> List<Shape> {
+  var drawn = List<Shape>()
+  for i, layer in @drape.layers {
+    run = @drape.cloth.runs[layer.number]
+    drawn.append(shading.cast_shadow(run, @light, @palette.shade, pose))
+    drawn.push(fill(pose.outline(layer.strip), @palette.ground))
+    drawn.append(@print(layer, @motifs[i], pose))
+    drawn.append(shading.light_and_shade(layer.strip, @shades, @palette.shade, pose))
+    drawn.append(inking.lines_of(@drape, layer, pose))
   }
 
-  edges
+  drawn.filter(shape => not shape.paths.is_empty())
+}
+
+fn Drapery.print(self, layer: Layer, motifs: [List<Point>], pose: Pose) -> List<Shape> {
+  color = @palette.print
+  stripes = Shape { paths: layer.stripes.map(stripe => pose.outline(stripe)), color }
+  marks = Shape { paths: motifs.map(motif => motif.map(spot => pose.place(spot))), color }
+  match @pattern {
+    :stripes => [stripes]
+    :dots => [marks]
+    :checks => [Shape { ..stripes, opacity: 0.6 }, Shape { ..marks, opacity: 0.6 }]
+  }
 }

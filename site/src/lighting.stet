@@ -61,12 +61,8 @@ fn depth_sign(drape: Drape, turn: Int) -> F64 {
 // How far each sliver is sunk behind the cloth around it, from 0 to 1.
 fn hollows_of(strides: [Point]) -> List<F64> {
   depths = line.running_totals(strides.map(stride => stride.y))
-  totals = line.running_totals(depths)
-  List.filled_by(last_thread, thread => {
-    reach = min(70, min(thread, last_thread - thread))
-    around = (totals[thread + reach + 1] - totals[thread - reach]) / F64(2 * reach + 1)
-    ease(around - depths[thread], -10.0, 70.0)
-  })
+  around = line.averaged(depths, reach: 70)
+  List.filled_by(last_thread, thread => ease(around[thread] - depths[thread], -10.0, 70.0))
 }
 
 // How deep a thread is in the pocket behind a turn, from 0 to 1.

@@ -97,3 +97,13 @@ fn bezier(a: Point, b: Point, c: Point, d: Point, share: F64) -> Point {
   middle = b.toward(c, share)
   a.toward(b, share).toward(middle, share).toward(middle.toward(c.toward(d, share), share), share)
 }
+
+// Each value averaged with those on both sides of it. The reach shrinks toward the ends, so values
+// that climb steadily are left as they are.
+pub fn averaged(values: [F64], reach: Int = 1) -> List<F64> {
+  totals = running_totals(values)
+  List.filled_by(values.size, i => {
+    span = min(reach, min(i, values.size - 1 - i))
+    (totals[i + span + 1] - totals[i - span]) / F64(2 * span + 1)
+  })
+}

@@ -26,3 +26,8 @@ test "a curve passes through the points that it was given" {
   curve = curve_through(corner, detail: 4)
   expect [curve[0], curve[4], curve[8]] == corner and curve.size == 9
 }
+
+test "averaging flattens a bump, and keeps a slope" {
+  expect averaged([0.0, 0.0, 9.0, 0.0, 0.0]) == [0.0, 3.0, 3.0, 3.0, 0.0]
+  expect averaged([1.0, 2.0, 3.0, 4.0], reach: 5) == [1.0, 2.0, 3.0, 4.0]
+}

@@ -3,21 +3,20 @@
 import ./lighting { LightAngle, bands_in }
 import ./point { Point, at, mix }
 import ./pose { Pose }
+import ./runs { Run }
 import ./shapes { Shape }
 import ./weave { Strip, hem_row }
-
-pub const shadow_color = "#241540"
 
 const shade_washes = 18
 const highlight_washes = 4
 const shadow_washes = 6
 
-pub fn light_and_shade(layer: Strip, shades: [F64], pose: Pose) -> List<Shape> {
+pub fn light_and_shade(layer: Strip, shades: [F64], color: Str, pose: Pose) -> List<Shape> {
   var washes = List<Shape>()
   for n in 0..shade_washes {
     level = (F64(n) + 0.5) / F64(shade_washes)
     paths = bands_in(layer, thread => shades[thread] > level).map(band => pose.outline(band))
-    washes.push(Shape { paths, color: shadow_color, opacity: 0.05 })
+    washes.push(Shape { paths, color, opacity: 0.05 })
   }
 
   for n in 0..highlight_washes {
@@ -26,22 +25,17 @@ pub fn light_and_shade(layer: Strip, shades: [F64], pose: Pose) -> List<Shape> {
     washes.push(Shape { paths, color: "#ffffff", opacity: 0.04 })
   }
 
-  washes.filter(wash => not wash.paths.is_empty())
+  washes
 }
 
 // The shadow that a layer throws on the cloth behind it.
-pub fn cast_shadow(
-  layer: Strip,
-  is_doubled_back: Bool,
-  light: LightAngle,
-  pose: Pose,
-) -> List<Shape> {
+pub fn cast_shadow(run: Run, light: LightAngle, color: Str, pose: Pose) -> List<Shape> {
   List.filled_by(shadow_washes, n => {
     share = F64(n + 1) / F64(shadow_washes)
     shift = at(-0.42 * F64(light), 24.0) * share
-    blur = (if is_doubled_back { -9.0 } else { 9.0 }) * share
-    path = shadow_outline(layer, shift, blur, pose)
-    Shape { paths: [path], color: shadow_color, opacity: 0.055, is_only_on_cloth: true }
+    blur = (if run.is_doubled_back { -9.0 } else { 9.0 }) * share
+    path = shadow_outline(run.strip, shift, blur, pose)
+    Shape { paths: [path], color, opacity: 0.055, is_only_on_cloth: true }
   })
 }
 

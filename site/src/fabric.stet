@@ -1,0 +1,16 @@
+// What the cloth is printed with.
+
+pub table Pattern | label: Str | count_label: Str {
+  stripes         | "Stripes"  | "Stripes across"
+  dots            | "Dots"     | "Dots across"
+  checks          | "Checks"   | "Checks across"
+}
+
+pub table Palette | label: Str | ground: Literal | print: Literal | shade: Literal {
+  tomato          | "Tomato"   | "#fff6e3"       | "#e8503a"      | "#47142f"
+  harbor          | "Harbor"   | "#f6fbff"       | "#2563ae"      | "#141c52"
+  lemon           | "Lemon"    | "#ffd447"       | "#fffbea"      | "#6b2a10"
+  fern            | "Fern"     | "#2f7d5b"       | "#d9efc4"      | "#062226"
+  velvet          | "Velvet"   | "#a01838"       | "#f0b44c"      | "#1d0216"
+  ink             | "Ink"      | "#ffffff"       | "#37333d"      | "#17141c"
+}

@@ -1,0 +1,26 @@
+import ./helpers { level_hem, level_rail }
+
+const whole = Strip { first: 0, last: last_thread }
+
+fn columns(dots: [List<Point>]) -> List<Int> {
+  Set.of(dots.map(dot => dot[6].x.round().to_int_clamped())).keys().sorted()
+}
+
+test "there's a column of dots in the middle of each stripe" {
+  dots = Repeat(Cloth(level_rail, level_hem), 4).dots_on(whole)
+  expect columns(dots) == [90, 270, 450, 630]
+}
+
+test "a dot on a turn is cut there, and each layer gets its half" {
+  repeat = Repeat(Cloth(level_rail, level_hem), 4)
+  left = repeat.dots_on(Strip { first: 0, last: 90 })
+  right = repeat.dots_on(Strip { first: 90, last: 180 })
+  expect left.size == right.size
+  expect line.extent(left[0]) == (36.0, 90.0) and line.extent(right[0]) == (90.0, 144.0)
+}
+
+test "a band crosses its whole layer, and no more" {
+  bands = Repeat(Cloth(level_rail, level_hem), 10).bands_on(Strip { first: 100, last: 205 })
+  expect bands.size == 10
+  expect bands.all(band => line.extent(band) == (100.0, 205.0))
+}
