@@ -107,3 +107,8 @@ pub fn averaged(values: [F64], reach: Int = 1) -> List<F64> {
     (totals[i + span + 1] - totals[i - span]) / F64(2 * span + 1)
   })
 }
+
+pub fn width(line: [Point]) -> F64 {
+  (left, right) = extent(line)
+  right - left
+}

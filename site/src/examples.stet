@@ -1,0 +1,64 @@
+// Sketches to start from. Their hems come from a formula for the way that a hand draws loops.
+import math { pi, tau }
+import ./point { Point, at, mix }
+import ./sketch { Sketch }
+import ./strokes { Stroke, spot_near }
+
+pub table Example | label: Str {
+  shower          | "Shower"
+  skirt           | "Skirt"
+  cascade         | "Cascade"
+  theater         | "Theater"
+}
+
+pub fn Example.sketch(self) -> Sketch {
+  match self {
+    :shower => Sketch {
+      rail: traced(share => at(mix(100.0, 590.0, share), 76.0)),
+      hem: traced(share => at(mix(92.0, 600.0, share), 578.0) + flutes(share, 4.0, 29.0, 27.0)),
+    }
+    :skirt => Sketch {
+      rail: traced(share => at(mix(415.0, 585.0, share), 110.0 + 10.0 * arch(share))),
+      hem: traced(share => {
+        around = at(mix(170.0, 830.0, share), 520.0 + 110.0 * arch(share))
+        around + flutes(share, 5.0, 31.0, 25.0)
+      }),
+      pattern: :dots,
+      palette: :harbor,
+      stripe_count: 30,
+    }
+    :cascade => Sketch {
+      rail: traced(share => at(mix(330.0, 650.0, share), 80.0)),
+      hem: traced(share => {
+        swing = mix(62.0, 92.0, share) * (share * 4.25 * tau).sin()
+        at(mix(300.0, 640.0, share) + swing, mix(230.0, 690.0, share))
+      }),
+      pattern: :checks,
+      palette: :fern,
+      light: 35,
+    }
+    :theater => Sketch {
+      rail: traced(share => at(mix(80.0, 920.0, share), 70.0)),
+      hem: traced(share => {
+        around = at(mix(70.0, 930.0, share), 660.0 - 330.0 * arch(share).powi(2))
+        around + flutes(share, 8.0, 24.0, 20.0)
+      }),
+      palette: :velvet,
+      stripe_count: 36,
+      light: -20,
+    }
+  }
+}
+
+fn traced(point_at: fn(F64) -> Point) -> Stroke? {
+  Stroke.of(List.filled_by(241, i => spot_near(point_at(F64(i) / 240.0))))
+}
+
+// Rises from 0 at both ends to 1 in the middle.
+fn arch(share: F64) -> F64 { (share * pi).sin() }
+
+// Waves that bulge out over their necks. Their pace wanders, so no two are quite alike.
+fn flutes(share: F64, count: F64, swing: F64, height: F64) -> Point {
+  angle = (share * count - 0.1) * tau + 0.55 * (share * 9.0).sin()
+  at(swing * (2.0 * angle).sin(), height * (1.0 + 0.2 * (share * 13.0).sin()) * angle.cos())
+}
