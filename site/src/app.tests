@@ -1,7 +1,7 @@
-import test_tabs { css, open_tab }
+import test_tabs { open_tab, role }
 
-test "the page opens with cloth hanging on it" with test_tabs {
+test "cloth is painted over the paper" with test_tabs {
   tab = open_tab("/")
-  expect tab.color_at(css("canvas"), 300.0, 300.0).a == 255
-  expect tab.color_at(css("canvas"), 900.0, 300.0).a == 0
+  expect tab.color_at(role(:img, "Shower"), 560.0, 200.0).b == 230
+  expect tab.color_at(role(:img, "Theater"), 300.0, 100.0).b < 100
 }

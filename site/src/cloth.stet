@@ -111,12 +111,12 @@ fn advances(fibers: [Fiber]) -> List<F64> {
 }
 
 // The hem's step after each thread, as x across the cloth and y in depth. That's toward a viewer
-// who is above the hem, and away from one who is below it. A slope that the whole hem shares is
-// how the cloth was cut, so it doesn't count as depth.
+// who is above the hem, and away from one who is below it. A slope that lasts for several folds is
+// mostly how the cloth was cut, so little of it counts as depth.
 pub fn Cloth.strides(self) -> List<Point> {
   strides = List.filled_by(last_thread, thread => stride(@fibers, thread))
-  slope = strides.sum(it => it.y) / max(strides.sum(it => it.x), 200.0)
-  strides.map(it => at(it.x, (it.y - slope * it.x) * foreshortening))
+  cut = line.averaged(strides.map(it => it.y), reach: 110)
+  List.filled_by(last_thread, i => at(strides[i].x, (strides[i].y - 0.8 * cut[i]) * foreshortening))
 }
 
 // How far a thread has moved from its top's x to its foot's, at some share of the way down.

@@ -52,6 +52,10 @@ pub fn Drapery.draw(self, pose: Pose) -> List<Shape> {
   drawn.filter(shape => not shape.paths.is_empty())
 }
 
+pub fn Drapery.shadow_on_wall(self, pose: Pose) -> List<Shape> {
+  shading.wall_shadow(@drape.cloth.runs, @light, pose)
+}
+
 fn Drapery.print(self, layer: Layer, motifs: [List<Point>], pose: Pose) -> List<Shape> {
   color = @palette.print
   stripes = Shape { paths: layer.stripes.map(stripe => pose.outline(stripe)), color }

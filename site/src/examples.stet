@@ -40,8 +40,8 @@ pub fn Example.sketch(self) -> Sketch {
     :theater => Sketch {
       rail: traced(share => at(mix(80.0, 920.0, share), 70.0)),
       hem: traced(share => {
-        around = at(mix(70.0, 930.0, share), 660.0 - 330.0 * arch(share).powi(2))
-        around + flutes(share, 8.0, 24.0, 20.0)
+        height = mix(1.0 - (2.0 * share - 1.0).abs(), arch(share), 0.35)
+        at(mix(75.0, 925.0, share) + 46.0 * (share * 9.0 * tau).sin(), 690.0 - 460.0 * height)
       }),
       palette: :velvet,
       stripe_count: 36,

@@ -75,7 +75,11 @@ fn tucked_in(drape: Drape, layer: Layer, thread: Int) -> F64 {
   }
 
   from_last = if at_last == false { ease(F64(layer.strip.last - thread), 60.0, 0.0) } else { 0.0 }
-  max(from_first, from_last)
+
+  // A layer that doubles back under another is out of the light from end to end.
+  is_lining =
+    drape.cloth.runs[layer.number].is_doubled_back and (at_first == false or at_last == false)
+  max(max(from_first, from_last), if is_lining { 0.7 } else { 0.0 })
 }
 
 // The stretches of a strip whose slivers pass a test.

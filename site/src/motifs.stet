@@ -26,7 +26,7 @@ pub fn Repeat.new(cloth: Cloth, count: StripeCount) -> Repeat {
   gathering = line.length(cloth.rail) / max(strides.sum(stride => max(stride.x, 0.0)), 1.0)
   width = strides.sum(stride => stride.length()) * (1.0 + min(gathering, 3.0)) / 2.0
   drops = line.averaged(cloth.fibers.map(fiber => fiber.top.distance_to(fiber.foot)), reach: 120)
-  Repeat { count, size: max(width * 0.85 / F64(count), smallest_repeat), drops }
+  Repeat { count, size: max(width / F64(count), smallest_repeat), drops }
 }
 
 // Turns a thread and a distance from the rail into a spot on a layer. What's beyond the layer is
@@ -51,8 +51,8 @@ pub fn Repeat.dots_on(self, layer: Strip) -> List<List<Point>> {
   for column, stripe in stripes(@count) {
     middle = F64(stripe.first + stripe.last) / 2.0
     if middle + radius <= F64(layer.first) or middle - radius >= F64(layer.last) { continue }
-    start = @size * (if column % 2 == 0 { 0.5 } else { 1.15 })
-    for depth in @depths(layer, start, @size * 1.3) {
+    start = @size * (if column % 2 == 0 { 0.5 } else { 1.1 })
+    for depth in @depths(layer, start, @size * 1.2) {
       dot = oval(at(middle, depth), radius, 0.3 * @size)
       dots.push(dot.map(point => @spot_on(layer, point.x, point.y)))
     }

@@ -21,6 +21,6 @@ test "a dot on a turn is cut there, and each layer gets its half" {
 
 test "a band crosses its whole layer, and no more" {
   bands = Repeat(Cloth(level_rail, level_hem), 10).bands_on(Strip { first: 100, last: 205 })
-  expect bands.size == 10
+  expect bands.size == 9
   expect bands.all(band => line.extent(band) == (100.0, 205.0))
 }

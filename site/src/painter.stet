@@ -1,25 +1,33 @@
 // Paints shapes on a canvas.
 import browser
-import ./shapes { Shape, picture_height, picture_width }
+import ./shapes { Picture, Shape, picture_height, picture_width }
 
-pub fn paint(canvas: HTMLCanvasElement, shapes: [Shape]) {
+pub fn paint(canvas: HTMLCanvasElement, picture: Picture) {
   pen = canvas.get_context("2d") else return
   scale = F64(canvas.width) / picture_width
   pen.set_transform(scale, 0, 0, scale, 0, 0)
   pen.clear_rect(0, 0, picture_width, picture_height)
   pen.line_cap = :round
   pen.line_join = :round
-  for shape in shapes { paint_shape(pen, shape) }
+
+  // The cloth goes on while the canvas is clear, so that its shadows can be kept to where there's
+  // paint already. The backdrop is slipped in behind it afterward.
+  for shape in picture.cloth {
+    paint_shape(pen, shape, if shape.is_only_on_cloth { :source_atop } else { :source_over })
+  }
+
+  for shape in reverse picture.backdrop { paint_shape(pen, shape, :destination_over) }
+  for shape in picture.hanging { paint_shape(pen, shape, :source_over) }
 }
 
-fn paint_shape(pen: CanvasRenderingContext2D, shape: Shape) {
+fn paint_shape(pen: CanvasRenderingContext2D, shape: Shape, blend: GlobalCompositeOperation) {
   pen.begin_path()
   for path in shape.paths {
     pen.move_to(path[0].x, path[0].y)
     for point in path[1..] { pen.line_to(point.x, point.y) }
   }
 
-  pen.global_composite_operation = if shape.is_only_on_cloth { :source_atop } else { :source_over }
+  pen.global_composite_operation = blend
   pen.global_alpha = shape.opacity
   match shape.brush {
     :fill => {

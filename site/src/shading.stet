@@ -4,7 +4,7 @@ import ./lighting { LightAngle, bands_in }
 import ./point { Point, at, mix }
 import ./pose { Pose }
 import ./runs { Run }
-import ./shapes { Shape }
+import ./shapes { Shape, ink }
 import ./weave { Strip, hem_row }
 
 const shade_washes = 18
@@ -39,8 +39,23 @@ pub fn cast_shadow(run: Run, light: LightAngle, color: Str, pose: Pose) -> List<
   })
 }
 
+// The shadow that the whole cloth throws on the wall.
+pub fn wall_shadow(runs: [Run], light: LightAngle, pose: Pose) -> List<Shape> {
+  List.filled_by(3, n => {
+    shift = at(-0.75 * F64(light), 20.0) * (1.0 + 0.14 * F64(n))
+
+    // Outlines that go round in opposite ways would cancel out where they overlap.
+    paths = runs.map(run => {
+      path = shadow_outline(run.strip, shift, 0.0, pose)
+      if run.is_doubled_back { path.reversed() } else { path }
+    })
+
+    Shape { paths, color: ink, opacity: 0.05 }
+  })
+}
+
 // Layers meet at the rail and part toward the hem, so a shadow is shifted and blurred most there.
-pub fn shadow_outline(layer: Strip, shift: Point, blur: F64, pose: Pose) -> List<Point> {
+fn shadow_outline(layer: Strip, shift: Point, blur: F64, pose: Pose) -> List<Point> {
   layer.outline().map(knot => {
     across = F64(knot.thread - layer.first) / F64(layer.last - layer.first)
     gap = (F64(knot.row) / F64(hem_row)).sqrt()

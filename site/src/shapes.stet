@@ -18,12 +18,24 @@ pub data Shape {
   is_only_on_cloth: Bool = false,
 }
 
+// Its parts, from back to front.
+pub data Picture {
+  backdrop: List<Shape> = [],
+  cloth: List<Shape> = [],
+  // The rod and its rings.
+  hanging: List<Shape> = [],
+}
+
 pub fn fill(take path: List<Point>, color: Str, opacity: F64 = 1.0) -> Shape {
   Shape { paths: [path], color, opacity }
 }
 
 pub fn stroke(take path: List<Point>, color: Str, width: F64, opacity: F64 = 1.0) -> Shape {
   Shape { paths: [path], color, brush: :pen(width), opacity }
+}
+
+pub fn box(from: Point, to: Point) -> List<Point> {
+  [from, at(to.x, from.y), to, at(from.x, to.y), from]
 }
 
 // It ends where it began, so a pen closes it too.
