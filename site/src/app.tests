@@ -1,7 +1,85 @@
-import test_tabs { open_tab, role }
+import test_tabs { css, open_blank_tab, wait }
+import ./gestures {
+  begin_line, colors_at, draw, hint, is_paper, is_red, one_pleat, open_page, open_with_hem,
+  straight_hem, straight_rail, summary, tool,
+}
 
-test "cloth is painted over the paper" with test_tabs {
-  tab = open_tab("/")
-  expect tab.color_at(role(:img, "Shower"), 560.0, 200.0).b == 230
-  expect tab.color_at(role(:img, "Theater"), 300.0, 100.0).b < 100
+with test_tabs
+
+test "the page opens with a curtain, ready for a new hem" {
+  tab = open_page()
+  expect summary(tab) == "8 folds, 20 stripes" and tool(tab) == "Hem"
+  draw(tab, one_pleat)
+  expect summary(tab) == "1 fold, 20 stripes"
+}
+
+test "a blank page asks for a rail and then a hem" {
+  tab = open_page()
+  tab.click("Blank page")
+  expect summary(tab) == "A blank page" and tool(tab) == "Rail" and tab.is_disabled("Hem")
+  draw(tab, straight_rail)
+  expect summary(tab) == "A bare rail" and tool(tab) == "Hem"
+  draw(tab, straight_hem)
+  expect summary(tab) == "0 folds, 20 stripes"
+}
+
+test "the cloth hangs between the two lines, with its stripes where they belong" {
+  tab = open_with_hem(straight_hem)
+  wait(1s)
+  expect colors_at(tab, [(180, 300), (860, 300), (500, 50), (500, 650)]).all(is_paper)
+
+  // Twenty stripes over 600 pixels are 30 apart, and the first has its middle at 215.
+  for y in [125, 590] {
+    expect colors_at(tab, [(215, y), (485, y), (785, y)]).all(is_red)
+    expect not colors_at(tab, [(230, y), (500, y), (770, y)]).any(is_red)
+  }
+}
+
+test "the cloth follows the pen, and Escape takes the line back" {
+  tab = open_with_hem(straight_hem)
+  begin_line(tab, one_pleat)
+  expect summary(tab) == "1 fold, 20 stripes"
+  tab.press("escape")
+  tab.pointer_up()
+  expect summary(tab) == "0 folds, 20 stripes"
+}
+
+test "a line that won't do is explained, and changes nothing" {
+  tab = open_with_hem(one_pleat)
+  draw(tab, [(500, 500)])
+  expect hint(tab) == "That hem is too narrow. Drag further across the picture."
+  draw(tab, [(200, 40), (800, 40)])
+  expect hint(tab) == "Cloth hangs down, so draw the hem well below the rail."
+  expect summary(tab) == "1 fold, 20 stripes"
+  draw(tab, straight_hem)
+  expect hint(tab).starts_with("Drag across the picture to draw a new hem.")
+}
+
+test "a second finger doesn't spoil the line, and a canceled touch draws nothing" {
+  tab = open_blank_tab()
+  tab.add_touch_screen()
+  tab.visit("/")
+  tab.set_frame_rate(5)
+  canvas = css("canvas")
+  tab.finger_down(canvas, 100.0, 400.0)
+  tab.finger_move(canvas, 400.0, 400.0)
+  tab.cancel_touch()
+  expect summary(tab) == "8 folds, 20 stripes"
+
+  tab.finger_down(canvas, 100.0, 400.0)
+  tab.finger_move(canvas, 300.0, 400.0)
+  tab.finger_down(canvas, 200.0, 450.0, finger: 2)
+  tab.finger_move(canvas, 100.0, 450.0, finger: 2)
+  tab.finger_up(finger: 2)
+  tab.finger_move(canvas, 500.0, 400.0)
+  tab.finger_up()
+  expect summary(tab) == "0 folds, 20 stripes"
+}
+
+test "each example opens" {
+  tab = open_page()
+  tab.click("Cascade")
+  expect summary(tab) == "4 folds, 20 checks across"
+  tab.click("Skirt")
+  expect summary(tab) == "10 folds, 30 columns of dots"
 }

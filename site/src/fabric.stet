@@ -1,9 +1,9 @@
 // What the cloth is printed with.
 
-pub table Pattern | label: Str | count_label: Str {
-  stripes         | "Stripes"  | "Stripes across"
-  dots            | "Dots"     | "Dots across"
-  checks          | "Checks"   | "Checks across"
+pub table Pattern | label: Str | counted: Str {
+  stripes         | "Stripes"  | "stripes"
+  dots            | "Dots"     | "columns of dots"
+  checks          | "Checks"   | "checks across"
 }
 
 pub table Palette | label: Str | ground: Literal | print: Literal | shade: Literal {

@@ -2,7 +2,12 @@
 import browser
 import ./shapes { Picture, Shape, picture_height, picture_width }
 
-pub fn paint(canvas: HTMLCanvasElement, picture: Picture) {
+pub fn paint(canvas: HTMLCanvasElement, picture: Picture, width: Int) {
+  if canvas.width != width {
+    canvas.width = width
+    canvas.height = (F64(width) * picture_height / picture_width).floor()
+  }
+
   pen = canvas.get_context("2d") else return
   scale = F64(canvas.width) / picture_width
   pen.set_transform(scale, 0, 0, scale, 0, 0)
@@ -17,7 +22,7 @@ pub fn paint(canvas: HTMLCanvasElement, picture: Picture) {
   }
 
   for shape in reverse picture.backdrop { paint_shape(pen, shape, :destination_over) }
-  for shape in picture.hanging { paint_shape(pen, shape, :source_over) }
+  for shape in picture.hanging + picture.pencil { paint_shape(pen, shape, :source_over) }
 }
 
 fn paint_shape(pen: CanvasRenderingContext2D, shape: Shape, blend: GlobalCompositeOperation) {

@@ -24,6 +24,7 @@ pub data Picture {
   cloth: List<Shape> = [],
   // The rod and its rings.
   hanging: List<Shape> = [],
+  pencil: List<Shape> = [],
 }
 
 pub fn fill(take path: List<Point>, color: Str, opacity: F64 = 1.0) -> Shape {

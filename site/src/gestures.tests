@@ -1,0 +1,57 @@
+// Steps for the page tests, in the picture's own coordinates.
+import test_tabs { BrowserTab, TestColor, css, open_tab }
+
+pub const straight_rail = [(200, 100), (800, 100)]
+pub const straight_hem = [(200, 600), (800, 600)]
+
+// Right to 600, back and up to 400, and right again.
+pub const one_pleat = [
+  (200, 620), (570, 620), (600, 600), (570, 580), (430, 580), (400, 560), (430, 540), (800, 540),
+]
+
+pub fn open_page() -> BrowserTab {
+  tab = open_tab("/")
+  tab.set_frame_rate(5)
+  tab
+}
+
+fn scale(tab: BrowserTab) -> F64 { tab.bounding_box(css("canvas")).width / 1000.0 }
+
+pub fn move_through(tab: BrowserTab, path: [(Int, Int)]) {
+  size = scale(tab)
+  for (x, y) in path { tab.point_at(css("canvas"), F64(x) * size, F64(y) * size) }
+}
+
+// Draws a line, and leaves the pen down.
+pub fn begin_line(tab: BrowserTab, path: [(Int, Int)]) {
+  move_through(tab, path[..1])
+  tab.pointer_down()
+  move_through(tab, path[1..])
+}
+
+pub fn draw(tab: BrowserTab, path: [(Int, Int)]) {
+  begin_line(tab, path)
+  tab.pointer_up()
+}
+
+pub fn open_with_hem(hem: [(Int, Int)]) -> BrowserTab {
+  tab = open_page()
+  tab.click("Blank page")
+  draw(tab, straight_rail)
+  draw(tab, hem)
+  tab
+}
+
+pub fn colors_at(tab: BrowserTab, spots: [(Int, Int)]) -> List<TestColor> {
+  size = scale(tab)
+  spots.map(((x, y)) => tab.color_at(css("canvas"), F64(x) * size, F64(y) * size))
+}
+
+pub fn is_paper(color: TestColor) -> Bool { color == TestColor { r: 251, g: 245, b: 230, a: 255 } }
+
+// Whether this is the tomato print, in any light.
+pub fn is_red(color: TestColor) -> Bool { color.r * 10 > color.g * 17 }
+
+pub fn summary(tab: BrowserTab) -> Text { tab.texts(css(".summary")).join("") }
+pub fn hint(tab: BrowserTab) -> Text { tab.texts(css(".caption [role=status]")).join("") }
+pub fn tool(tab: BrowserTab) -> Text { tab.name_of(css(".tools [aria-pressed=true]")) }

@@ -1,0 +1,45 @@
+// The blue pencil that's drawn over the picture, and is no part of it.
+import math { tau }
+import ./cloth { tidy_rail }
+import ./line
+import ./point { Point, at, mix }
+import ./shapes { Shape, fill, oval, picture_height, stroke }
+import ./sketch { Sketch }
+import ./strokes { Spot, points_of }
+
+const blue = "#1287d6"
+
+pub fn line_so_far(spots: [Spot]) -> List<Shape> {
+  path = points_of(spots)
+  [
+    stroke(path, "#ffffff", 7.0, opacity: 0.7),
+    stroke(path, blue, 3.5),
+    fill(oval(path[path.size - 1], 5.5, 5.5), blue),
+  ]
+}
+
+// A dotted line to trace, for the next line that the sketch needs.
+pub fn suggestion(sketch: Sketch) -> List<Shape> {
+  rail = sketch.rail else return dotted([at(220.0, 130.0), at(780.0, 130.0)])
+  if sketch.hem is not none { [] } else { dotted(suggested_hem(tidy_rail(points_of(rail)))) }
+}
+
+fn suggested_hem(rail: [Point]) -> List<Point> {
+  (left, right) = line.extent(rail)
+  lowest = rail.map(point => point.y).max() else 0.0
+  y = mix(lowest, picture_height, 0.7)
+  List.filled_by(121, i => {
+    share = F64(i) / 120.0
+    angle = share * 3.0 * tau
+    x = mix(max(left - 40.0, 20.0), min(right + 40.0, 980.0), share)
+    at(x + 42.0 * (2.0 * angle).sin(), y + 32.0 * angle.cos())
+  })
+}
+
+fn dotted(path: [Point]) -> List<Shape> {
+  dots = line.respaced(path, (line.length(path) / 12.0).to_int_clamped(2, 400))
+  [
+    Shape { paths: dots.map(dot => oval(dot, 2.4, 2.4, sides: 10)), color: blue, opacity: 0.6 },
+    fill(oval(path[0], 7.0, 7.0), blue),
+  ]
+}

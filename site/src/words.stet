@@ -1,0 +1,21 @@
+// What the page says about the sketch.
+import ./drapery { Drapery }
+import ./sketch { Sketch }
+import ./studio { Tool }
+
+pub fn hint(tool: Tool, sketch: Sketch) -> Str {
+  match tool {
+    :rail if sketch.rail is none => "First, drag across the picture to draw a rail."
+    :rail => "Drag across the picture to hang the cloth from a new rail."
+    :hem if sketch.hem is none =>
+      "Now draw a wavy hem below it. Every time you double back, you get a fold."
+    :hem => "Drag across the picture to draw a new hem. Double back to make a fold."
+  }
+}
+
+pub fn summary(sketch: Sketch, drapery: Drapery?) -> Text {
+  if sketch.rail is none { return "A blank page" }
+  cloth = drapery else return "A bare rail"
+  folds = cloth.drape.cloth.fold_count().with_noun("fold", "folds")
+  "{folds}, {sketch.stripe_count} {sketch.pattern.counted}"
+}
