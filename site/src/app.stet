@@ -1,10 +1,11 @@
 import icons { Icon }
 import ./examples { Example }
+import ./motion
 import ./stage { Stage }
 import ./studio { Tool }
 import ./words
 
-live summary = words.summary(studio.shown, studio.drapery)
+live summary = words.summary(studio.shown, studio.curtain)
 
 view Page() {
   <main on.keydown.escape={studio.interrupt()}>
@@ -38,6 +39,18 @@ view Toolbar() {
       }
     </div>
     <div class="row">
+      <button class="ghost" on.click={motion.toggle_pause()}>
+        <Icon name={if motion.is_paused { icons.play } else { icons.pause }}/>
+        if motion.is_paused { "Play" } else { "Pause" }
+      </button>
+      <button
+        class="ghost"
+        disabled={studio.sketch.draft is none}
+        on.click={studio.still_the_air()}
+      >
+        <Icon name={icons.wind}/>
+        "Still the air"
+      </button>
       <button class="ghost" disabled={studio.sketch.rail is none} on.click={studio.start_over()}>
         <Icon name={icons.eraser}/>
         "Blank page"

@@ -25,7 +25,7 @@ test "a blank page asks for a rail and then a hem" {
 
 test "the cloth hangs between the two lines, with its stripes where they belong" {
   tab = open_with_hem(straight_hem)
-  wait(1s)
+  wait(6s)
   expect colors_at(tab, [(180, 300), (860, 300), (500, 50), (500, 650)]).all(is_paper)
 
   // Twenty stripes over 600 pixels are 30 apart, and the first has its middle at 215.
@@ -37,6 +37,7 @@ test "the cloth hangs between the two lines, with its stripes where they belong"
 
 test "the cloth follows the pen, and Escape takes the line back" {
   tab = open_with_hem(straight_hem)
+  tab.click("Hem")
   begin_line(tab, one_pleat)
   expect summary(tab) == "1 fold, 20 stripes"
   tab.press("escape")
@@ -46,6 +47,7 @@ test "the cloth follows the pen, and Escape takes the line back" {
 
 test "a line that won't do is explained, and changes nothing" {
   tab = open_with_hem(one_pleat)
+  tab.click("Hem")
   draw(tab, [(500, 500)])
   expect hint(tab) == "That hem is too narrow. Drag further across the picture."
   draw(tab, [(200, 40), (800, 40)])

@@ -61,8 +61,8 @@ pub fn Draft.pull(self, frame: Frame, rib: Int, row: Int) -> F64 {
 
 // The rail holds the top, the hem swings freely, and the cloth bellies where the stroke passed.
 fn Draft.grip(self, knot: Point, down: F64) -> F64 {
-  belly = ease((knot.y - @height).abs(), 260.0, 0.0) * ease(down, 0.0, 0.55)
-  mix(down * down, 1.0, 0.55 * belly)
+  belly = ease((knot.y - @height).abs(), 400.0, 0.0) * (1.0 - (1.0 - down).powi(2))
+  mix(down * down, 1.0, 0.5 * belly)
 }
 
 // Waves that run through the cloth toward the leg. They come and go, and add up to nothing.

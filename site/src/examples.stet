@@ -16,6 +16,7 @@ pub fn Example.sketch(self) -> Sketch {
     :shower => Sketch {
       rail: traced(share => at(mix(100.0, 590.0, share), 76.0)),
       hem: traced(share => at(mix(92.0, 600.0, share), 578.0) + flutes(share, 4.0, 29.0, 27.0)),
+      draft: traced(share => at(mix(300.0, 725.0, share), 500.0 - 45.0 * (share * 4.4).sin())),
     }
     :skirt => Sketch {
       rail: traced(share => at(mix(415.0, 585.0, share), 110.0 + 10.0 * arch(share))),

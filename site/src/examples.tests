@@ -1,6 +1,8 @@
+import ./curtain { hang }
+
 test "every example is a sketch that someone could have drawn, and has folds" {
   sketch = each(Example.all).sketch()
   (some(rail), some(hem)) = (sketch.rail, sketch.hem) else panic("a line is missing")
   expect sketch.redrawn(:rail, rail).redrawn(:hem, hem) == sketch
-  expect (sketch.drapery()?.drape.cloth.fold_count() else 0) >= 4
+  expect (hang(sketch)?.cloth().fold_count() else 0) >= 4
 }

@@ -22,7 +22,9 @@ pub fn paint(canvas: HTMLCanvasElement, picture: Picture, width: Int) {
   }
 
   for shape in reverse picture.backdrop { paint_shape(pen, shape, :destination_over) }
-  for shape in picture.hanging + picture.pencil { paint_shape(pen, shape, :source_over) }
+  for shape in picture.hanging + picture.foreground + picture.pencil {
+    paint_shape(pen, shape, :source_over)
+  }
 }
 
 fn paint_shape(pen: CanvasRenderingContext2D, shape: Shape, blend: GlobalCompositeOperation) {

@@ -24,6 +24,7 @@ pub data Picture {
   cloth: List<Shape> = [],
   // The rod and its rings.
   hanging: List<Shape> = [],
+  foreground: List<Shape> = [],
   pencil: List<Shape> = [],
 }
 

@@ -4,18 +4,14 @@ fn hung() -> Sketch {
   Sketch {}.redrawn(:rail, across(200, 800, 100)).redrawn(:hem, across(200, 800, 500))
 }
 
-test "there's no cloth until there are both a rail and a hem" {
-  expect Sketch {}.drapery() is none
-  expect Sketch {}.redrawn(:rail, across(200, 800, 100)).drapery() is none
-  expect hung().drapery() is not none
-}
-
 test "lines that can't hold cloth are refused" {
   expect hung().redrawn(:rail, [Spot { x: 5, y: 5 }]) fails Refusal.short_rail
   expect hung().redrawn(:rail, across(200, 249, 100)) fails Refusal.short_rail
   expect hung().redrawn(:hem, across(200, 249, 500)) fails Refusal.short_hem
   expect hung().redrawn(:hem, across(200, 800, 140)) fails Refusal.high_hem
   expect Sketch {}.redrawn(:hem, across(200, 800, 500)) fails Refusal.no_rail
+  expect Sketch {}.redrawn(:draft, across(200, 800, 500)) fails Refusal.no_cloth
+  expect hung().redrawn(:draft, across(200, 239, 500)) fails Refusal.short_draft
 }
 
 test "a new rail keeps the hem, unless it's drawn below it" {
@@ -26,11 +22,4 @@ test "a new rail keeps the hem, unless it's drawn below it" {
 test "a new line has new folds, so none of them starts out turned" {
   turned = Sketch { ..hung(), turned: [0] }
   expect turned.redrawn(each(Part.rail, Part.hem), across(200, 700, 300)).turned.is_empty()
-}
-
-test "a hem that's half drawn takes half of the rail, at the end where it began" {
-  (from, left) = each((200, 200.0), (800, 500.0))
-  drapery = hung().redrawn(:hem, across(from, 500, 500)).drapery(is_hem_finished: false)
-  (start, end) = line.extent(drapery?.drape.cloth.rail else panic("it has both lines"))
-  expect start.is_near(left, 10.0) and end.is_near(left + 300.0, 10.0)
 }

@@ -1,5 +1,6 @@
 // The canvas, which turns the pointer into lines and keeps the picture up to date.
 import browser
+import ./motion
 import ./painter
 import ./pencil
 import ./point { Point, at }
@@ -7,35 +8,41 @@ import ./scene
 import ./shapes { picture_height, picture_width }
 import ./sketch { Sketch }
 import ./studio { Gesture }
+import ./sway { Sway }
 
 // More pixels than this cost frames, and can hardly be seen.
 const widest_canvas = 2000
 
+// A hidden tab gets no frames, so the time from one to the next is limited.
+const longest_frame = 0.2
+
 // All that decides what's on the canvas. It's painted again only when this changes.
-data Frame { sketch: Sketch, gesture: Gesture?, width: Int }
+data Showing { sketch: Sketch, gesture: Gesture?, sway: Sway, width: Int }
 
 fn animate(canvas: HTMLCanvasElement) {
-  var painted: Frame? = none
+  var painted: Showing? = none, last_frame: F64? = none
   loop {
-    width = (F64(canvas.client_width) * window.device_pixel_ratio).to_int_clamped(4, widest_canvas)
-    frame = Frame { sketch: studio.shown, gesture: studio.gesture, width }
-    if painted != frame {
-      paint(canvas, frame)
-      painted = frame
-    }
+    now = await Window.next_frame()
+    motion.advance(min((now - (last_frame else now)) / 1000.0, longest_frame))
+    last_frame = now
 
-    _ = await Window.next_frame()
+    width = (F64(canvas.client_width) * window.device_pixel_ratio).to_int_clamped(4, widest_canvas)
+    showing = Showing { sketch: studio.shown, gesture: studio.gesture, sway: motion.sway, width }
+    if painted != showing {
+      paint(canvas, showing)
+      painted = showing
+    }
   }
 }
 
-fn paint(canvas: HTMLCanvasElement, frame: Frame) {
-  var picture = scene.picture(frame.sketch, studio.drapery)
-  picture.pencil = match frame.gesture {
+fn paint(canvas: HTMLCanvasElement, showing: Showing) {
+  var picture = scene.picture(showing.sketch, studio.curtain, showing.sway)
+  picture.pencil = match showing.gesture {
     some(gesture) => pencil.line_so_far(gesture.spots)
-    none => pencil.suggestion(frame.sketch)
+    none => pencil.suggestion(showing.sketch)
   }
 
-  painter.paint(canvas, picture, frame.width)
+  painter.paint(canvas, picture, showing.width)
 }
 
 fn point_of(event: PointerEvent) -> Point {

@@ -1,4 +1,5 @@
 // The page's state: the sketch, the tool in hand, and the line that's being drawn.
+import ./curtain { hang }
 import ./examples { Example }
 import ./point { Point }
 import ./sketch { Part, Refusal, Sketch }
@@ -7,6 +8,7 @@ import ./strokes { Spot, spot_near }
 pub table Tool | label: Str | part: Part? {
   rail         | "Rail"     | :rail
   hem          | "Hem"      | :hem
+  draft        | "Draft"    | :draft
 }
 
 // A line that's being drawn, and the pointer that's drawing it. Any other pointer is ignored.
@@ -18,16 +20,22 @@ pub var gesture: Gesture? = none
 pub var refusal: Refusal? = none
 
 // A tool can't be used until the lines before it are there.
-pub fn can_use(tool: Tool) -> Bool { tool == :rail or @sketch.rail is not none }
+pub fn can_use(tool: Tool) -> Bool {
+  match tool {
+    :rail => true
+    :hem => @sketch.rail is not none
+    :draft => @sketch.rail is not none and @sketch.hem is not none
+  }
+}
 
-pub live tool = if can_use(@chosen_tool) { @chosen_tool } else { Tool.rail }
+pub live tool = [@chosen_tool, Tool.hem].first_where(it => can_use(it)) else Tool.rail
 
 // What the sketch would be if the pen were lifted now.
 live preview = if @gesture is some(gesture) { redrawn_by(gesture) } else { none }
 
 pub live shown = @preview else @sketch
-live is_hem_finished = @preview is none or @tool != :hem
-pub live drapery = @shown.drapery(is_hem_finished: @is_hem_finished)
+pub live is_shaping = @preview is not none and @tool != :draft
+pub live curtain = hang(@shown, is_hem_finished: not (@is_shaping and @tool == :hem))
 
 fn redrawn_by(gesture: Gesture) -> Sketch? {
   some(@sketch.redrawn(gesture.part, gesture.spots)) catch _ { none }
@@ -51,7 +59,12 @@ pub fn open(sketch: Sketch) {
 
 // The lines go, and the fabric stays.
 pub fn start_over() {
-  open(Sketch { ..@sketch, rail: none, hem: none, turned: [] })
+  open(Sketch { ..@sketch, rail: none, hem: none, draft: none, turned: [] })
+}
+
+pub fn still_the_air() {
+  interrupt()
+  @sketch.draft = none
 }
 
 pub fn press(pointer: Int, point: Point) {
@@ -74,10 +87,13 @@ pub fn cancel(pointer: Int) {
 pub fn release(pointer: Int) {
   if @gesture?.pointer != pointer { return }
   finished = @gesture.take() else return
+  had_hem = @sketch.hem is not none
   @sketch = @sketch.redrawn(finished.part, finished.spots) catch refusal {
     @refusal = refusal
     return
   }
 
+  // The tools lead through a first drawing. After that, one hem is usually followed by another.
   if finished.part == :rail { @chosen_tool = :hem }
+  if finished.part == :hem and not had_hem { @chosen_tool = :draft }
 }

@@ -1,5 +1,5 @@
 // What the page says about the sketch.
-import ./drapery { Drapery }
+import ./curtain { Curtain }
 import ./sketch { Sketch }
 import ./studio { Tool }
 
@@ -10,12 +10,13 @@ pub fn hint(tool: Tool, sketch: Sketch) -> Str {
     :hem if sketch.hem is none =>
       "Now draw a wavy hem below it. Every time you double back, you get a fold."
     :hem => "Drag across the picture to draw a new hem. Double back to make a fold."
+    :draft => "Draw a draft toward the bather's leg. A longer stroke blows harder."
   }
 }
 
-pub fn summary(sketch: Sketch, drapery: Drapery?) -> Text {
+pub fn summary(sketch: Sketch, hung: Curtain?) -> Text {
   if sketch.rail is none { return "A blank page" }
-  cloth = drapery else return "A bare rail"
-  folds = cloth.drape.cloth.fold_count().with_noun("fold", "folds")
+  curtain = hung else return "A bare rail"
+  folds = curtain.cloth().fold_count().with_noun("fold", "folds")
   "{folds}, {sketch.stripe_count} {sketch.pattern.counted}"
 }

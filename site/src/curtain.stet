@@ -1,0 +1,37 @@
+// Everything that follows from a sketch's lines, ready to be set moving.
+import ./cloth { Cloth, tidy_rail }
+import ./draft { Draft }
+import ./drape { Drape }
+import ./drapery { Drapery }
+import ./frame { Frame }
+import ./line
+import ./point { Point }
+import ./pose { Pose }
+import ./sketch { Sketch }
+import ./strokes { points_of }
+import ./sway { Sway }
+
+pub data Curtain { drapery: Drapery, frame: Frame, draft: Draft? }
+
+// It's none until there are both a rail and a hem. While a hem is still being drawn, its cloth
+// takes only as much of the rail as it has reached, as if it were being pulled across.
+pub fn hang(sketch: Sketch, is_hem_finished: Bool = true) -> Curtain? {
+  rail = points_of(try sketch.rail)
+  hem = points_of(try sketch.hem)
+  cloth = Cloth(if is_hem_finished { rail } else { rail_reached(rail, hem) }, hem)
+  frame = Frame(cloth)
+  draft = sketch.draft.map(stroke => Draft(points_of(stroke), frame))
+  drape = Drape(cloth, sketch.viewpoint, sketch.turned, sketch.stripe_count)
+  Curtain { drapery: Drapery(drape, sketch.pattern, sketch.palette, sketch.light), frame, draft }
+}
+
+fn rail_reached(drawn_rail: [Point], hem: [Point]) -> List<Point> {
+  rail = tidy_rail(drawn_rail)
+  share = line.width(hem) / max(line.width(rail), 1.0)
+  count = (share * F64(rail.size)).ceil().to_int_clamped(2, rail.size)
+  if hem[0].x <= hem[hem.size - 1].x { rail[..count] } else { rail[rail.size - count..] }
+}
+
+pub fn Curtain.cloth(self) -> read Cloth { @drapery.drape.cloth }
+
+pub fn Curtain.pose(self, sway: Sway) -> Pose { Pose(@cloth(), @frame, sway) }

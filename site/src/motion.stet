@@ -1,0 +1,37 @@
+// The page's moving state: how the cloth is swinging, and whether it's paused.
+import ./frame { last_rib }
+import ./strokes { Stroke }
+import ./studio
+import ./sway { Sway }
+import ./weave { hem_row }
+
+pub var sway = Sway {}
+pub var is_paused = Window.matches_media("(prefers-reduced-motion: reduce)")
+
+// The lines that the cloth was hung from, and the draft that it was in, at the last frame.
+var hung_from: (Stroke?, Stroke?) = (none, none)
+var blown_by: Stroke? = none
+
+pub fn toggle_pause() { @is_paused = not @is_paused }
+
+pub fn advance(seconds: F64) {
+  lines = (studio.shown.rail, studio.shown.hem)
+  if studio.curtain is some(curtain) and not studio.is_shaping {
+    is_newly_hung = lines != @hung_from
+    if not @is_paused {
+      // Cloth that has just been hung gives a little swing.
+      middle = curtain.frame.resting_at(last_rib / 2, hem_row)
+      if is_newly_hung { @sway.push(curtain.frame, middle, 22.0) }
+      @sway.advance(curtain.frame, curtain.draft, seconds)
+    } else if is_newly_hung or studio.shown.draft != @blown_by {
+      @sway = Sway.held(curtain.frame, curtain.draft)
+    }
+
+    @hung_from = lines
+    @blown_by = studio.shown.draft
+  } else {
+    // Cloth that's being drawn stays on the pen's line.
+    @sway = Sway {}
+    @hung_from = (none, none)
+  }
+}

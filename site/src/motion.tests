@@ -1,0 +1,53 @@
+import test_tabs { BrowserTab, open_blank_tab, wait }
+import ./gestures { colors_at, draw, hint, is_paper, is_red, open_with_hem, straight_hem, tool }
+
+with test_tabs
+
+const leftward = [(700, 500), (400, 500), (100, 500)]
+
+fn row_of(tab: BrowserTab, y: Int) -> List<Bool> {
+  colors_at(tab, List.filled_by(30, i => (200 + 7 * i, y))).map(is_red)
+}
+
+test "the third line is a draft, which moves the cloth until the air is stilled" {
+  tab = open_with_hem(straight_hem)
+  expect tool(tab) == "Draft" and tab.is_disabled("Still the air")
+  wait(6s)
+  at_rest = row_of(tab, 560)
+  draw(tab, leftward)
+  wait(3s)
+  expect row_of(tab, 560) != at_rest
+  tab.click("Still the air")
+  wait(8s)
+  expect row_of(tab, 560) == at_rest and colors_at(tab, [(185, 560)]).all(is_paper)
+}
+
+test "a draft has to go somewhere" {
+  tab = open_with_hem(straight_hem)
+  draw(tab, [(500, 500), (510, 500)])
+  expect hint(tab) == "That's hardly a breath. Draw a longer stroke for the draft."
+  expect tab.is_disabled("Still the air")
+}
+
+test "Pause holds the cloth where it is, and Play lets it go" {
+  tab = open_with_hem(straight_hem)
+  draw(tab, leftward)
+  wait(1s)
+  moving = row_of(tab, 560)
+  tab.click("Pause")
+  wait(2s)
+  expect row_of(tab, 560) == moving
+  tab.click("Play")
+  wait(2s)
+  expect row_of(tab, 560) != moving
+}
+
+test "someone who asks for less motion gets a still picture" {
+  tab = open_blank_tab()
+  tab.set_reduced_motion(true)
+  tab.visit("/")
+  wait(200ms)
+  first = row_of(tab, 500)
+  wait(1s)
+  expect tab.is_visible("Play") and row_of(tab, 500) == first
+}
