@@ -15,7 +15,7 @@ pub fn Example.sketch(self) -> Sketch {
   match self {
     :shower => Sketch {
       rail: traced(share => at(mix(100.0, 590.0, share), 76.0)),
-      hem: traced(share => at(mix(92.0, 600.0, share), 578.0) + flutes(share, 4.0, 29.0, 27.0)),
+      hem: traced(share => at(mix(100.0, 585.0, share), 600.0) + flutes(share, 4.0, 29.0, 27.0)),
       draft: traced(share => at(mix(300.0, 725.0, share), 500.0 - 45.0 * (share * 4.4).sin())),
     }
     :skirt => Sketch {
@@ -60,6 +60,6 @@ fn arch(share: F64) -> F64 { (share * pi).sin() }
 
 // Waves that bulge out over their necks. Their pace wanders, so no two are quite alike.
 fn flutes(share: F64, count: F64, swing: F64, height: F64) -> Point {
-  angle = (share * count - 0.1) * tau + 0.55 * (share * 9.0).sin()
+  angle = (share * (count + 0.165) - 0.1) * tau + 0.55 * (share * 9.0).sin()
   at(swing * (2.0 * angle).sin(), height * (1.0 + 0.2 * (share * 13.0).sin()) * angle.cos())
 }

@@ -1,7 +1,13 @@
 // Puts the whole picture together.
 import ./cloth { tidy_rail }
 import ./curtain { Curtain }
-import ./point { at }
+import ./point { at, ease }
+import ./pose { Pose }
+import ./bather
+import ./bathroom
+import ./draft { Draft }
+import ./frame { Frame }
+import ./weave { Strip, hem_row, last_thread }
 import ./rod
 import ./shapes { Picture, box, fill, picture_height, picture_width }
 import ./sketch { Sketch }
@@ -12,18 +18,44 @@ import ./wind
 const paper = "#fbf5e6"
 
 pub fn picture(sketch: Sketch, hung: Curtain?, sway: Sway) -> Picture {
-  var picture = Picture {
-    backdrop: [fill(box(at(0.0, 0.0), at(picture_width, picture_height)), paper)],
-  }
-
+  sheet = box(at(0.0, 0.0), at(picture_width, picture_height))
+  var picture = Picture { backdrop: [fill(sheet, paper)] }
   rail = sketch.rail else return picture
   picture.hanging = rod.rod(tidy_rail(points_of(rail)))
   curtain = hung else return picture
 
   pose = curtain.pose(sway)
-  picture.backdrop.append(curtain.drapery.shadow_on_wall(pose))
   picture.cloth = curtain.drapery.draw(pose)
   picture.hanging.append(rod.rings(curtain.cloth().rail))
-  if curtain.draft is some(draft) { picture.foreground = wind.streaks(draft, sway.seconds) }
+  if curtain.draft is not none { picture.backdrop = bathroom.room() }
+  picture.backdrop.append(curtain.drapery.shadow_on_wall(pose))
+  if curtain.draft is some(draft) {
+    add_bather(edit picture, draft, curtain.frame, pose, sway.seconds)
+  }
+
   picture
+}
+
+fn add_bather(edit picture: Picture, draft: Draft, frame: Frame, pose: Pose, seconds: F64) {
+  alarm = alarm_at(draft, pose)
+  figure = bather.bather(draft.leg, draft.heading, alarm)
+  picture.backdrop.append(bathroom.fittings(draft.leg, draft.heading, seconds))
+
+  // The cloth blows over the leg. But if it left no room, the bather steps in front, to be seen.
+  if draft.gap(frame) > 20.0 {
+    picture.backdrop.append(figure)
+  } else {
+    picture.foreground = figure
+  }
+
+  picture.foreground.append(wind.streaks(draft, seconds))
+  picture.foreground.append(bather.cry(draft.leg, draft.heading, alarm))
+}
+
+// It rises from 0 to 1 as the hem, or the side that faces the bather, comes up to their leg.
+fn alarm_at(draft: Draft, pose: Pose) -> F64 {
+  edge = pose.row(hem_row, Strip { first: 0, last: last_thread })
+    + pose.thread(if draft.heading > 0.0 { last_thread } else { 0 })
+  distances = edge.map(knot => knot.distance_to(at(draft.leg, knot.y.clamp(400.0, 700.0))))
+  ease(distances.min() else panic("a hem has knots"), 62.0, 22.0)
 }

@@ -1,0 +1,19 @@
+import ./curtain { hang }
+import ./examples { Example }
+import ./strokes { Spot, Stroke }
+
+fn alarm_in(sketch: Sketch, is_gusting: Bool) -> F64 {
+  curtain = hang(sketch) else panic("it has both lines")
+  draft = curtain.draft else panic("it has a draft")
+  alarm_at(draft, curtain.pose(if is_gusting { Sway.held(curtain.frame, draft) } else { Sway {} }))
+}
+
+test "the bather is calm until a gust brings the curtain to their leg" {
+  expect alarm_in(Example.shower.sketch(), false) == 0.0
+  expect alarm_in(Example.shower.sketch(), true) == 1.0
+}
+
+test "a draft that's too weak to reach the leg alarms nobody" {
+  puff = Stroke.of([Spot { x: 740, y: 500 }, Spot { x: 800, y: 500 }])
+  expect alarm_in(Sketch { ..Example.shower.sketch(), draft: puff }, true) == 0.0
+}
