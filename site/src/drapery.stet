@@ -49,7 +49,8 @@ pub fn Drapery.draw(self, pose: Pose) -> List<Shape> {
     drawn.append(inking.lines_of(@drape, layer, pose))
   }
 
-  drawn.filter(shape => not shape.paths.is_empty())
+  drawn.retain(shape => not shape.paths.is_empty())
+  drawn
 }
 
 pub fn Drapery.shadow_on_wall(self, pose: Pose) -> List<Shape> {

@@ -6,12 +6,10 @@ import ./pencil
 import ./point { Point, at }
 import ./scene
 import ./shapes { picture_height, picture_width }
+import ./sharpness { Sharpness }
 import ./sketch { Sketch }
 import ./studio { Gesture }
 import ./sway { Sway }
-
-// More pixels than this cost frames, and can hardly be seen.
-const widest_canvas = 2000
 
 // A hidden tab gets no frames, so the time from one to the next is limited.
 const longest_frame = 0.2
@@ -20,13 +18,16 @@ const longest_frame = 0.2
 data Showing { sketch: Sketch, gesture: Gesture?, sway: Sway, width: Int }
 
 fn animate(canvas: HTMLCanvasElement) {
-  var painted: Showing? = none, last_frame: F64? = none
+  var painted: Showing? = none, last_frame: F64? = none, sharpness = Sharpness {}
   loop {
     now = await Window.next_frame()
-    motion.advance(min((now - (last_frame else now)) / 1000.0, longest_frame))
+    seconds = min((now - (last_frame else now)) / 1000.0, longest_frame)
     last_frame = now
+    motion.advance(seconds)
+    sharpness.note_frame(seconds)
 
-    width = (F64(canvas.client_width) * window.device_pixel_ratio).to_int_clamped(4, widest_canvas)
+    is_moving = painted?.sway != motion.sway or studio.gesture is not none
+    width = sharpness.width(canvas.client_width, window.device_pixel_ratio, is_moving)
     showing = Showing { sketch: studio.shown, gesture: studio.gesture, sway: motion.sway, width }
     if painted != showing {
       paint(canvas, showing)
