@@ -98,8 +98,8 @@ canvas {
 
 /* The sidebar */
 
-aside { grid-area: side; display: grid; align-content: start; gap: 1rem }
-fieldset { margin: 0; padding: 0; border: 0; min-width: 0 }
+aside { grid-area: side; display: grid; align-content: start; gap: 1.25rem }
+fieldset { display: grid; gap: 0.5rem; margin: 0; padding: 0; border: 0; min-width: 0 }
 
 legend {
   margin-bottom: 0.375rem;
@@ -111,8 +111,27 @@ legend {
   color: var(--muted-foreground);
 }
 
-.examples { display: flex; gap: 0.25rem }
-.examples button { flex: auto; padding-inline: 0.25rem }
+.choices { display: flex; gap: 0.25rem }
+.choices button { flex: auto; padding-inline: 0.25rem }
+.choices button[aria-pressed="true"]:not(.swatch) { background: var(--foreground); color: var(--background) }
+
+aside label { gap: 0.125rem }
+aside label span { display: flex; justify-content: space-between; align-items: baseline; gap: 0.5rem }
+aside input[type="range"] { width: 100% }
+
+.swatch { height: 2.25rem; margin: 0.125rem; border: 2px solid var(--ink) }
+.swatch[aria-pressed="true"] { box-shadow: 0 0 0 3px var(--pencil) }
+.swatch.stripes { background-image: repeating-linear-gradient(90deg, currentColor 0 5px, transparent 0 10px) }
+
+.swatch.dots {
+  background-image: radial-gradient(currentColor 3px, transparent 3.5px);
+  background-size: 11px 11px;
+}
+
+.swatch.checks {
+  --band: color-mix(in srgb, currentColor 60%, transparent) 0 6px, transparent 0 12px;
+  background-image: repeating-linear-gradient(var(--band)), repeating-linear-gradient(90deg, var(--band));
+}
 
 @media (max-width: 56rem) {
   main { grid-template: "title" "easel" "side" / minmax(0, 1fr); padding: 0.875rem }

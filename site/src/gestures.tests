@@ -6,7 +6,8 @@ pub const straight_hem = [(200, 600), (800, 600)]
 
 // Right to 600, back and up to 400, and right again.
 pub const one_pleat = [
-  (200, 620), (570, 620), (600, 600), (570, 580), (430, 580), (400, 560), (430, 540), (800, 540),
+  (200, 620), (500, 620), (570, 620), (600, 600), (570, 580), (500, 580), (430, 580), (400, 560),
+  (430, 540), (470, 540), (530, 540), (800, 540),
 ]
 
 pub fn open_page() -> BrowserTab {

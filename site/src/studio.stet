@@ -1,6 +1,6 @@
-// The page's state: the sketch, the tool in hand, and the line that's being drawn.
+// The tool in hand, the line that's being drawn, and the ways to change the sketch.
 import ./curtain { hang }
-import ./examples { Example }
+import ./library
 import ./point { Point }
 import ./sketch { Part, Refusal, Sketch }
 import ./strokes { Spot, spot_near }
@@ -14,7 +14,8 @@ pub table Tool | label: Str | part: Part? {
 // A line that's being drawn, and the pointer that's drawing it. Any other pointer is ignored.
 pub data Gesture { pointer: Int, part: Part, spots: List<Spot> }
 
-pub var sketch = Example.shower.sketch()
+pub live sketch = library.sketch
+
 var chosen_tool = Tool.hem
 pub var gesture: Gesture? = none
 pub var refusal: Refusal? = none
@@ -52,9 +53,24 @@ pub fn pick(tool: Tool) {
   @chosen_tool = tool
 }
 
+pub fn change(sketch: Sketch) {
+  interrupt()
+  library.keep(sketch)
+}
+
 pub fn open(sketch: Sketch) {
+  change(sketch)
   pick(if sketch.rail is none { :rail } else { :hem })
-  @sketch = sketch
+}
+
+pub fn undo() {
+  interrupt()
+  library.go_back()
+}
+
+pub fn redo() {
+  interrupt()
+  library.go_forward()
 }
 
 // The lines go, and the fabric stays.
@@ -62,10 +78,7 @@ pub fn start_over() {
   open(Sketch { ..@sketch, rail: none, hem: none, draft: none, turned: [] })
 }
 
-pub fn still_the_air() {
-  interrupt()
-  @sketch.draft = none
-}
+pub fn still_the_air() { change(Sketch { ..@sketch, draft: none }) }
 
 pub fn press(pointer: Int, point: Point) {
   if @gesture is not none { return }
@@ -88,10 +101,12 @@ pub fn release(pointer: Int) {
   if @gesture?.pointer != pointer { return }
   finished = @gesture.take() else return
   had_hem = @sketch.hem is not none
-  @sketch = @sketch.redrawn(finished.part, finished.spots) catch refusal {
+  redrawn = @sketch.redrawn(finished.part, finished.spots) catch refusal {
     @refusal = refusal
     return
   }
+
+  library.keep(redrawn)
 
   // The tools lead through a first drawing. After that, one hem is usually followed by another.
   if finished.part == :rail { @chosen_tool = :hem }

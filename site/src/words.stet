@@ -14,6 +14,11 @@ pub fn hint(tool: Tool, sketch: Sketch) -> Str {
   }
 }
 
+pub fn light(angle: Int) -> Text {
+  if angle == 0 { return "from the front" }
+  "{angle.abs()}° from the {if angle < 0 { "left" } else { "right" }}"
+}
+
 pub fn summary(sketch: Sketch, hung: Curtain?) -> Text {
   if sketch.rail is none { return "A blank page" }
   curtain = hung else return "A bare rail"

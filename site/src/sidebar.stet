@@ -1,0 +1,102 @@
+// The choices beside the picture.
+import ./drape { Viewpoint }
+import ./examples { Example }
+import ./fabric { Palette, Pattern }
+import ./library
+import ./sketch { Sketch }
+import ./stripes { fewest_stripes, most_stripes }
+import ./studio
+import ./words
+
+pub view Sidebar() {
+  <aside>
+    <Examples/>
+    <Fabric/>
+    <Staging/>
+  </aside>
+}
+
+view Examples() {
+  <fieldset>
+    <legend>"Start from"</legend>
+    <div class="choices">
+      for example in Example.all {
+        <button on.click={studio.open(example.sketch())}>{example.label}</button>
+      }
+    </div>
+  </fieldset>
+}
+
+view Fabric() {
+  <fieldset>
+    <legend>"Fabric"</legend>
+    <div class="choices">
+      for pattern in Pattern.all {
+        <button
+          aria-pressed={studio.sketch.pattern == pattern}
+          on.click={studio.change(Sketch { ..studio.sketch, pattern })}
+        >
+          {pattern.label}
+        </button>
+      }
+    </div>
+    <div class="choices">
+      for palette in Palette.all { <Swatch palette={palette}/> }
+    </div>
+    <label>
+      <span>
+        "Repeats" <small>"{studio.sketch.stripe_count}, with those inside the folds"</small>
+      </span>
+      <input
+        type="range"
+        aria-label="Repeats"
+        min={fewest_stripes}
+        max={most_stripes}
+        value={studio.sketch.stripe_count}
+        on.input={library.keep(Sketch { ..studio.sketch, stripe_count: value }, is_slide: true)}
+        on.change={library.end_slide()}
+      />
+    </label>
+  </fieldset>
+}
+
+view Swatch(palette: Palette) {
+  <button
+    class="swatch {studio.sketch.pattern.name}"
+    aria-label={palette.label}
+    data-tip={palette.label}
+    aria-pressed={studio.sketch.palette == palette}
+    style.background-color={palette.ground}
+    style.color={palette.print}
+    on.click={studio.change(Sketch { ..studio.sketch, palette })}
+  ></button>
+}
+
+view Staging() {
+  <fieldset>
+    <legend>"View"</legend>
+    <div class="choices">
+      for viewpoint in Viewpoint.all {
+        <button
+          aria-pressed={studio.sketch.viewpoint == viewpoint}
+          on.click={studio.change(Sketch { ..studio.sketch, viewpoint })}
+        >
+          "From {viewpoint.name}"
+        </button>
+      }
+    </div>
+    <label>
+      <span>"Light" <small>{words.light(studio.sketch.light)}</small></span>
+      <input
+        type="range"
+        aria-label="Light"
+        min="-70"
+        max="70"
+        step="5"
+        value={studio.sketch.light}
+        on.input={library.keep(Sketch { ..studio.sketch, light: value }, is_slide: true)}
+        on.change={library.end_slide()}
+      />
+    </label>
+  </fieldset>
+}
