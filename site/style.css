@@ -78,6 +78,29 @@ canvas {
   user-select: none;
 }
 
+canvas.grabbing { cursor: grab }
+
+.pin {
+  position: absolute;
+  display: grid;
+  place-content: center;
+  translate: -50% -50%;
+  width: 1.625rem;
+  height: 1.625rem;
+  min-height: 0;
+  padding: 0;
+  border: 2px solid var(--pencil);
+  border-radius: 50%;
+  background: white;
+  color: var(--pencil);
+  font-size: 0.8rem;
+  font-weight: 700;
+  cursor: pointer;
+}
+
+.pin:hover { scale: 1.15 }
+.pin[aria-pressed="true"] { background: var(--pencil); color: white }
+
 .caption {
   position: relative;
   display: flex;

@@ -5,6 +5,7 @@ import ./studio
 import ./toolbar { Toolbar }
 import ./words
 
+live hint = words.hint(studio.tool, studio.sketch, studio.curtain)
 live summary = words.summary(studio.shown, studio.curtain)
 
 view Page() {
@@ -17,7 +18,7 @@ view Page() {
       <Toolbar/>
       <Stage description="The picture: {@summary}"/>
       <div class="caption" class.refused={studio.refusal is not none}>
-        <p role="status">{studio.refusal?.advice else words.hint(studio.tool, studio.sketch)}</p>
+        <p role="status">{studio.refusal?.advice else @hint}</p>
         <p class="summary">{@summary}</p>
       </div>
     </section>

@@ -55,3 +55,12 @@ pub fn Drape.is_in_front(self, layer: Layer) -> (Bool?, Bool?) {
   at_last = @fronts.get(layer.number).map(front => front == :earlier)
   (at_first, at_last)
 }
+
+// The threads at which a layer shows an edge: where the cloth ends, or turns away behind it.
+pub fn Drape.bare_edges(self, layer: Layer) -> List<Int> {
+  (at_first, at_last) = @is_in_front(layer)
+  var threads = List<Int>()
+  if at_first != false { threads.push(layer.strip.first) }
+  if at_last != false { threads.push(layer.strip.last) }
+  threads
+}

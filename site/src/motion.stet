@@ -1,5 +1,6 @@
 // The page's moving state: how the cloth is swinging, and whether it's paused.
 import ./frame { last_rib }
+import ./point { Point }
 import ./strokes { Stroke }
 import ./studio
 import ./sway { Sway }
@@ -13,6 +14,12 @@ var hung_from: (Stroke?, Stroke?) = (none, none)
 var blown_by: Stroke? = none
 
 pub fn toggle_pause() { @is_paused = not @is_paused }
+
+// A hand at this point has moved some way to the right.
+pub fn ruffle(point: Point, distance: F64) {
+  if @is_paused { return }
+  if studio.curtain is some(curtain) { @sway.push(curtain.frame, point, distance) }
+}
 
 pub fn advance(seconds: F64) {
   lines = (studio.shown.rail, studio.shown.hem)

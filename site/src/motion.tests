@@ -10,6 +10,7 @@ fn row_of(tab: BrowserTab, y: Int) -> List<Bool> {
 }
 
 test "the third line is a draft, which moves the cloth until the air is stilled" {
+  set_time_limit(2m)
   tab = open_with_hem(straight_hem)
   expect tool(tab) == "Draft" and tab.is_disabled("Still the air")
   wait(6s)

@@ -3,6 +3,9 @@ import math { tau }
 import ./cloth { tidy_rail }
 import ./line
 import ./point { Point, at, mix }
+import ./pose { Pose }
+import ./drape { Drape }
+import ./hidden { hidden_points }
 import ./shapes { Shape, fill, oval, picture_height, stroke }
 import ./sketch { Sketch }
 import ./strokes { Spot, points_of }
@@ -16,6 +19,12 @@ pub fn line_so_far(spots: [Spot]) -> List<Shape> {
     stroke(path, blue, 3.5),
     fill(oval(path[path.size - 1], 5.5, 5.5), blue),
   ]
+}
+
+// Dotted lines for what the folds hide.
+pub fn construction(drape: Drape, pose: Pose) -> List<Shape> {
+  paths = hidden_points(drape, pose, 8.0).map(dot => oval(dot, 2.1, 2.1, sides: 8))
+  [Shape { paths, color: "#ffffff", brush: :pen(2.0), opacity: 0.85 }, Shape { paths, color: blue }]
 }
 
 // A dotted line to trace, for the next line that the sketch needs.

@@ -7,7 +7,7 @@ import ./bather
 import ./bathroom
 import ./draft { Draft }
 import ./frame { Frame }
-import ./weave { Strip, hem_row, last_thread }
+import ./weave { hem_row, last_thread, whole_cloth }
 import ./rod
 import ./shapes { Picture, box, fill, picture_height, picture_width }
 import ./sketch { Sketch }
@@ -54,8 +54,8 @@ fn add_bather(edit picture: Picture, draft: Draft, frame: Frame, pose: Pose, sec
 
 // It rises from 0 to 1 as the hem, or the side that faces the bather, comes up to their leg.
 fn alarm_at(draft: Draft, pose: Pose) -> F64 {
-  edge = pose.row(hem_row, Strip { first: 0, last: last_thread })
-    + pose.thread(if draft.heading > 0.0 { last_thread } else { 0 })
+  edge =
+    pose.row(hem_row, whole_cloth) + pose.thread(if draft.heading > 0.0 { last_thread } else { 0 })
   distances = edge.map(knot => knot.distance_to(at(draft.leg, knot.y.clamp(400.0, 700.0))))
   ease(distances.min() else panic("a hem has knots"), 62.0, 22.0)
 }

@@ -65,6 +65,11 @@ pub fn Sketch.redrawn(self, part: Part, spots: [Spot]) -> Sketch {
   }
 }
 
+pub fn Sketch.with_fold_turned(self, fold: Int) -> Sketch {
+  others = @turned.filter(other => other != fold)
+  Sketch { ..self, turned: if @turned.has(fold) { others } else { others + [fold] } }
+}
+
 fn wide_stroke(spots: [Spot]) -> Stroke? {
   stroke = try Stroke.of(spots)
   if line.width(points_of(stroke)) >= narrowest_line { stroke } else { none }

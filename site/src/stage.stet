@@ -3,19 +3,20 @@ import browser
 import ./motion
 import ./painter
 import ./pencil
+import ./pins { Pins }
 import ./point { Point, at }
 import ./scene
-import ./shapes { picture_height, picture_width }
+import ./shapes { Shape, picture_height, picture_width }
 import ./sharpness { Sharpness }
 import ./sketch { Sketch }
-import ./studio { Gesture }
+import ./studio { Gesture, Tool }
 import ./sway { Sway }
 
 // A hidden tab gets no frames, so the time from one to the next is limited.
 const longest_frame = 0.2
 
 // All that decides what's on the canvas. It's painted again only when this changes.
-data Showing { sketch: Sketch, gesture: Gesture?, sway: Sway, width: Int }
+data Showing { sketch: Sketch, tool: Tool, gesture: Gesture?, sway: Sway, width: Int }
 
 fn animate(canvas: HTMLCanvasElement) {
   var painted: Showing? = none, last_frame: F64? = none, sharpness = Sharpness {}
@@ -28,7 +29,14 @@ fn animate(canvas: HTMLCanvasElement) {
 
     is_moving = painted?.sway != motion.sway or studio.gesture is not none
     width = sharpness.width(canvas.client_width, window.device_pixel_ratio, is_moving)
-    showing = Showing { sketch: studio.shown, gesture: studio.gesture, sway: motion.sway, width }
+    showing = Showing {
+      sketch: studio.shown,
+      tool: studio.tool,
+      gesture: studio.gesture,
+      sway: motion.sway,
+      width,
+    }
+
     if painted != showing {
       paint(canvas, showing)
       painted = showing
@@ -38,12 +46,23 @@ fn animate(canvas: HTMLCanvasElement) {
 
 fn paint(canvas: HTMLCanvasElement, showing: Showing) {
   var picture = scene.picture(showing.sketch, studio.curtain, showing.sway)
-  picture.pencil = match showing.gesture {
-    some(gesture) => pencil.line_so_far(gesture.spots)
-    none => pencil.suggestion(showing.sketch)
-  }
-
+  picture.pencil = pencil_marks(showing)
   painter.paint(canvas, picture, showing.width)
+}
+
+fn pencil_marks(showing: Showing) -> List<Shape> {
+  if showing.gesture is some(gesture) { return pencil.line_so_far(gesture.spots) }
+  curtain = studio.curtain else return pencil.suggestion(showing.sketch)
+  if showing.tool != :folds { return [] }
+  pencil.construction(curtain.drapery.drape, curtain.pose(showing.sway))
+}
+
+fn follow(event: PointerEvent) {
+  studio.move(event.id, point_of(event))
+  is_pressed = event.touch or event.pressure > 0.0
+  if studio.tool == :folds and is_pressed {
+    motion.ruffle(point_of(event), event.dx * picture_width / event.width)
+  }
 }
 
 fn point_of(event: PointerEvent) -> Point {
@@ -61,13 +80,15 @@ task drop_line_on_blur {
 pub view Stage(description: Str) {
   <div class="panel">
     <canvas
+      class.grabbing={studio.tool == :folds}
       role="img"
       aria-label={description}
       on.mount={await animate(element)}
       on.pointerdown={if event.button == 0 { studio.press(event.id, point_of(event)) }}
-      on.pointermove={studio.move(event.id, point_of(event))}
+      on.pointermove={follow(event)}
       on.pointerup={studio.release(event.id)}
       on.pointercancel={studio.cancel(event.id)}
     ></canvas>
+    if studio.tool == :folds { <Pins/> }
   </div>
 }

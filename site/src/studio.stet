@@ -9,6 +9,7 @@ pub table Tool | label: Str | part: Part? {
   rail         | "Rail"     | :rail
   hem          | "Hem"      | :hem
   draft        | "Draft"    | :draft
+  folds        | "Folds"    | none
 }
 
 // A line that's being drawn, and the pointer that's drawing it. Any other pointer is ignored.
@@ -25,7 +26,7 @@ pub fn can_use(tool: Tool) -> Bool {
   match tool {
     :rail => true
     :hem => @sketch.rail is not none
-    :draft => @sketch.rail is not none and @sketch.hem is not none
+    :draft | :folds => @sketch.rail is not none and @sketch.hem is not none
   }
 }
 
@@ -34,7 +35,13 @@ pub live tool = [@chosen_tool, Tool.hem].first_where(it => can_use(it)) else Too
 // What the sketch would be if the pen were lifted now.
 live preview = if @gesture is some(gesture) { redrawn_by(gesture) } else { none }
 
-pub live shown = @preview else @sketch
+// The Folds tool shows the cloth in still air, so that each fold stays by its pin.
+pub live shown = if @tool == :folds {
+  Sketch { ..@sketch, draft: none }
+} else {
+  @preview else @sketch
+}
+
 pub live is_shaping = @preview is not none and @tool != :draft
 pub live curtain = hang(@shown, is_hem_finished: not (@is_shaping and @tool == :hem))
 

@@ -14,6 +14,8 @@ pub data Knot { thread: Thread, row: Row }
 // The cloth between two threads, all the way from the rail to the hem.
 pub data Strip { first: Thread, last: Thread } where first < last
 
+pub const whole_cloth = Strip { first: 0, last: last_thread }
+
 // Whether the strip has the sliver of cloth between this thread and the next.
 pub fn Strip.covers(self, thread: Int) -> Bool { @first <= thread < @last }
 

@@ -3,7 +3,8 @@ import ./curtain { Curtain }
 import ./sketch { Sketch }
 import ./studio { Tool }
 
-pub fn hint(tool: Tool, sketch: Sketch) -> Str {
+pub fn hint(tool: Tool, sketch: Sketch, hung: Curtain?) -> Text {
+  folds = hung?.cloth().fold_count() else 0
   match tool {
     :rail if sketch.rail is none => "First, drag across the picture to draw a rail."
     :rail => "Drag across the picture to hang the cloth from a new rail."
@@ -11,6 +12,8 @@ pub fn hint(tool: Tool, sketch: Sketch) -> Str {
       "Now draw a wavy hem below it. Every time you double back, you get a fold."
     :hem => "Drag across the picture to draw a new hem. Double back to make a fold."
     :draft => "Draw a draft toward the bather's leg. A longer stroke blows harder."
+    :folds if folds == 0 => "This hem never doubles back, so it has no folds to turn."
+    :folds => "Blue dots show what's hidden. Press a pin to bring the other side to the front."
   }
 }
 

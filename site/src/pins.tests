@@ -1,0 +1,60 @@
+import test_tabs { css, wait }
+import ./gestures {
+  begin_line, colors_at, draw, is_paper, one_pleat, open_page, open_with_hem, summary,
+}
+
+with test_tabs
+
+test "there's a pin for each fold, while the Folds tool is in hand" {
+  tab = open_page()
+  expect tab.count(css(".pin")) == 0
+  tab.click("Folds")
+  expect tab.texts(css(".pin")) == ["1", "2", "3", "4", "5", "6", "7", "8"]
+  tab.click("Turn fold 3")
+  expect tab.texts(css(".pin[aria-pressed=true]")) == ["3"]
+  tab.click("Turn fold 3")
+  expect tab.count(css(".pin[aria-pressed=true]")) == 0
+}
+
+test "turning a fold brings its other side to the front" {
+  set_time_limit(2m)
+  tab = open_with_hem(one_pleat)
+  tab.click("Pause")
+
+  // The middle layer's hem is inked at 580. Once the fold is turned, the longest layer covers it.
+  wait(200ms)
+  expect colors_at(tab, [(500, 580)]).all(color => color.r < 70)
+  tab.click("Folds")
+  tab.click("Turn fold 1")
+  tab.click("Hem")
+  wait(200ms)
+  expect colors_at(tab, [(500, 580)]).all(color => color.r > 150)
+  draw(tab, one_pleat)
+  wait(200ms)
+  expect colors_at(tab, [(500, 580)]).all(color => color.r < 70)
+}
+
+test "the hidden hem is penciled in" {
+  tab = open_with_hem(one_pleat)
+  tab.click("Pause")
+  tab.click("From above")
+  along_hem = List.filled_by(14, i => (490 + i, 580))
+  wait(200ms)
+  expect not colors_at(tab, along_hem).any(color => color.b > color.r + 60)
+  tab.click("Folds")
+  wait(200ms)
+  expect colors_at(tab, along_hem).any(color => color.b > color.r + 60)
+}
+
+test "dragging with the Folds tool ruffles the cloth, and draws nothing" {
+  set_time_limit(2m)
+  tab = open_with_hem(one_pleat)
+  tab.click("Folds")
+  wait(6s)
+  expect colors_at(tab, [(185, 560)]).all(is_paper)
+  begin_line(tab, [(380, 560), (300, 560), (220, 560)])
+  tab.pointer_up()
+  wait(300ms)
+  expect not colors_at(tab, [(185, 560)]).any(is_paper)
+  expect summary(tab) == "1 fold, 20 stripes"
+}
