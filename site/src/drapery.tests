@@ -1,0 +1,134 @@
+// These hold the shapes that get painted to the page's rules, while the cloth moves.
+import ./cloth { Cloth }
+import ./curtain { Curtain }
+import ./draft { Draft }
+import ./drape { Viewpoint }
+import ./frame { Frame }
+import ./helpers { Jot, level_rail, looping_hem, pleated_hem, scribble }
+import ./point { at }
+import ./stripes { StripeCount, stripes }
+import ./sway { Sway }
+import ./weave { hem_row }
+
+const red = Palette.tomato.print
+const cream = Palette.tomato.ground
+
+const leftward = [at(800.0, 400.0), at(50.0, 500.0)]
+const rightward = [at(200.0, 300.0), at(950.0, 550.0)]
+
+fn hang(
+  rail: [Point],
+  hem: [Point],
+  stroke: [Point],
+  viewpoint: Viewpoint,
+  count: StripeCount,
+) -> Curtain {
+  cloth = Cloth(rail, hem)
+  frame = Frame(cloth)
+  drapery = Drapery(Drape(cloth, viewpoint, [], count), :stripes, :tomato, -35)
+  Curtain { drapery, draft: Draft(stroke, frame), frame }
+}
+
+// Poses from the rise and fall of a gust.
+fn poses(curtain: Curtain, count: Int) -> List<Pose> {
+  var sway = Sway {}, seen = List<Pose>()
+  for _ in 0..count {
+    for _ in 0..8 { sway.advance(curtain.frame, curtain.draft, 0.2) }
+    seen.push(curtain.pose(sway))
+  }
+
+  seen
+}
+
+// How many times a path goes round a point. A canvas fills wherever that isn't 0.
+fn winding(path: [Point], point: Point) -> Int {
+  var turns = 0
+  for i, from in path {
+    to = path[(i + 1) % path.size]
+    side = (to.x - from.x) * (point.y - from.y) - (point.x - from.x) * (to.y - from.y)
+    if from.y <= point.y < to.y and side > 0.0 { turns += 1 }
+    if to.y <= point.y < from.y and side < 0.0 { turns -= 1 }
+  }
+
+  turns
+}
+
+// The last shape in one of these colors to be painted over a point.
+fn seen_at(shapes: [Shape], colors: [Str], point: Point) -> read Shape? {
+  shapes.last_where(
+    shape => colors.has(shape.color) and shape.paths.sum(path => winding(path, point)) != 0
+  )
+}
+
+test "a line across waving cloth always crosses every stripe once" {
+  curtain = hang(level_rail, looping_hem(3, 5.0), each(leftward, rightward), :below, 9)
+  for pose in poses(curtain, 4) {
+    shapes = curtain.drapery.draw(pose)
+    for y in [105.0, 300.0, 480.0] {
+      is_red = List.filled_by(250, i => seen_at(shapes, [red], at(4.0 * F64(i), y)) is not none)
+      expect List.filled_by(249, i => is_red[i + 1] and not is_red[i]).count(it => it) == 9
+    }
+  }
+}
+
+test "on folded cloth, a stripe can be followed from rail to hem unless another layer covers it" {
+  curtain = hang(level_rail, looping_hem(4, 45.0), rightward, each(Viewpoint.all), 7)
+  for pose in poses(curtain, 3) {
+    shapes = curtain.drapery.draw(pose)
+    var in_view = 0
+    for stripe in stripes(7) {
+      thread = (stripe.first + stripe.last) / 2
+      for row in 0..hem_row {
+        point = pose.place(at(F64(thread) + 0.5, F64(row) + 0.5))
+        layer = seen_at(shapes, [cream], point) else panic("there's a hole in the cloth")
+        if not layer.paths[0].has(pose.knot(thread, hem_row)) { continue }
+        expect seen_at(shapes, [red, cream], point)?.color == red
+        in_view += 1
+      }
+    }
+
+    expect in_view >= 3 * hem_row
+  }
+}
+
+test "the same layer of a pleat is in front from the rail to the hem, in every pose" {
+  // The first layer has the cloth's left edge, and the last has its right.
+  (viewpoint, edge) = each((Viewpoint.below, 720), (Viewpoint.above, 0))
+  curtain = hang(level_rail, pleated_hem, each(leftward, rightward), viewpoint, 8)
+  tucked = curtain.cloth().runs[1].strip
+  for pose in poses(curtain, 4) {
+    shapes = curtain.drapery.draw(pose)
+    for row in 1..=17 {
+      inside = pose.knot((tucked.first + tucked.last) / 2, row)
+      front = seen_at(shapes, [cream], inside) else panic("there's a hole in the cloth")
+      expect front.paths[0].has(pose.knot(edge, hem_row))
+    }
+  }
+}
+
+test "whatever is drawn, all the stripes are painted, each hooked to the rail" (
+  ends: (Jot, Jot),
+  rail: [Jot],
+  hem: [Jot],
+  stroke: [Jot],
+  viewpoint: Viewpoint,
+  count: StripeCount,
+) {
+  set_time_limit(2m)
+  (a, b) = ends
+  curtain =
+    hang(scribble(a, b, rail), scribble(b, a, hem), scribble(a, b, stroke), viewpoint, count)
+  pose = poses(curtain, 1)[0]
+  shapes = curtain.drapery.draw(pose)
+  expect shapes.all(shape => shape.paths.all(path => path.all(point => point.length() < 3000.0)))
+
+  // A part begins with its first thread, from rail to hem. The first thread of a stripe begins one.
+  parts = shapes.filter(shape => shape.color == red).flat_map(shape => shape.paths)
+  for stripe in stripes(count) {
+    expect parts.any(part => part[..=hem_row] == pose.thread(stripe.first))
+    expect pose.knot(stripe.first, 0).distance_to(curtain.cloth().fibers[stripe.first].top) < 1e-6
+  }
+
+  // Each part goes along the hem and back along the rail, so its size tells its width.
+  expect parts.sum(part => part.size / 2 - hem_row) == stripes(count).sum(it => it.last - it.first)
+}
