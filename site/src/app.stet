@@ -1,3 +1,4 @@
+import widgets/toasts
 import widgets/tooltips
 import ./sidebar { Sidebar }
 import ./stage { Stage }
@@ -24,5 +25,6 @@ view Page() {
     </section>
     <Sidebar/>
     <tooltips.Tooltips/>
+    <toasts.ToastList/>
   </main>
 }

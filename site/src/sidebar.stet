@@ -1,4 +1,5 @@
 // The choices beside the picture.
+import ./downloads { Downloads }
 import ./drape { Viewpoint }
 import ./examples { Example }
 import ./fabric { Palette, Pattern }
@@ -13,6 +14,7 @@ pub view Sidebar() {
     <Examples/>
     <Fabric/>
     <Staging/>
+    <Downloads/>
   </aside>
 }
 

@@ -1,0 +1,15 @@
+import ./point { at }
+import ./shapes { fill, stroke }
+
+test "a fill, a line and a shadow each become one path" {
+  path: List<Point> = [at(1.0, 2.0), at(3.26, 4.0)]
+  shadow = Shape { ..fill(path, "#111111", opacity: 0.5), is_only_on_cloth: true }
+  lines = document([fill(path, "#ff0000"), stroke(path, "#00ff00", 2.5), shadow], [path]).lines()
+  expect lines[1..] == [
+    `<clipPath id="cloth"><path d="M1.0,2.0 3.3,4.0"/></clipPath>`,
+    `<path d="M1.0,2.0 3.3,4.0" opacity="1" fill="#ff0000"/>`,
+    `<path d="M1.0,2.0 3.3,4.0" opacity="1" fill="none" stroke="#00ff00" stroke-width="2.5"/>`,
+    `<path d="M1.0,2.0 3.3,4.0" opacity="0.5" fill="#111111" clip-path="url(#cloth)"/>`,
+    `</svg>`,
+  ]
+}
