@@ -19,6 +19,8 @@ pub type Drapery {
   shades: List<F64>,
   // The dots or the bands on each layer, from back to front.
   motifs: List<List<List<Point>>>,
+  // The creased threads of each layer, in the same order.
+  creases: List<List<Int>>,
 }
 
 pub fn Drapery.new(
@@ -35,7 +37,9 @@ pub fn Drapery.new(
   })
 
   shades = lighting.shades(drape, light)
-  Drapery { drape, pattern, palette, light, shades, motifs }
+  hollows = lighting.hollows(drape)
+  creases = drape.layers.map(layer => inking.creases_in(layer.strip, hollows))
+  Drapery { drape, pattern, palette, light, shades, motifs, creases }
 }
 
 pub fn Drapery.draw(self, pose: Pose) -> List<Shape> {
@@ -47,6 +51,7 @@ pub fn Drapery.draw(self, pose: Pose) -> List<Shape> {
     drawn.append(@print(layer, @motifs[i], pose))
     drawn.append(shading.light_and_shade(layer.strip, @shades, @palette.shade, pose))
     drawn.append(inking.lines_of(@drape, layer, pose))
+    for thread in @creases[i] { drawn.push(inking.crease(thread, pose)) }
   }
 
   drawn.retain(shape => not shape.paths.is_empty())

@@ -1,10 +1,11 @@
-// The ink lines round each layer of the cloth.
+// The ink lines round each layer of the cloth, and the creases in it.
 import ./drape { Drape }
+import ./lighting { bands_in }
 import ./plan { Layer }
 import ./point { mix }
 import ./pose { Pose }
 import ./shapes { Shape, brush_stroke, fill, ink, stroke }
-import ./weave { hem_row, last_thread }
+import ./weave { Strip, hem_row, last_thread }
 
 const line_width = 2.4
 
@@ -22,4 +23,22 @@ pub fn lines_of(drape: Drape, layer: Layer, pose: Pose) -> List<Shape> {
   }
 
   lines
+}
+
+// The threads at the bottom of the hollows in a layer. `hollows` says how deep each thread lies.
+// Near a turn there's a line already, so no crease is needed.
+pub fn creases_in(layer: Strip, hollows: [F64]) -> List<Int> {
+  bands = bands_in(layer, thread => hollows[thread] > 0.3)
+  deepest = bands.map(band => {
+    threads = List.filled_by(band.last - band.first, i => band.first + i)
+    threads.max_by(thread => hollows[thread]) else panic("a strip has a thread")
+  })
+
+  deepest.filter(thread => layer.first + 45 < thread < layer.last - 45)
+}
+
+// A crease is a flick of the brush down from the rail. They come in a few lengths, as a hand's do.
+pub fn crease(thread: Int, pose: Pose) -> Shape {
+  path = pose.thread(thread)[..hem_row * (5 + thread % 4) / 10]
+  fill(brush_stroke(path, down => line_width * 0.8 * (1.0 - down * down)), ink)
 }

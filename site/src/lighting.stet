@@ -15,14 +15,13 @@ const plain_light = 0.86
 pub fn shades(drape: Drape, angle: LightAngle) -> List<F64> {
   light = at(F64(angle).to_radians().sin(), F64(angle).to_radians().cos())
   strides = strides_toward_viewer(drape)
-  hollows = hollows_of(strides)
+  sunk = hollows(drape)
   var shades = List.filled(last_thread, 0.0)
   for layer in drape.layers {
     for thread in layer.strip.first..layer.strip.last {
       caught = facing(strides[thread]).dot(light)
-      shade = (plain_light - caught) * 0.5
-        + hollows[thread] * 0.34
-        + tucked_in(drape, layer, thread) * 0.3
+      shade =
+        (plain_light - caught) * 0.5 + sunk[thread] * 0.34 + tucked_in(drape, layer, thread) * 0.3
       shades[thread] = min(shade, 1.0)
     }
   }
@@ -59,8 +58,8 @@ fn depth_sign(drape: Drape, turn: Int) -> F64 {
 }
 
 // How far each sliver is sunk behind the cloth around it, from 0 to 1.
-fn hollows_of(strides: [Point]) -> List<F64> {
-  depths = line.running_totals(strides.map(stride => stride.y))
+pub fn hollows(drape: Drape) -> List<F64> {
+  depths = line.running_totals(strides_toward_viewer(drape).map(stride => stride.y))
   around = line.averaged(depths, reach: 70)
   List.filled_by(last_thread, thread => ease(around[thread] - depths[thread], -10.0, 70.0))
 }
