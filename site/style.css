@@ -5,7 +5,7 @@
 :root {
   --radius: 6px;
   --ink: light-dark(#261f2e, #0e0b12);
-  --secondary: light-dark(#fffcf4, #373040);
+  --secondary: light-dark(#fffcf4, #2f2937);
   --pencil: #0f74b8;
   --sidebar: 17.5rem;
   /* The picture is as large as it can be while the whole easel fits in the window. */

@@ -85,3 +85,35 @@ test "each example opens" {
   tab.click("Skirt")
   expect summary(tab) == "10 folds, 30 columns of dots"
 }
+
+test "a new rail keeps the hem, and its cloth hangs from there" {
+  tab = open_with_hem(one_pleat)
+  tab.click("Pause")
+  tab.press("1")
+  draw(tab, [(200, 300), (800, 300)])
+  wait(200ms)
+  expect summary(tab) == "1 fold, 20 stripes" and tool(tab) == "Hem"
+  expect colors_at(tab, [(300, 200), (300, 400)]).map(is_paper) == [true, false]
+}
+
+test "a tool's key does nothing until the tool can be used" {
+  tab = open_page()
+  tab.click("Blank page")
+  tab.press("4")
+  draw(tab, straight_rail)
+  expect tool(tab) == "Hem"
+}
+
+test "the page fits a phone" {
+  tab = open_page()
+  tab.resize(360, 740)
+  expect not tab.overflows_horizontally(css("html"))
+  expect tab.bounding_box(css("canvas")).width > 320.0
+}
+
+test "pressing things at random breaks nothing" {
+  set_time_limit(3m)
+  tab = open_page()
+  tab.run_random_steps(40)
+  expect tab.count(css("canvas")) == 1
+}

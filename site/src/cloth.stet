@@ -66,7 +66,7 @@ pub fn tidy_rail(drawn: [Point]) -> List<Point> {
     if point.x > kept[kept.size - 1].x { kept.push(point) }
   }
 
-  line.respaced(line.smoothed(line.respaced(kept, 80), 14), 80)
+  line.respaced(line.smoothed(line.respaced(kept, 80), 30), 80)
 }
 
 // The rail's height above some x, or that of its nearer end.

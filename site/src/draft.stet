@@ -5,7 +5,7 @@ import ./point { Point, ease, mix }
 
 // The bather keeps this far from the cloth if there's room, and this far inside the picture.
 const elbow_room = 90.0
-const margin = 150.0
+const margin = 170.0
 
 pub type Draft {
   pub readonly path: List<Point>,

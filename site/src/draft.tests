@@ -13,7 +13,7 @@ fn blowing(from: F64, to: F64, frame: Frame) -> Draft {
 test "the bather stands where the stroke ends, but clear of the cloth and inside the picture" {
   frame = Frame(Cloth(narrow_rail, narrow_hem))
   for (from, to, leg) in [
-    (400.0, 760.0, 760.0), (400.0, 500.0, 690.0), (400.0, 990.0, 850.0), (500.0, 400.0, 260.0),
+    (400.0, 760.0, 760.0), (400.0, 500.0, 690.0), (400.0, 990.0, 830.0), (500.0, 400.0, 260.0),
   ] {
     expect blowing(from, to, frame).leg.is_near(leg, 0.01)
   }

@@ -1,5 +1,7 @@
-import test_tabs { BrowserTab, open_blank_tab, wait }
-import ./gestures { colors_at, draw, hint, is_paper, is_red, open_with_hem, straight_hem, tool }
+import test_tabs { BrowserTab, TestColor, open_blank_tab, wait }
+import ./gestures {
+  colors_at, draw, hint, is_paper, is_red, open_page, open_with_hem, straight_hem, tool,
+}
 
 with test_tabs
 
@@ -51,4 +53,24 @@ test "someone who asks for less motion gets a still picture" {
   first = row_of(tab, 500)
   wait(1s)
   expect tab.is_visible("Play") and row_of(tab, 500) == first
+}
+
+test "the bather stands on the side that the draft blows toward" {
+  set_time_limit(2m)
+  (stroke, shin, empty) =
+    each(([(500, 500), (790, 500)], 785, 215), ([(500, 500), (210, 500)], 215, 785))
+  tab = open_page()
+  tab.click("Pause")
+  tab.click("Blank page")
+  draw(tab, [(350, 100), (650, 100)])
+  draw(tab, [(350, 560), (650, 560)])
+  draw(tab, stroke)
+  wait(200ms)
+  skin = TestColor { r: 233, g: 168, b: 124, a: 255 }
+  expect colors_at(tab, [(shin, 640), (empty, 640)]).map(color => color == skin) == [true, false]
+
+  // The cloth has crossed most of the 140 pixels to the leg, and hides the green tiles there.
+  beside = if shin > 500 { 740 } else { 260 }
+  expect colors_at(tab, [(beside, 470), (1000 - beside, 470)]).map(color => color.r > color.g)
+    == [true, false]
 }

@@ -27,9 +27,9 @@ pub fn construction(drape: Drape, pose: Pose) -> List<Shape> {
   [Shape { paths, color: "#ffffff", brush: :pen(2.0), opacity: 0.85 }, Shape { paths, color: blue }]
 }
 
-// A dotted line to trace, for the next line that the sketch needs.
+// A dotted line to trace, for the next line that the sketch needs. It leaves room for a bather.
 pub fn suggestion(sketch: Sketch) -> List<Shape> {
-  rail = sketch.rail else return dotted([at(220.0, 130.0), at(780.0, 130.0)])
+  rail = sketch.rail else return dotted([at(150.0, 110.0), at(630.0, 110.0)])
   if sketch.hem is not none { [] } else { dotted(suggested_hem(tidy_rail(points_of(rail)))) }
 }
 

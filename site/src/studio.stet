@@ -42,8 +42,8 @@ pub live shown = if @tool == :folds {
   @preview else @sketch
 }
 
-pub live is_shaping = @preview is not none and @tool != :draft
-pub live curtain = hang(@shown, is_hem_finished: not (@is_shaping and @tool == :hem))
+pub live is_shaping = @preview is not none and @gesture?.part != :draft
+pub live curtain = hang(@shown, is_hem_finished: not (@is_shaping and @gesture?.part == :hem))
 
 fn redrawn_by(gesture: Gesture) -> Sketch? {
   some(@sketch.redrawn(gesture.part, gesture.spots)) catch _ { none }
@@ -88,7 +88,8 @@ pub fn start_over() {
 pub fn still_the_air() { change(Sketch { ..@sketch, draft: none }) }
 
 pub fn press(pointer: Int, point: Point) {
-  if @gesture is not none { return }
+  // If the same pointer comes down again, its release was lost, and its old line is dropped.
+  if @gesture is some(gesture) and gesture.pointer != pointer { return }
   part = @tool.part else return
   @refusal = none
   @gesture = Gesture { pointer, part, spots: [spot_near(point)] }

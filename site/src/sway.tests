@@ -14,10 +14,12 @@ test "cloth that's pushed swings, and then comes to a full stop" {
 }
 
 test "a hem that swings out also lifts" {
-  frame = curtain()
-  draft = Draft([at(700.0, 500.0), at(100.0, 500.0)], frame)
+  frame = Frame(Cloth([at(300.0, 100.0), at(800.0, 100.0)], [at(300.0, 600.0), at(800.0, 600.0)]))
+  draft = Draft([at(700.0, 500.0), at(200.0, 500.0)], frame)
   foot = Sway.held(frame, draft).shifts(frame, 0)[hem_row]
-  expect foot.x < -35.0 and foot.y < -1.0
+
+  // A straight thread of 500 that swings 100 lifts by 10, and a bent one by a little more.
+  expect foot.x.is_near(-100.0, 13.0) and -25.0 < foot.y < -8.0
 }
 
 test "the cloth swings alike on a fast screen and a slow one" {

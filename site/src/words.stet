@@ -11,7 +11,9 @@ pub fn hint(tool: Tool, sketch: Sketch, hung: Curtain?) -> Text {
     :hem if sketch.hem is none =>
       "Now draw a wavy hem below it. Every time you double back, you get a fold."
     :hem => "Drag across the picture to draw a new hem. Double back to make a fold."
-    :draft => "Draw a draft toward the bather's leg. A longer stroke blows harder."
+    :draft if sketch.draft is none =>
+      "Sweep a third stroke sideways. It's a draft, and it blows the cloth toward a bather's leg."
+    :draft => "Sweep a new draft, to the left or the right. A longer stroke blows harder."
     :folds if folds == 0 => "This hem never doubles back, so it has no folds to turn."
     :folds => "Blue dots show what's hidden. Press a pin to bring the other side to the front."
   }
