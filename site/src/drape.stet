@@ -18,6 +18,9 @@ pub type Drape {
   // From back to front.
   pub readonly layers: List<Layer>,
 }
+  // So all that `plan` promises holds of every drape.
+  claim @fronts.size == @cloth.runs.size - 1
+    and @layers == plan(@cloth.runs, @fronts, @stripe_count)
 
 // The folds in `turned` have their layers the other way round. Folds are numbered from 0.
 pub fn Drape.new(
