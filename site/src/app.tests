@@ -117,3 +117,12 @@ test "pressing things at random breaks nothing" {
   tab.run_random_steps(40)
   expect tab.count(css("canvas")) == 1
 }
+
+test "leaving the window in the middle of a line drops the line" {
+  tab = open_page()
+  begin_line(tab, one_pleat)
+  tab.hide()
+  tab.show()
+  tab.pointer_up()
+  expect summary(tab) == "8 folds, 20 stripes"
+}

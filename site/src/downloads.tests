@@ -34,3 +34,15 @@ test "there's nothing to download from a blank page" {
   tab.click("Blank page")
   expect tab.is_disabled("Whole picture") and tab.is_disabled("Cloth as SVG")
 }
+
+test "the SVG catches the cloth in its pose" {
+  tab = open_page()
+  wait(3400ms)
+  tab.click("Cloth as SVG")
+  wait(200ms)
+
+  // At rest the curtain ends before 630, and this gust carries it to the leg at 725.
+  outlines = tab.downloads()[0].text().lines()[1]
+  xs = outlines.split(' ').list().filter_map(pair => pair.cut(',').0.to_float())
+  expect (xs.max() else 0.0).is_near(725.0, 30.0)
+}

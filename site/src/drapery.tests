@@ -5,7 +5,9 @@ import ./draft { Draft }
 import ./drape { Viewpoint }
 import ./frame { Frame }
 import ./helpers { Jot, level_rail, looping_hem, pleated_hem, scribble }
+import ./line
 import ./point { at }
+import ./shapes { ink }
 import ./stripes { StripeCount, stripes }
 import ./sway { Sway }
 import ./weave { hem_row }
@@ -131,4 +133,38 @@ test "whatever is drawn, all the stripes are painted, each hooked to the rail" (
 
   // Each part goes along the hem and back along the rail, so its size tells its width.
   expect parts.sum(part => part.size / 2 - hem_row) == stripes(count).sum(it => it.last - it.first)
+}
+
+test "a fold's edge is inked all the way up, over the layer in front" {
+  curtain = hang(level_rail, pleated_hem, rightward, :below, 8)
+  pose = poses(curtain, 2)[1]
+  fills = curtain.drapery.draw(pose).filter(shape => shape.brush == :fill)
+  runs = curtain.cloth().runs
+  for row in 2..=16 {
+    expect seen_at(fills, [red, cream, ink], pose.knot(runs[1].strip.last, row))?.color == ink
+    expect seen_at(fills, [red, cream, ink], pose.knot(runs[1].strip.first, row))?.color != ink
+  }
+}
+
+test "each layer's dots are painted with that layer" {
+  curtain = hang(level_rail, pleated_hem, rightward, :above, 12)
+  shapes = Drapery(curtain.drapery.drape, :dots, :tomato, -35).draw(curtain.pose(Sway {}))
+  expect shapes.count(shape => shape.color == red) == 3
+  for i, dots in shapes {
+    if dots.color != red { continue }
+    (left, right) = line.extent(shapes[i - 1].paths[0])
+    expect dots.paths.all(dot => dot.all(point => left - 0.1 <= point.x <= right + 0.1))
+  }
+}
+
+test "the inside of a pleat gets more washes of shade than the cloth beside it" {
+  curtain = hang(level_rail, pleated_hem, rightward, :below, 8)
+  shapes = curtain.drapery.draw(curtain.pose(Sway {}))
+  washes =
+    shapes.filter(shape => shape.color == Palette.tomato.shade and not shape.is_only_on_cloth)
+  counts = [at(500.0, 560.0), at(720.0, 400.0)].map(point => {
+    washes.count(wash => wash.paths.any(path => winding(path, point) != 0))
+  })
+
+  expect counts[0] >= counts[1] + 3
 }

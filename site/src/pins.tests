@@ -58,3 +58,12 @@ test "dragging with the Folds tool ruffles the cloth, and draws nothing" {
   expect not colors_at(tab, [(185, 560)]).any(is_paper)
   expect summary(tab) == "1 fold, 20 stripes"
 }
+
+test "a pin sits under its fold" {
+  tab = open_with_hem(one_pleat)
+  tab.click("Folds")
+  (canvas, pin) = (tab.bounding_box(css("canvas")), tab.bounding_box("Turn fold 1"))
+  scale = 1000.0 / canvas.width
+  expect ((pin.x + pin.width / 2.0 - canvas.x) * scale).is_near(500.0, 5.0)
+  expect ((pin.y + pin.height / 2.0 - canvas.y) * scale).is_near(642.0, 8.0)
+}

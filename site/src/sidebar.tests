@@ -53,3 +53,12 @@ test "from below the hem's turns show, and from above the front layer hides them
   wait(200ms)
   expect colors_at(tab, is_inked).all(color => brightness(color) > 250)
 }
+
+test "the shadows between layers don't spill onto the wall" {
+  tab = open_with_hem(straight_hem)
+  tab.click("Pause")
+  wait(200ms)
+
+  // Only the wall's own shadow is here, which is three washes of 5% over the paper's 726.
+  expect colors_at(tab, [(500, 606)]).all(color => (brightness(color) - 639).abs() < 8)
+}
