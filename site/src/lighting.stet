@@ -67,19 +67,16 @@ pub fn hollows(drape: Drape) -> List<F64> {
 // How deep a thread is in the pocket behind a turn, from 0 to 1.
 fn tucked_in(drape: Drape, layer: Layer, thread: Int) -> F64 {
   (at_first, at_last) = drape.is_in_front(layer)
-  from_first = if at_first == false {
-    ease(F64(thread - layer.strip.first), 60.0, 0.0)
-  } else {
-    0.0
-  }
-
-  from_last = if at_last == false { ease(F64(layer.strip.last - thread), 60.0, 0.0) } else { 0.0 }
+  from_first = if at_first == false { pocket(thread - layer.strip.first) } else { 0.0 }
+  from_last = if at_last == false { pocket(layer.strip.last - thread) } else { 0.0 }
 
   // A layer that doubles back under another is out of the light from end to end.
   is_lining =
     drape.cloth.runs[layer.number].is_doubled_back and (at_first == false or at_last == false)
   max(max(from_first, from_last), if is_lining { 0.7 } else { 0.0 })
 }
+
+fn pocket(threads_from_turn: Int) -> F64 { ease(F64(threads_from_turn), 60.0, 0.0) }
 
 // The stretches of a strip whose slivers pass a test.
 pub fn bands_in(strip: Strip, passes: fn(Int) -> Bool) -> List<Strip> {

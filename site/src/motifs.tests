@@ -1,13 +1,12 @@
 import ./helpers { level_hem, level_rail }
-
-const whole = Strip { first: 0, last: last_thread }
+import ./weave { whole_cloth }
 
 fn columns(dots: [List<Point>]) -> List<Int> {
   Set.of(dots.map(dot => dot[6].x.round().to_int_clamped())).keys().sorted()
 }
 
 test "there's a column of dots in the middle of each stripe" {
-  dots = Repeat(Cloth(level_rail, level_hem), 4).dots_on(whole)
+  dots = Repeat(Cloth(level_rail, level_hem), 4).dots_on(whole_cloth)
   expect columns(dots) == [90, 270, 450, 630]
 }
 

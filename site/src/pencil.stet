@@ -1,11 +1,11 @@
 // The blue pencil that's drawn over the picture, and is no part of it.
 import math { tau }
 import ./cloth { tidy_rail }
+import ./drape { Drape }
+import ./hidden { hidden_points }
 import ./line
 import ./point { Point, at, mix }
 import ./pose { Pose }
-import ./drape { Drape }
-import ./hidden { hidden_points }
 import ./shapes { Shape, fill, oval, picture_height, stroke }
 import ./sketch { Sketch }
 import ./strokes { Spot, points_of }

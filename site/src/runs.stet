@@ -3,7 +3,7 @@ import ./weave { Strip, Thread, last_thread }
 
 // Progress along the hem is counted in tenths of a pixel. A hem that slips back by no more than
 // this was drawn by an unsteady hand, and isn't a fold.
-pub const wobble = 50
+const wobble = 50
 
 // A stretch of cloth whose hem keeps going one way.
 pub data Run { strip: Strip, is_doubled_back: Bool }

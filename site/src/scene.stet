@@ -1,18 +1,18 @@
 // Puts the whole picture together.
-import ./cloth { tidy_rail }
-import ./curtain { Curtain }
-import ./point { at, ease }
-import ./pose { Pose }
 import ./bather
 import ./bathroom
+import ./cloth { tidy_rail }
+import ./curtain { Curtain }
 import ./draft { Draft }
 import ./frame { Frame }
-import ./weave { hem_row, last_thread, whole_cloth }
+import ./point { at, ease }
+import ./pose { Pose }
 import ./rod
 import ./shapes { Picture, box, fill, picture_height, picture_width }
 import ./sketch { Sketch }
 import ./strokes { points_of }
 import ./sway { Sway }
+import ./weave { hem_row, last_thread, whole_cloth }
 import ./wind
 
 const paper = "#fbf5e6"
