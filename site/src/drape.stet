@@ -2,7 +2,6 @@
 import ./cloth { Cloth }
 import ./layers { Side }
 import ./plan { Layer, plan }
-import ./point { Point }
 import ./stripes { StripeCount }
 import ./weave { last_thread }
 

@@ -1,4 +1,5 @@
 import ./helpers { level_rail, looping_hem, pleated_hem }
+import ./point { Point }
 
 fn order(hem: [Point], viewpoint: Viewpoint, turned: [Int] = []) -> List<Int> {
   Drape(Cloth(level_rail, hem), viewpoint, turned, 8).layers.map(layer => layer.number)

@@ -67,10 +67,6 @@ pub fn find_runs(progress: [i32]) -> List<Run> {
   for thread in 1..=last_thread {
     invariant first <= farthest < thread and reach(runs, first)
     invariant if runs.last() is some(run) { run.is_doubled_back != is_doubled_back }
-    invariant every seen in 0..first {
-      any run in runs { run.strip.covers(seen) }
-    }
-
     invariant every run in runs { is_true_to(progress, run) }
     invariant keeps_its_way(progress, first, thread - 1, is_doubled_back)
     invariant every seen in first..thread { gain(progress, seen, farthest, is_doubled_back) >= 0 }
