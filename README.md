@@ -40,7 +40,7 @@ Light, shadows, dots, checks, the springs, the downloads and the controls are on
 - A hem that slips back by 5 pixels or less, in a picture 1,000 wide, is taken for a wobble. A rail can't double back, so only its first pass counts.
 - A hem that's mostly above the rail is refused, and one that strays above it is brought back under. A rail that's drawn below the hem removes the hem and the draft.
 - The bather stands where the draft ends, or just past the cloth. If there's no room there, they stand in front of it.
-- The page starts paused for someone who has asked for less motion. On a slow machine, moving cloth is painted with fewer pixels.
+- The page starts paused for someone who has asked for less motion. On a slow machine with a sharp screen, moving cloth is painted with fewer pixels.
 
 ## The code
 
