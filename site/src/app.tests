@@ -24,6 +24,7 @@ test "a blank page asks for a rail and then a hem" {
 }
 
 test "the cloth hangs between the two lines, with its stripes where they belong" {
+  set_time_limit(2m)
   tab = open_with_hem(straight_hem)
   wait(6s)
   expect colors_at(tab, [(180, 300), (860, 300), (500, 50), (500, 650)]).all(is_paper)

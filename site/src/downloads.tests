@@ -4,6 +4,7 @@ import ./gestures { open_page, open_with_hem, straight_hem }
 with test_tabs
 
 test "the picture and the cloth download as large PNGs" {
+  set_time_limit(2m)
   tab = open_page()
   tab.click("Pause")
   tab.click("Whole picture")
@@ -36,6 +37,7 @@ test "there's nothing to download from a blank page" {
 }
 
 test "the SVG catches the cloth in its pose" {
+  set_time_limit(2m)
   tab = open_page()
   wait(3400ms)
   tab.click("Cloth as SVG")

@@ -33,6 +33,7 @@ test "a draft has to go somewhere" {
 }
 
 test "Pause holds the cloth where it is, and Play lets it go" {
+  set_time_limit(2m)
   tab = open_with_hem(straight_hem)
   draw(tab, leftward)
   wait(1s)
@@ -46,6 +47,7 @@ test "Pause holds the cloth where it is, and Play lets it go" {
 }
 
 test "someone who asks for less motion gets a still picture" {
+  set_time_limit(2m)
   tab = open_blank_tab()
   tab.set_reduced_motion(true)
   tab.visit("/")

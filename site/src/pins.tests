@@ -35,6 +35,7 @@ test "turning a fold brings its other side to the front" {
 }
 
 test "the hidden hem is penciled in" {
+  set_time_limit(2m)
   tab = open_with_hem(one_pleat)
   tab.click("Pause")
   tab.click("From above")

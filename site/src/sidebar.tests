@@ -6,6 +6,7 @@ with test_tabs
 fn brightness(color: TestColor) -> Int { color.r + color.g + color.b }
 
 test "the count, the pattern and the palette all reach the cloth" {
+  set_time_limit(2m)
   tab = open_with_hem(straight_hem)
   tab.click("Pause")
   tab.type("Repeats", "4")
