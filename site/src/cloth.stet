@@ -122,6 +122,9 @@ pub fn Cloth.strides(self) -> List<Point> {
 // How far a thread has moved from its top's x to its foot's, at some share of the way down.
 pub fn spread_at(down: F64) -> F64 { down.pow(flare) }
 
+// How far the thread hangs below its top. One that doesn't is counted as a pixel long.
+pub fn Fiber.drop(self) -> F64 { max(@foot.y - @top.y, 1.0) }
+
 pub fn Fiber.resting_at(self, down: F64, spread: F64) -> Point {
   at(mix(@top.x, @foot.x, spread), mix(@top.y, @foot.y, down))
 }

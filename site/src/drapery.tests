@@ -4,7 +4,7 @@ import ./curtain { Curtain }
 import ./draft { Draft }
 import ./drape { Viewpoint }
 import ./frame { Frame }
-import ./helpers { Jot, level_rail, looping_hem, pleated_hem, scribble }
+import ./helpers { Jot, leftward, level_rail, looping_hem, pleated_hem, rightward, scribble }
 import ./line
 import ./point { at }
 import ./shapes { ink }
@@ -14,9 +14,6 @@ import ./weave { hem_row }
 
 const red = Palette.tomato.print
 const cream = Palette.tomato.ground
-
-const leftward = [at(800.0, 400.0), at(50.0, 500.0)]
-const rightward = [at(200.0, 300.0), at(950.0, 550.0)]
 
 fn hang(
   rail: [Point],

@@ -16,6 +16,10 @@ pub type Frame {
   pub readonly right: F64,
   // How far apart the ribs are, where the cloth is narrowest.
   pub readonly rib_gap: F64,
+  // How far the longest thread hangs below the rail.
+  pub readonly depth: F64,
+  // The numbers of the ribs.
+  pub readonly longest_first: List<Int>,
 }
 
 pub fn Frame.new(cloth: Cloth) -> Frame {
@@ -29,7 +33,14 @@ pub fn Frame.new(cloth: Cloth) -> Frame {
   })
 
   (left, right) = line.extent(feet)
-  Frame { ribs, left, right, rib_gap: min(right - left, line.width(cloth.rail)) / F64(last_rib) }
+  Frame {
+    left,
+    right,
+    rib_gap: min(right - left, line.width(cloth.rail)) / F64(last_rib),
+    depth: cloth.fibers.map(fiber => fiber.drop()).max() else panic("cloth has threads"),
+    longest_first: List.filled_by(ribs.size, rib => rib).sorted_by(rib => -ribs[rib].drop()),
+    ribs,
+  }
 }
 
 pub fn share_down(row: Int) -> F64 { F64(row) / F64(hem_row) }
@@ -38,4 +49,4 @@ pub fn Frame.resting_at(self, rib: Int, row: Int) -> Point {
   @ribs[rib].resting_at(share_down(row), spread_at(share_down(row)))
 }
 
-pub fn Frame.drop(self, rib: Int) -> F64 { max(@ribs[rib].foot.y - @ribs[rib].top.y, 1.0) }
+pub fn Frame.drop(self, rib: Int) -> F64 { @ribs[rib].drop() }

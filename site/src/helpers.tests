@@ -21,6 +21,10 @@ pub fn looping_hem(count: Int, swing: F64) -> List<Point> {
   })
 }
 
+// Strokes for the strongest of drafts.
+pub const leftward = [at(800.0, 400.0), at(50.0, 500.0)]
+pub const rightward = [at(200.0, 300.0), at(950.0, 550.0)]
+
 // Any point of the picture, for a test that scribbles.
 pub data Jot { x: u8, y: u8 }
 

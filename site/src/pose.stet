@@ -2,7 +2,7 @@
 import ./cloth { Cloth, spread_at }
 import ./frame { Frame, last_rib, share_down }
 import ./line
-import ./point { Point, mix }
+import ./point { Point }
 import ./sway { Sway }
 import ./weave { Strip, hem_row, last_thread }
 
@@ -13,17 +13,16 @@ pub type Pose { knots: List<Point> }
 pub fn Pose.new(cloth: Cloth, frame: Frame, sway: Sway) -> Pose {
   downs = List.filled_by(rows, row => share_down(row))
   spreads = downs.map(spread_at)
-  shifts = List.filled_by(last_rib + 1, rib => sway.shifts(frame, rib))
+  shifts = sway.shifts(frame)
   var knots = List<Point>()
   for fiber in cloth.fibers {
     (rib, across) = line.locate(fiber.along_rail * F64(last_rib), last_rib)
 
     // Threads differ in length. Going by height, and not by row, makes the layers of a fold bend
     // together, so that its edge stays on the thread where the hem turns.
-    stretch =
-      min((fiber.foot.y - fiber.top.y) / mix(frame.drop(rib), frame.drop(rib + 1), across), 1.5)
+    stretch = fiber.drop() / frame.depth
     for row in 0..rows {
-      (level, down) = line.locate(F64(row) * max(stretch, 0.0), hem_row)
+      (level, down) = line.locate(F64(row) * stretch, hem_row)
       upper = shifts[rib][level].toward(shifts[rib + 1][level], across)
       lower = shifts[rib][level + 1].toward(shifts[rib + 1][level + 1], across)
       knots.push(fiber.resting_at(downs[row], spreads[row]) + upper.toward(lower, down))

@@ -4,6 +4,7 @@
 // This only says where knots are. It knows nothing of stripes or layers, so it can't change them.
 import ./draft { Draft, gust }
 import ./frame { Frame, last_rib, share_down }
+import ./line
 import ./point { Point, at, ease, mix }
 import ./weave { hem_row }
 
@@ -17,6 +18,9 @@ const pull_across_threads = 45.0
 
 // Ribs may bunch up by this share of the gap between them, so one never passes another.
 const most_bunching = 0.6
+
+// A rib guides the threads beside it down to this many times its own length.
+const most_overhang = 1.5
 
 pub data Sway {
   // Both are to the right, and go rib by rib.
@@ -99,15 +103,54 @@ pub fn Sway.push(edit self, frame: Frame, point: Point, distance: F64) {
   }
 }
 
-// How far each knot of a rib has moved. Threads don't stretch, so cloth that swings also lifts.
-pub fn Sway.shifts(self, frame: Frame, rib: Int) -> List<Point> {
-  link = frame.drop(rib) / F64(hem_row)
-  var shifts: List<Point> = [at(0.0, 0.0)]
-  for row in 1..rows {
-    offset = @offsets[rib * rows + row]
-    slant = (offset - shifts[row - 1].x) / link
-    shifts.push(at(offset, shifts[row - 1].y - link * (1.0 - 1.0 / (1.0 + slant * slant).sqrt())))
+// How far each rib has moved, at even levels from the rail down to the frame's depth. Threads don't
+// stretch, so cloth that swings also lifts.
+pub fn Sway.shifts(self, frame: Frame) -> List<List<Point>> {
+  link = frame.depth / F64(hem_row)
+  var shifts = List.filled(last_rib + 1, List.filled(1, at(0.0, 0.0)))
+  for level in 1..rows {
+    for rib, offset in @offsets_at(frame, F64(level) * link) {
+      above = shifts[rib][level - 1]
+      slant = (offset - above.x) / link
+      shifts[rib].push(at(offset, above.y - link * (1.0 - 1.0 / (1.0 + slant * slant).sqrt())))
+    }
   }
 
   shifts
+}
+
+// Each rib's offset at some depth below the rail. A short rib has done all of its swinging where a
+// long one has only begun, which would twist the cloth between them. So the shorter gives way.
+fn Sway.offsets_at(self, frame: Frame, depth: F64) -> List<F64> {
+  leeway = most_bunching * frame.rib_gap
+  var offsets = List.filled(last_rib + 1, 0.0)
+  for placed, rib in frame.longest_first {
+    longer_ribs = frame.longest_first[..placed]
+    down = min(depth / frame.drop(rib), most_overhang)
+    var offset = @offset_at(rib, down)
+
+    // It strays from a longer neighbor by little more than it would if they were of one length.
+    for longer in longer_ribs {
+      if (rib - longer).abs() != 1 { continue }
+      spread = F64(rib - longer) * (@offset_at(rib, down) - @offset_at(longer, down))
+      slack = max(spread, 0.0) + leeway
+      offset = offset.clamp(offsets[longer] - slack, offsets[longer] + slack)
+    }
+
+    // And it passes no longer rib.
+    for longer in longer_ribs {
+      limit = offsets[longer] + F64(longer - rib) * leeway
+      offset = if longer < rib { max(offset, limit) } else { min(offset, limit) }
+    }
+
+    offsets[rib] = offset
+  }
+
+  offsets
+}
+
+// A rib's offset at some share of the way down it. Past its foot, it goes on as it was heading.
+fn Sway.offset_at(self, rib: Int, down: F64) -> F64 {
+  (row, rest) = line.locate(down * F64(hem_row), hem_row)
+  mix(@offsets[rib * rows + row], @offsets[rib * rows + row + 1], rest)
 }
