@@ -15,6 +15,13 @@ test "each loop is one fold" {
   expect Cloth(level_rail, looping_hem(count, 60.0)).fold_count() == count
 }
 
+test "a drawn hem that slips back by five pixels has no fold, and one of six has" {
+  // It slips back during a long climb, since smoothing would shrink a tight loop.
+  (slip, folds) = each((5.0, 0), (6.0, 1))
+  corners = [at(200.0, 650.0), at(500.0 + slip, 650.0), at(500.0, 450.0), at(800.0, 450.0)]
+  expect Cloth(level_rail, line.respaced(corners, 400)).fold_count() == folds
+}
+
 test "a pleat turns where the hem does, and closes up at the rail" {
   cloth = Cloth(level_rail, pleated_hem)
   tucked = cloth.runs[1].strip

@@ -16,14 +16,15 @@ fn gain(progress: [i32], from: Thread, to: Thread, is_doubled_back: Bool) -> Int
   if is_doubled_back { -forward } else { forward }
 }
 
-// Whether the hem never goes the wrong way by more than a wobble, from `first` up to `last`.
+// Whether the hem never goes the wrong way by more than 5 pixels, from `first` up to `last`. The
+// claims give that number themselves, so that they'd notice a change to `wobble`.
 spec fn keeps_its_way(progress: [i32], first: Int, last: Int, is_doubled_back: Bool) -> Bool {
   every later in first..=last {
     every earlier in first..=later {
       if is_doubled_back {
-        progress[later] <= progress[earlier] + wobble
+        progress[later] <= progress[earlier] + 50
       } else {
-        progress[later] >= progress[earlier] - wobble
+        progress[later] >= progress[earlier] - 50
       }
     }
   }
@@ -49,11 +50,24 @@ pub spec fn covers_the_cloth(runs: [Run]) -> Bool {
   }
 }
 
-// Whether a run hides no loop, and really does go back if it says so.
+// How far a run has come by some thread, in its own direction.
+spec fn headway(progress: [i32], run: Run, thread: Int) -> Int {
+  forward = progress[thread] - progress[run.strip.first]
+  if run.is_doubled_back { -forward } else { forward }
+}
+
+// Whether a run hides no loop, is no mere wobble, and turns just where the hem does.
 spec fn is_true_to(progress: [i32], run: Run) -> Bool {
   Strip { first, last } = run.strip
+  begins_at_a_turn = run.is_doubled_back or first > 0
+  ends_at_a_turn = last < last_thread
   keeps_its_way(progress, first, last, run.is_doubled_back)
     and (not run.is_doubled_back or progress[last] < progress[first])
+    and (not begins_at_a_turn or any thread in first..=last { headway(progress, run, thread) > 50 })
+    and every thread in first..=last {
+      (not begins_at_a_turn or headway(progress, run, thread) >= 0)
+        and (not ends_at_a_turn or headway(progress, run, thread) <= headway(progress, run, last))
+    }
 }
 
 // `progress` says how far along its way the hem has come at each thread.
@@ -70,7 +84,10 @@ pub fn find_runs(progress: [i32]) -> List<Run> {
     invariant every run in runs { is_true_to(progress, run) }
     invariant keeps_its_way(progress, first, thread - 1, is_doubled_back)
     invariant every seen in first..thread { gain(progress, seen, farthest, is_doubled_back) >= 0 }
-    invariant if is_doubled_back { progress[farthest] < progress[first] - wobble }
+    invariant if is_doubled_back or first > 0 {
+      gain(progress, first, farthest, is_doubled_back) > wobble
+        and every seen in first..thread { gain(progress, first, seen, is_doubled_back) >= 0 }
+    }
 
     gained = gain(progress, farthest, thread, is_doubled_back)
     if gained > 0 {

@@ -27,6 +27,11 @@ test "a slip of five pixels is a wobble, and one of six is a fold" {
   expect read(zigzag([300, 306])).size == 3
 }
 
+test "a wobble on the way back doesn't make two folds of one" {
+  expect read(zigzag([300, 340, 345, 400]))
+    == [(0, 300, false), (300, 400, true), (400, 720, false)]
+}
+
 test "a hem can begin and end in the middle of a loop" {
   expect read(zigzag([0, 30, 700])) == [(0, 30, true), (30, 700, false), (700, 720, true)]
 }
