@@ -5,7 +5,7 @@
 // runs up one thread as the edge of a fold.
 import ./line
 import ./point { Point, at, mix }
-import ./runs { Run, covers_the_cloth, find_runs }
+import ./runs { Run, covers_the_cloth, find_runs, reach }
 import ./weave { Thread, last_thread }
 
 // A hem's waves are seen almost edge on, so they hold this much more cloth than they seem to.
@@ -32,7 +32,7 @@ pub type Cloth {
   pub readonly fibers: List<Fiber>,
   pub readonly runs: List<Run>,
 }
-  claim covers_the_cloth(@runs)
+  claim reach(@runs, last_thread) and covers_the_cloth(@runs)
 
 // Either line may have been drawn in either direction.
 pub fn Cloth.new(drawn_rail: [Point], drawn_hem: [Point]) -> Cloth {

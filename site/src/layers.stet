@@ -50,5 +50,7 @@ pub fn parts_on(layer: Strip, stripes: [Strip]) -> List<Strip> {
       == (layer.covers(thread) and stripes.any(stripe => stripe.covers(thread)))
   }
 
+  claim result.size == stripes.count(stripe => stripe.meets(layer))
+
   stripes.filter_map(stripe => stripe.overlap(layer))
 }

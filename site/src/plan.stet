@@ -3,7 +3,7 @@
 import ./layers { Side, back_to_front, parts_on }
 import ./runs { Run, covers_the_cloth }
 import ./stripes { StripeCount, stripes }
-import ./weave { Strip, Thread }
+import ./weave { Strip, Thread, last_thread }
 
 pub data Layer {
   // Its place along the hem. Layers n and n + 1 meet at turn n.
@@ -27,9 +27,30 @@ pub fn plan(runs: [Run], fronts: [Side], stripe_count: StripeCount) -> List<Laye
       == any layer in result { is_striped(layer.stripes, thread) }
   }
 
+  // A layer has just the stripes that lie on it, and has each in one piece.
+  claim every layer in result {
+    every thread: Thread {
+      is_striped(layer.stripes, thread)
+        == (layer.strip.covers(thread) and is_striped(stripes(stripe_count), thread))
+    }
+  }
+
+  claim every layer in result {
+    layer.stripes.size == stripes(stripe_count).count(stripe => stripe.meets(layer.strip))
+  }
+
   // Each run is painted once, and whole.
   claim is_permutation(result.map(layer => layer.number), range_list(0, runs.size))
   claim every layer in result { layer.strip == runs[layer.number].strip }
+
+  // So no sliver of the cloth is left out, and none is painted at two depths.
+  claim every thread in 0..last_thread {
+    any layer in result { layer.strip.covers(thread) }
+  }
+
+  claim every j, later in result {
+    every earlier in result[..j] { not earlier.strip.meets(later.strip) }
+  }
 
   // At every turn, the side that was picked as the front is painted over the other.
   claim every i, earlier in result {
@@ -39,8 +60,22 @@ pub fn plan(runs: [Run], fronts: [Side], stripe_count: StripeCount) -> List<Laye
   }
 
   all_stripes = stripes(stripe_count)
-  back_to_front(fronts).map(number => {
+  layers = back_to_front(fronts).map(number => {
     strip = runs[number].strip
     Layer { number, strip, stripes: parts_on(strip, all_stripes) }
   })
+
+  // A stripe's sliver is on some layer, and that layer has it.
+  prove every thread in 0..last_thread {
+    any layer in layers { layer.strip.covers(thread) }
+  }
+
+  prove every layer in layers {
+    every thread: Thread {
+      is_striped(layer.stripes, thread)
+        == (layer.strip.covers(thread) and is_striped(all_stripes, thread))
+    }
+  }
+
+  layers
 }

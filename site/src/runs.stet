@@ -32,7 +32,7 @@ spec fn keeps_its_way(progress: [i32], first: Int, last: Int, is_doubled_back: B
 
 // Whether the runs lie side by side, from the cloth's edge to this thread, and go back and forth
 // by turns.
-spec fn reach(runs: [Run], thread: Int) -> Bool {
+pub spec fn reach(runs: [Run], thread: Int) -> Bool {
   if runs.is_empty() { return thread == 0 }
 
   runs[0].strip.first == 0
@@ -43,9 +43,15 @@ spec fn reach(runs: [Run], thread: Int) -> Bool {
     }
 }
 
-// Whether every sliver of the cloth is in some run.
+spec fn are_in_order(runs: [Run]) -> Bool {
+  every later in 0..runs.size {
+    every earlier in 0..later { runs[earlier].strip.last <= runs[later].strip.first }
+  }
+}
+
+// Whether every sliver of the cloth is in just one run.
 pub spec fn covers_the_cloth(runs: [Run]) -> Bool {
-  every thread in 0..last_thread {
+  are_in_order(runs) and every thread in 0..last_thread {
     any run in runs { run.strip.covers(thread) }
   }
 }
@@ -80,6 +86,7 @@ pub fn find_runs(progress: [i32]) -> List<Run> {
   var first: Thread = 0, farthest: Thread = 0
   for thread in 1..=last_thread {
     invariant first <= farthest < thread and reach(runs, first)
+    invariant are_in_order(runs) and every run in runs { run.strip.last <= first }
     invariant if runs.last() is some(run) { run.is_doubled_back != is_doubled_back }
     invariant every run in runs { is_true_to(progress, run) }
     invariant keeps_its_way(progress, first, thread - 1, is_doubled_back)

@@ -19,6 +19,8 @@ pub const whole_cloth = Strip { first: 0, last: last_thread }
 // Whether the strip has the sliver of cloth between this thread and the next.
 pub fn Strip.covers(self, thread: Int) -> Bool { @first <= thread < @last }
 
+pub spec fn Strip.meets(self, other: Strip) -> Bool { @first < other.last and other.first < @last }
+
 // The cloth that's in both strips, if there's any.
 pub fn Strip.overlap(self, other: Strip) -> Strip? {
   claim every thread: Thread {
