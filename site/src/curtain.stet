@@ -8,7 +8,7 @@ import ./line
 import ./point { Point }
 import ./pose { Pose }
 import ./sketch { Sketch }
-import ./strokes { points_of }
+import ./strokes { Stroke, points_of }
 import ./sway { Sway }
 
 pub data Curtain { drapery: Drapery, frame: Frame, draft: Draft? }
@@ -16,6 +16,14 @@ pub data Curtain { drapery: Drapery, frame: Frame, draft: Draft? }
 // It's none until there are both a rail and a hem. While a hem is still being drawn, its cloth
 // takes only as much of the rail as it has reached, as if it were being pulled across.
 pub fn hang(sketch: Sketch, is_hem_finished: Bool = true) -> Curtain? {
+  claim (result is none) == (sketch.rail is none or sketch.hem is none)
+  claim if result is some(curtain) {
+    curtain.drapery.drape.has_fronts_for(sketch.viewpoint, sketch.turned)
+      and curtain.drapery.drape.stripe_count == sketch.stripe_count
+      and curtain.drapery.pattern == sketch.pattern
+      and curtain.drapery.palette == sketch.palette
+  }
+
   rail = points_of(try sketch.rail)
   hem = points_of(try sketch.hem)
   cloth = Cloth(if is_hem_finished { rail } else { rail_reached(rail, hem) }, hem)
@@ -23,6 +31,15 @@ pub fn hang(sketch: Sketch, is_hem_finished: Bool = true) -> Curtain? {
   draft = sketch.draft.map(stroke => Draft(points_of(stroke), frame))
   drape = Drape(cloth, sketch.viewpoint, sketch.turned, sketch.stripe_count)
   Curtain { drapery: Drapery(drape, sketch.pattern, sketch.palette, sketch.light), frame, draft }
+}
+
+// So no draft can change the folds, their fronts or the stripes.
+pub proof fn drapery_ignores_the_draft(sketch: Sketch, draft: Stroke?, is_hem_finished: Bool) {
+  claim if hang(sketch, is_hem_finished: is_hem_finished) returns some(before) {
+    if hang(Sketch { ..sketch, draft }, is_hem_finished: is_hem_finished) returns some(after) {
+      identical(before.drapery, after.drapery)
+    }
+  }
 }
 
 fn rail_reached(drawn_rail: [Point], hem: [Point]) -> List<Point> {

@@ -21,13 +21,27 @@ pub type Drape {
   claim @fronts.size == @cloth.runs.size - 1
     and @layers == plan(@cloth.runs, @fronts, @stripe_count)
 
-// The folds in `turned` have their layers the other way round. Folds are numbered from 0.
+// Whether each turn has its natural front, except at both ends of the folds in `turned`. A fold is
+// a run that doubles back, and they're numbered along the hem from 0.
+pub spec fn Drape.has_fronts_for(self, viewpoint: Viewpoint, turned: [Int]) -> Bool {
+  every turn, front in @fronts {
+    runs = @cloth.runs
+    folded = if runs[turn].is_doubled_back { turn } else { turn + 1 }
+    is_turned = turned.has(runs[..folded].count(run => run.is_doubled_back))
+    runs[folded].is_doubled_back and (front != natural_front(@cloth, turn, viewpoint)) == is_turned
+  }
+}
+
+// The folds in `turned` have their layers the other way round.
 pub fn Drape.new(
   take cloth: Cloth,
   viewpoint: Viewpoint,
   turned: [Int],
   stripe_count: StripeCount,
 ) -> Drape {
+  claim result.has_fronts_for(viewpoint, turned)
+  claim identical(result.cloth, old cloth) and result.stripe_count == stripe_count
+
   fronts = List.filled_by(cloth.runs.size - 1, turn => {
     front = natural_front(cloth, turn, viewpoint)
     if turned.has(fold_at(cloth, turn)) { front.opposite() } else { front }

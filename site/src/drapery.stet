@@ -13,8 +13,8 @@ import ./shapes { Shape, fill }
 // A drape with its print and its light worked out, ready to be drawn in any pose.
 pub type Drapery {
   pub readonly drape: Drape,
-  pattern: Pattern,
-  palette: Palette,
+  pub readonly pattern: Pattern,
+  pub readonly palette: Palette,
   light: LightAngle,
   shades: List<F64>,
   // The dots or the bands on each layer, from back to front.

@@ -40,6 +40,10 @@ pub Sketch is Json
 
 // The sketch with one of its lines drawn again. It fails with a Refusal if the line won't do.
 pub fn Sketch.redrawn(self, part: Part, spots: [Spot]) -> Sketch {
+  // A draft changes nothing else. A new rail or hem has new folds, so none of them is turned.
+  claim if succeeds and part == :draft { result == Sketch { ..self, draft: result.draft } }
+  claim if succeeds and part != :draft { result.turned.is_empty() }
+
   match part {
     :rail => {
       rail = wide_stroke(spots) else fail Refusal.short_rail
@@ -66,6 +70,12 @@ pub fn Sketch.redrawn(self, part: Part, spots: [Spot]) -> Sketch {
 }
 
 pub fn Sketch.with_fold_turned(self, fold: Int) -> Sketch {
+  claim every other: Int {
+    (result.turned.has(other) != @turned.has(other)) == (other == fold)
+  }
+
+  claim result == Sketch { ..self, turned: result.turned }
+
   others = @turned.filter(other => other != fold)
   Sketch { ..self, turned: if @turned.has(fold) { others } else { others + [fold] } }
 }
