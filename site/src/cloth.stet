@@ -32,6 +32,7 @@ pub type Cloth {
   pub readonly fibers: List<Fiber>,
   pub readonly runs: List<Run>,
 }
+  claim @fibers.size == last_thread + 1
   claim reach(@runs, last_thread) and covers_the_cloth(@runs)
 
 // Either line may have been drawn in either direction.

@@ -4,6 +4,7 @@ import ./fabric { Palette, Pattern }
 import ./inking
 import ./lighting { LightAngle }
 import ./motifs { Repeat }
+import ./patches { Patch, filled, patches_in }
 import ./plan { Layer }
 import ./point { Point }
 import ./pose { Pose }
@@ -22,6 +23,7 @@ pub type Drapery {
   // The creased threads of each layer, in the same order.
   creases: List<List<Int>>,
 }
+  claim @motifs.size == @drape.layers.size
 
 pub fn Drapery.new(
   take drape: Drape,
@@ -42,20 +44,62 @@ pub fn Drapery.new(
   Drapery { drape, pattern, palette, light, shades, motifs, creases }
 }
 
+// What a layer has to show: its whole ground, with nothing showing through, and then its print.
+spec fn Drapery.patches_of(self, i: Int, pose: Pose) -> [Patch] {
+  layer = @drape.layers.get(i) else return []
+  filled([pose.outline(layer.strip)], @palette.ground, 1.0)
+    + @printed_patches(layer, @motifs[i], pose)
+}
+
+spec fn Drapery.printed_patches(self, layer: Layer, motifs: [List<Point>], pose: Pose) -> [Patch] {
+  stripes = layer.stripes.map(stripe => pose.outline(stripe))
+  marks = motifs.map(motif => motif.map(spot => pose.place(spot)))
+  match @pattern {
+    :stripes => filled(stripes, @palette.print, 1.0)
+    :dots => filled(marks, @palette.print, 1.0)
+    :checks => filled(stripes, @palette.print, 0.6) + filled(marks, @palette.print, 0.6)
+  }
+}
+
+// Whether the shapes paint each layer of the plan, in its order, and add only washes and ink.
+pub spec fn Drapery.is_shown_by(self, shapes: [Shape], pose: Pose) -> Bool {
+  identical(
+    patches_in(shapes),
+    range_list(0, @drape.layers.size).flat_map(i => @patches_of(i, pose)),
+  )
+}
+
 pub fn Drapery.draw(self, pose: Pose) -> List<Shape> {
+  claim @is_shown_by(result, pose)
+
   var drawn = List<Shape>()
-  for i, layer in @drape.layers {
-    run = @drape.cloth.runs[layer.number]
-    drawn.append(shading.cast_shadow(run, @light, @palette.shade, pose))
-    drawn.push(fill(pose.outline(layer.strip), @palette.ground))
-    drawn.append(@print(layer, @motifs[i], pose))
-    drawn.append(shading.light_and_shade(layer.strip, @shades, @palette.shade, pose))
-    drawn.append(inking.lines_of(@drape, layer, pose))
-    for thread in @creases[i] { drawn.push(inking.crease(thread, pose)) }
+  for i in 0..@drape.layers.size {
+    invariant identical(patches_in(drawn), range_list(0, i).flat_map(n => @patches_of(n, pose)))
+
+    drawn.append(@draw_layer(i, pose))
   }
 
+  proof patches.empty_shapes_add_no_patch(drawn)
   drawn.retain(shape => not shape.paths.is_empty())
   drawn
+}
+
+fn Drapery.draw_layer(self, i: Int, pose: Pose) -> List<Shape> {
+  claim identical(patches_in(result), @patches_of(i, pose))
+
+  layer = @drape.layers[i]
+  shadows = shading.cast_shadow(@drape.cloth.runs[layer.number], @light, @palette.shade, pose)
+  fabric = [fill(pose.outline(layer.strip), @palette.ground)] + @print(layer, @motifs[i], pose)
+  finish = shading.light_and_shade(layer.strip, @shades, @palette.shade, pose)
+    + inking.lines_of(@drape, layer, pose)
+    + @creases[i].map(thread => inking.crease(thread, pose))
+
+  proof patches.washes_and_ink_add_no_patch(shadows)
+  proof patches.washes_and_ink_add_no_patch(finish)
+  proof patches.patches_add_up(shadows, fabric)
+  proof patches.patches_add_up(shadows + fabric, finish)
+  prove identical(patches_in(fabric), @patches_of(i, pose))
+  shadows + fabric + finish
 }
 
 pub fn Drapery.shadow_on_wall(self, pose: Pose) -> List<Shape> {
@@ -63,6 +107,8 @@ pub fn Drapery.shadow_on_wall(self, pose: Pose) -> List<Shape> {
 }
 
 fn Drapery.print(self, layer: Layer, motifs: [List<Point>], pose: Pose) -> List<Shape> {
+  claim identical(patches_in(result), @printed_patches(layer, motifs, pose))
+
   color = @palette.print
   stripes = Shape { paths: layer.stripes.map(stripe => pose.outline(stripe)), color }
   marks = Shape { paths: motifs.map(motif => motif.map(spot => pose.place(spot))), color }

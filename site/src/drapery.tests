@@ -154,6 +154,19 @@ test "each layer's dots are painted with that layer" {
   }
 }
 
+test "checks have all of the stripes, and the bands go over them" {
+  curtain = hang(level_rail, pleated_hem, rightward, :below, 12)
+  pose = poses(curtain, 1)[0]
+  striped = curtain.drapery.draw(pose).filter(shape => shape.color == red)
+  checked = Drapery(curtain.drapery.drape, :checks, :tomato, -35)
+    .draw(pose)
+    .filter(shape => shape.color == red)
+  expect striped.size == 3 and checked.size == 6
+  for i, shape in striped {
+    expect checked[2 * i].paths == shape.paths and checked[2 * i + 1].paths.size >= 4
+  }
+}
+
 test "the inside of a pleat gets more washes of shade than the cloth beside it" {
   curtain = hang(level_rail, pleated_hem, rightward, :below, 8)
   shapes = curtain.drapery.draw(curtain.pose(Sway {}))

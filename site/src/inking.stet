@@ -1,6 +1,7 @@
 // The ink lines round each layer of the cloth, and the creases in it.
 import ./drape { Drape }
 import ./lighting { bands_in }
+import ./patches { is_wash_or_ink }
 import ./plan { Layer }
 import ./point { mix }
 import ./pose { Pose }
@@ -11,6 +12,8 @@ const line_width = 2.4
 
 // A turn is inked with the layer that's in front there, so that layer doesn't paint over the line.
 pub fn lines_of(drape: Drape, layer: Layer, pose: Pose) -> List<Shape> {
+  claim every shape in result { is_wash_or_ink(shape) }
+
   var lines: List<Shape> = [
     stroke(pose.row(0, layer.strip), ink, line_width * 0.7),
     stroke(pose.row(hem_row, layer.strip), ink, line_width),
@@ -39,6 +42,8 @@ pub fn creases_in(layer: Strip, hollows: [F64]) -> List<Int> {
 
 // A crease is a flick of the brush down from the rail. They come in a few lengths, as a hand's do.
 pub fn crease(thread: Int, pose: Pose) -> Shape {
+  claim is_wash_or_ink(result)
+
   path = pose.thread(thread)[..hem_row * (5 + thread % 4) / 10]
   fill(brush_stroke(path, down => line_width * 0.8 * (1.0 - down * down)), ink)
 }

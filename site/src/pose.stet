@@ -9,13 +9,16 @@ import ./weave { Strip, hem_row, last_thread }
 const rows = hem_row + 1
 
 pub type Pose { knots: List<Point> }
+  claim @knots.size == (last_thread + 1) * rows
 
 pub fn Pose.new(cloth: Cloth, frame: Frame, sway: Sway) -> Pose {
   downs = List.filled_by(rows, row => share_down(row))
   spreads = downs.map(spread_at)
   shifts = sway.shifts(frame)
   var knots = List<Point>()
-  for fiber in cloth.fibers {
+  for thread, fiber in cloth.fibers {
+    invariant knots.size == thread * rows
+
     (rib, across) = line.locate(fiber.along_rail * F64(last_rib), last_rib)
 
     // Threads differ in length. Going by height, and not by row, makes the layers of a fold bend
@@ -44,6 +47,10 @@ pub fn Pose.place(self, spot: Point) -> Point {
 }
 
 pub fn Pose.outline(self, strip: Strip) -> List<Point> {
+  claim never panics
+  claim result.size == strip.outline().size
+  claim every i, knot in strip.outline() { identical(result[i], @knot(knot.thread, knot.row)) }
+
   strip.outline().map(knot => @knot(knot.thread, knot.row))
 }
 

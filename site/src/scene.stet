@@ -18,6 +18,10 @@ import ./wind
 const paper = "#fbf5e6"
 
 pub fn picture(sketch: Sketch, hung: Curtain?, sway: Sway) -> Picture {
+  claim if sketch.rail is not none and hung is some(curtain) {
+    curtain.drapery.is_shown_by(result.cloth, curtain.pose(sway))
+  }
+
   sheet = box(at(0.0, 0.0), at(picture_width, picture_height))
   var picture = Picture { backdrop: [fill(sheet, paper)] }
   rail = sketch.rail else return picture

@@ -1,6 +1,7 @@
 // Draws light and shade. Both are built up from thin washes, each inside the last, as in
 // watercolor. Unlike strips laid side by side, those leave no seams.
 import ./lighting { LightAngle, bands_in }
+import ./patches { is_wash_or_ink }
 import ./point { Point, at, mix }
 import ./pose { Pose }
 import ./runs { Run }
@@ -12,6 +13,8 @@ const highlight_washes = 4
 const shadow_washes = 6
 
 pub fn light_and_shade(layer: Strip, shades: [F64], color: Str, pose: Pose) -> List<Shape> {
+  claim every shape in result { is_wash_or_ink(shape) }
+
   var washes = List<Shape>()
   for n in 0..shade_washes {
     level = (F64(n) + 0.5) / F64(shade_washes)
@@ -30,6 +33,8 @@ pub fn light_and_shade(layer: Strip, shades: [F64], color: Str, pose: Pose) -> L
 
 // The shadow that a layer throws on the cloth behind it.
 pub fn cast_shadow(run: Run, light: LightAngle, color: Str, pose: Pose) -> List<Shape> {
+  claim every shape in result { is_wash_or_ink(shape) }
+
   List.filled_by(shadow_washes, n => {
     share = F64(n + 1) / F64(shadow_washes)
     shift = at(-0.42 * F64(light), 24.0) * share
