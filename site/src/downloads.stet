@@ -27,9 +27,7 @@ action save_png(picture: Picture, name: Text) {
 
 fn save_svg() {
   curtain = studio.curtain else return
-  pose = curtain.pose(motion.sway)
-  outlines = curtain.cloth().runs.map(run => pose.outline(run.strip))
-  text = svg.document(curtain.drapery.draw(pose), outlines)
+  text = svg.of_cloth(curtain.drapery, curtain.pose(motion.sway))
   Files.download(File([text], "cloth.svg", type: "image/svg+xml"))
 }
 

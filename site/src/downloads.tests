@@ -1,7 +1,33 @@
-import test_tabs { becomes_true, wait }
-import ./gestures { open_page, open_with_hem, straight_hem }
+import test_tabs { BrowserTab, TestColor, becomes_true, wait }
+import ./gestures {
+  colors_at, draw, is_paper, is_red, one_pleat, open_page, open_with_hem, straight_hem,
+}
+import ./saved_png { colors_in }
 
 with test_tabs
+
+const leftward = [(700, 500), (400, 500), (100, 500)]
+
+fn download(tab: BrowserTab, button: Str) -> List<u8> {
+  earlier = tab.downloads().size
+  tab.click(button)
+  expect becomes_true(10s, () => tab.downloads().size > earlier)
+  tab.downloads()[earlier].body
+}
+
+// A saved picture has more pixels than the page, so it samples the shading a little differently.
+fn is_alike(a: TestColor, b: TestColor) -> Bool {
+  [a.r - b.r, a.g - b.g, a.b - b.b, a.a - b.a].all(difference => difference.abs() <= 12)
+}
+
+// The layers of `one_pleat` in an SVG, from back to front. They're numbered along the hem, which is
+// the order in which they begin on the rail.
+fn layers_in_svg(tab: BrowserTab) -> List<Int> {
+  lines = download(tab, "Cloth as SVG").utf8_lossy().lines()
+  grounds = lines.filter(line => line.contains("#fff6e3"))
+  starts = grounds.filter_map(line => line.cut('M').1?.cut(',').0.to_float())
+  starts.map(start => starts.count(other => other < start))
+}
 
 test "the picture and the cloth download as large PNGs" {
   set_time_limit(2m)
@@ -47,4 +73,50 @@ test "the SVG catches the cloth in its pose" {
   outlines = tab.downloads()[0].text().lines()[1]
   xs = outlines.split(' ').list().filter_map(pair => pair.cut(',').0.to_float())
   expect (xs.max() else 0.0).is_near(725.0, 30.0)
+}
+
+test "the SVG has its layers from back to front, and a turned fold stays so in a draft" {
+  set_time_limit(2m)
+  tab = open_with_hem(one_pleat)
+  expect layers_in_svg(tab) == [0, 1, 2]
+  tab.click("Folds")
+  tab.click("Turn fold 1")
+  expect layers_in_svg(tab) == [2, 1, 0]
+  tab.click("Draft")
+  draw(tab, leftward)
+  wait(1s)
+  expect tab.is_enabled("Still the air") and layers_in_svg(tab) == [2, 1, 0]
+  tab.click("From above")
+  expect layers_in_svg(tab) == [0, 1, 2]
+}
+
+test "the cloth's PNG has the cloth that's on the page, in its pose, and nothing else" {
+  set_time_limit(2m)
+  tab = open_with_hem(one_pleat)
+  tab.click("Pause")
+  tab.type("Repeats", "4")
+  draw(tab, leftward)
+  wait(200ms)
+
+  // The gust has carried the cloth's left side out past where it was drawn.
+  on_cloth = [(190, 520), (200, 350), (300, 300), (400, 300), (600, 300), (700, 300), (780, 200)]
+  off_cloth = [(900, 300), (500, 700), (500, 88), (130, 680)]
+  saved = colors_in(download(tab, "Cloth as PNG"), on_cloth[..] + off_cloth)
+  shown = colors_at(tab, on_cloth)
+  expect shown.any(is_red) and not shown.all(is_red)
+  for i, color in shown { expect is_alike(saved[i], color) }
+  expect saved[on_cloth.size..].all(color => color.a == 0)
+}
+
+test "the whole picture's PNG has all that's on the page" {
+  set_time_limit(2m)
+  tab = open_page()
+  tab.click("Pause")
+  tab.type("Repeats", "4")
+  wait(200ms)
+
+  // These are the wall, the tub, the rod, the bather's shin and the cloth.
+  spots = [(30, 330), (500, 735), (80, 62), (722, 655), (160, 200), (330, 200)]
+  saved = colors_in(download(tab, "Whole picture"), spots)
+  for i, color in colors_at(tab, spots) { expect is_alike(saved[i], color) }
 }

@@ -14,6 +14,17 @@ pub fn paint(canvas: HTMLCanvasElement, picture: Picture, width: Int) {
   pen.clear_rect(0, 0, picture_width, picture_height)
   pen.line_cap = :round
   pen.line_join = :round
+  paint_parts(pen, picture)
+}
+
+fn paint_parts(pen: CanvasRenderingContext2D, picture: Picture) {
+  // All of the cloth's shapes are painted, in their order, and none is slipped behind another.
+  claim paint_shape.calls.size >= picture.cloth.size
+  claim before paint_shape(_, shape, blend) {
+    if picture.cloth.get(paint_shape.calls.size) is some(next) {
+      identical(shape, next) and (next.is_only_on_cloth or blend == :source_over)
+    }
+  }
 
   // The cloth goes on while the canvas is clear, so that its shadows can be kept to where there's
   // paint already. The backdrop is slipped in behind it afterward.

@@ -1,11 +1,20 @@
 // Writes the cloth as an SVG file, with nothing behind it, for an artist to place in their own
 // work.
 import markup
+import ./drapery { Drapery }
 import ./point { Point }
+import ./pose { Pose }
 import ./shapes { Shape, picture_height, picture_width }
 
+pub fn of_cloth(drapery: Drapery, pose: Pose) -> Text {
+  claim document.calls.size == 1
+  claim before document(shapes, _) { drapery.is_shown_by(shapes, pose) }
+
+  document(drapery.draw(pose), drapery.drape.layers.map(layer => pose.outline(layer.strip)))
+}
+
 // `outlines` has each layer's, and together they keep the shadows on the cloth.
-pub fn document(shapes: [Shape], outlines: [List<Point>]) -> Text {
+fn document(shapes: [Shape], outlines: [List<Point>]) -> Text {
   clips = outlines.map(outline => clip(outline))
   elements = shapes.map(shape => element(shape))
   file: Html = """
