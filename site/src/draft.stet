@@ -44,9 +44,12 @@ pub fn Draft.gap(self, frame: Frame) -> F64 {
   if @heading > 0.0 { @leg - frame.right } else { frame.left - @leg }
 }
 
-// How far a full gust moves one knot of the frame to the right. It's never away from the leg, or
-// past it.
+// How far a full gust moves one knot of the frame to the right.
 pub fn Draft.pull(self, frame: Frame, rib: Int, row: Int) -> F64 {
+  // It's never away from the leg, or past it.
+  claim if result > 0.0 { result <= @leg - frame.resting_at(rib, row).x }
+  claim if result < 0.0 { result >= @leg - frame.resting_at(rib, row).x }
+
   knot = frame.resting_at(rib, row)
   to_leg = @leg - knot.x
   reach = min(@reach, 0.55 * frame.drop(rib))

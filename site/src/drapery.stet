@@ -3,7 +3,7 @@ import ./drape { Drape }
 import ./fabric { Palette, Pattern }
 import ./inking
 import ./lighting { LightAngle }
-import ./motifs { Repeat }
+import ./motifs { Repeat, stay_on }
 import ./patches { Patch, filled, patches_in }
 import ./plan { Layer }
 import ./point { Point }
@@ -24,6 +24,8 @@ pub type Drapery {
   creases: List<List<Int>>,
 }
   claim @motifs.size == @drape.layers.size
+  // So no dot or band is painted at another layer's depth.
+  claim every i, layer in @drape.layers { stay_on(@motifs[i], layer.strip) }
 
 pub fn Drapery.new(
   take drape: Drape,

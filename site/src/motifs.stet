@@ -29,9 +29,22 @@ pub fn Repeat.new(cloth: Cloth, count: StripeCount) -> Repeat {
   Repeat { count, size: max(width / F64(count), smallest_repeat), drops }
 }
 
+// Whether no corner of any mark is beyond a layer's sides.
+pub spec fn stay_on(marks: [List<Point>], layer: Strip) -> Bool {
+  every mark in marks {
+    every spot in mark { not is_beyond(spot, layer) }
+  }
+}
+
+spec fn is_beyond(spot: Point, layer: Strip) -> Bool {
+  spot.x < F64(layer.first) or spot.x > F64(layer.last)
+}
+
 // Turns a thread and a distance from the rail into a spot on a layer. What's beyond the layer is
 // flattened against its edge, which cuts a dot in two where it goes round a turn.
 fn Repeat.spot_on(self, layer: Strip, thread: F64, depth: F64) -> Point {
+  claim not is_beyond(result, layer)
+
   x = thread.clamp(F64(layer.first), F64(layer.last))
   drop = @drops[x.round().to_int_clamped(0, last_thread)]
   at(x, (depth / max(drop, 1.0)).clamp(0.0, 1.0) * F64(hem_row))
@@ -46,6 +59,8 @@ fn Repeat.depths(self, layer: Strip, start: F64, gap: F64) -> List<F64> {
 
 // There's a column of dots wherever there would be a stripe.
 pub fn Repeat.dots_on(self, layer: Strip) -> List<List<Point>> {
+  claim stay_on(result, layer)
+
   radius = 0.3 * F64(last_thread) / F64(@count)
   var dots = List<List<Point>>()
   for column, stripe in stripes(@count) {
@@ -63,6 +78,8 @@ pub fn Repeat.dots_on(self, layer: Strip) -> List<List<Point>> {
 
 // The bands that cross the stripes to make checks.
 pub fn Repeat.bands_on(self, layer: Strip) -> List<List<Point>> {
+  claim stay_on(result, layer)
+
   @depths(layer, @size / 4.0, @size).map(depth => {
     @across(layer, depth) + @across(layer, depth + @size / 2.0).reversed()
   })
