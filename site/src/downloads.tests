@@ -86,6 +86,8 @@ test "the SVG has its layers from back to front, and a turned fold stays so in a
   draw(tab, leftward)
   wait(1s)
   expect tab.is_enabled("Still the air") and layers_in_svg(tab) == [2, 1, 0]
+  tab.click("Still the air")
+  expect layers_in_svg(tab) == [2, 1, 0]
   tab.click("From above")
   expect layers_in_svg(tab) == [0, 1, 2]
 }

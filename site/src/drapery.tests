@@ -4,13 +4,15 @@ import ./curtain { Curtain }
 import ./draft { Draft }
 import ./drape { Viewpoint }
 import ./frame { Frame }
-import ./helpers { Jot, leftward, level_rail, looping_hem, pleated_hem, rightward, scribble }
+import ./helpers {
+  Jot, leftward, level_hem, level_rail, looping_hem, pleated_hem, rightward, scribble,
+}
 import ./line
 import ./point { at }
 import ./shapes { ink }
 import ./stripes { StripeCount, stripes }
 import ./sway { Sway }
-import ./weave { hem_row }
+import ./weave { Strip, hem_row }
 
 const red = Palette.tomato.print
 const cream = Palette.tomato.ground
@@ -133,13 +135,15 @@ test "whatever is drawn, all the stripes are painted, each hooked to the rail" (
 }
 
 test "a fold's edge is inked all the way up, over the layer in front" {
-  curtain = hang(level_rail, pleated_hem, rightward, :below, 8)
+  viewpoint = each(Viewpoint.all)
+  curtain = hang(level_rail, pleated_hem, rightward, viewpoint, 8)
   pose = poses(curtain, 2)[1]
   fills = curtain.drapery.draw(pose).filter(shape => shape.brush == :fill)
-  runs = curtain.cloth().runs
+  Strip { first, last } = curtain.cloth().runs[1].strip
+  (in_view, hidden) = if viewpoint == :below { (last, first) } else { (first, last) }
   for row in 2..=16 {
-    expect seen_at(fills, [red, cream, ink], pose.knot(runs[1].strip.last, row))?.color == ink
-    expect seen_at(fills, [red, cream, ink], pose.knot(runs[1].strip.first, row))?.color != ink
+    expect seen_at(fills, [red, cream, ink], pose.knot(in_view, row))?.color == ink
+    expect seen_at(fills, [red, cream, ink], pose.knot(hidden, row))?.color != ink
   }
 }
 
@@ -152,6 +156,20 @@ test "each layer's dots are painted with that layer" {
     (left, right) = line.extent(shapes[i - 1].paths[0])
     expect dots.paths.all(dot => dot.all(point => left - 0.1 <= point.x <= right + 0.1))
   }
+}
+
+test "there are as many columns of dots as were asked for, and each goes down to the hem" {
+  count: StripeCount = each(4, 21, 36)
+  curtain = hang(level_rail, level_hem, rightward, :below, count)
+  shapes = Drapery(curtain.drapery.drape, :dots, :tomato, -35).draw(curtain.pose(Sway {}))
+  dots = shapes.filter(shape => shape.color == red).flat_map(shape => shape.paths)
+  gap = 600.0 / F64(count)
+  columns = List.filled_by(count, n => {
+    dots.filter(dot => dot[6].x.is_near(200.0 + gap * (F64(n) + 0.5), 1.0))
+  })
+
+  expect columns.sum(column => column.size) == dots.size
+  expect columns.all(column => column.any(dot => dot[6].y > 600.0 - gap))
 }
 
 test "checks have all of the stripes, and the bands go over them" {

@@ -1,5 +1,5 @@
 import ./helpers { level_hem, level_rail }
-import ./weave { whole_cloth }
+import ./weave { Thread, whole_cloth }
 
 fn columns(dots: [List<Point>]) -> List<Int> {
   Set.of(dots.map(dot => dot[6].x.round().to_int_clamped())).keys().sorted()
@@ -16,6 +16,14 @@ test "a dot on a turn is cut there, and each layer gets its half" {
   right = repeat.dots_on(Strip { first: 90, last: 180 })
   expect left.size == right.size
   expect line.extent(left[0]) == (36.0, 90.0) and line.extent(right[0]) == (90.0, 144.0)
+}
+
+test "a turn near a dot's edge leaves that edge on the other layer" {
+  repeat = Repeat(Cloth(level_rail, level_hem), 4)
+  turn: Thread = each(40, 140)
+  left = repeat.dots_on(Strip { first: 0, last: turn })
+  right = repeat.dots_on(Strip { first: turn, last: 180 })
+  expect line.extent(left[0]) == (36.0, F64(turn)) and line.extent(right[0]) == (F64(turn), 144.0)
 }
 
 test "a band crosses its whole layer, and no more" {

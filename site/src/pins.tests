@@ -68,3 +68,36 @@ test "a pin sits under its fold" {
   expect ((pin.x + pin.width / 2.0 - canvas.x) * scale).is_near(500.0, 5.0)
   expect ((pin.y + pin.height / 2.0 - canvas.y) * scale).is_near(642.0, 8.0)
 }
+
+test "pins are numbered along the hem, as the folds are" {
+  tab = open_page()
+  tab.click("Folds")
+  xs = tab.bounding_boxes(css(".pin")).map(pin => pin.x)
+  expect xs.size == 8 and xs == xs.sorted()
+}
+
+test "a turned fold stays turned while a draft is being drawn" {
+  set_time_limit(2m)
+  tab = open_with_hem(one_pleat)
+  tab.click("Pause")
+  tab.click("Folds")
+  tab.click("Turn fold 1")
+  tab.click("Draft")
+
+  // Whether the stroke is a draft yet or not, the middle layer's hem is covered.
+  begin_line(tab, [(500, 300), (each(490, 450), 300)])
+  wait(200ms)
+  expect colors_at(tab, List.filled_by(21, i => (500, 570 + i))).all(color => color.r > 120)
+}
+
+test "the Folds tool shows the cloth in still air, and keeps the draft" {
+  set_time_limit(2m)
+  tab = open_page()
+  tab.click("Pause")
+  tab.click("Folds")
+  wait(200ms)
+  expect colors_at(tab, [(690, 540)]).all(is_paper) and tab.is_enabled("Still the air")
+  tab.click("Draft")
+  wait(200ms)
+  expect not colors_at(tab, [(690, 540)]).any(is_paper)
+}

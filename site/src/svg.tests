@@ -13,3 +13,9 @@ test "a fill, a line and a shadow each become one path" {
     `</svg>`,
   ]
 }
+
+test "every path of a shape is written" (count: u8) {
+  paths = List.filled_by(Int(count) + 1, i => List.filled(2, at(F64(i), 0.0)))
+  text = document([Shape { paths, color: "#ff0000" }], [])
+  for i in 0..paths.size { expect text.contains("M{i}.0,0.0 {i}.0,0.0") }
+}
