@@ -23,6 +23,14 @@ test "a blank page asks for a rail and then a hem" {
   expect summary(tab) == "0 folds, 20 stripes"
 }
 
+test "a blank page keeps the fabric" {
+  tab = open_page()
+  for choice in ["Skirt", "Blank page"] { tab.click(choice) }
+  draw(tab, straight_rail)
+  draw(tab, straight_hem)
+  expect summary(tab) == "0 folds, 30 columns of dots"
+}
+
 test "the cloth hangs between the two lines, with its stripes where they belong" {
   set_time_limit(2m)
   tab = open_with_hem(straight_hem)

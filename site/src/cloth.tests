@@ -42,6 +42,12 @@ test "a hook at the start of the rail is left out" {
   expect rail.all(point => point.y.is_near(100.0, 0.01))
 }
 
+test "where a rail doubles back, only its first pass counts" {
+  rail = tidy_rail([at(200.0, 100.0), at(600.0, 100.0), at(400.0, 200.0), at(800.0, 200.0)])
+  expect line.steps(rail).all(step => step.x > 0.0)
+  expect rail_height(rail, 480.0).is_near(100.0, 1.0)
+}
+
 test "a hem that strays above the rail is brought back under it" {
   cloth = Cloth(level_rail, [at(200.0, 600.0), at(500.0, 20.0), at(800.0, 600.0)])
   expect cloth.fibers.all(fiber => fiber.foot.y > 115.0)

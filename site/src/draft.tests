@@ -47,3 +47,7 @@ test "a draft pulls toward the leg, and leaves the rail" (
     }
   }
 }
+
+test "a draft never drops to nothing, or blows the other way" (tenths: u16) {
+  expect 0.29 < gust(F64(tenths) / 10.0) <= 1.0
+}

@@ -97,6 +97,24 @@ test "no ragged hem is twisted by a draft" (jogs: Jogs, is_leftward: Bool) {
   expect twist(Cloth(level_rail, hem), if is_leftward { leftward } else { rightward }) < wobble
 }
 
+test "once a draft has set in, the cloth's corner stays on the leg's side of where it was drawn" {
+  (stroke, corner) = each((leftward, 0), (rightward, last_thread))
+  cloth = Cloth(narrow_rail, fluted_hem(30.0))
+  frame = Frame(cloth)
+  draft = Draft(stroke, frame)
+  resting = cloth.fibers[corner].foot.x
+  var sway = Sway {}, shares = List<F64>()
+  for _ in 0..100 {
+    sway.advance(frame, draft, 0.2)
+    x = Pose(cloth, frame, sway).knot(corner, hem_row).x
+    shares.push((x - resting) / (draft.leg - resting))
+  }
+
+  // These are shares of the way to the leg. Ripples and the cloth's own swing come on top of the
+  // pull, and carry it as much as a quarter past.
+  expect shares[5..].all(share => 0.0 < share < 1.3) and shares.any(share => share > 0.9)
+}
+
 test "every thread rests between its two ends, and stays on the rail in a draft" (
   a: Jot,
   b: Jot,

@@ -17,3 +17,12 @@ test "a draft that's too weak to reach the leg alarms nobody" {
   puff = Stroke.of([Spot { x: 740, y: 500 }, Spot { x: 800, y: 500 }])
   expect alarm_in(Sketch { ..Example.shower.sketch(), draft: puff }, true) == 0.0
 }
+
+test "the bather is behind the cloth, unless it leaves them no room" {
+  (example, is_in_front) = each((Example.shower, false), (Example.theater, true))
+  sketch = Sketch { ..example.sketch(), draft: Example.shower.sketch().draft }
+  drawn = picture(sketch, hang(sketch), Sway {})
+  skin = "#e9a87c"
+  expect drawn.foreground.any(shape => shape.color == skin) == is_in_front
+  expect drawn.backdrop.any(shape => shape.color == skin) == not is_in_front
+}

@@ -19,6 +19,12 @@ test "a new rail keeps the hem, unless it's drawn below it" {
   expect hung().redrawn(:rail, across(300, 400, 600)).hem is none
 }
 
+test "a rail that removes the hem removes the draft too" {
+  blown = hung().redrawn(:draft, across(200, 800, 400))
+  expect blown.redrawn(:rail, across(300, 400, 300)).draft == blown.draft
+  expect blown.redrawn(:rail, across(300, 400, 600)).draft is none
+}
+
 test "a new line has new folds, so none of them starts out turned" {
   turned = Sketch { ..hung(), turned: [0] }
   expect turned.redrawn(each(Part.rail, Part.hem), across(200, 700, 300)).turned.is_empty()
