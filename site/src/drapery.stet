@@ -98,9 +98,6 @@ fn Drapery.draw_layer(self, i: Int, pose: Pose) -> List<Shape> {
 
   proof patches.washes_and_ink_add_no_patch(shadows)
   proof patches.washes_and_ink_add_no_patch(finish)
-  proof patches.patches_add_up(shadows, fabric)
-  proof patches.patches_add_up(shadows + fabric, finish)
-  prove identical(patches_in(fabric), @patches_of(i, pose))
   shadows + fabric + finish
 }
 

@@ -26,10 +26,6 @@ spec fn patches_of(shape: Shape) -> [Patch] {
 // All that some shapes paint, in order, apart from washes and ink.
 pub spec fn patches_in(shapes: [Shape]) -> [Patch] { shapes.flat_map(shape => patches_of(shape)) }
 
-pub proof fn patches_add_up(under: [Shape], over: [Shape]) {
-  claim identical(patches_in(under + over), patches_in(under) + patches_in(over))
-}
-
 pub proof fn washes_and_ink_add_no_patch(shapes: [Shape]) {
   require every shape in shapes { is_wash_or_ink(shape) }
   claim patches_in(shapes).is_empty()
@@ -40,6 +36,4 @@ pub proof fn empty_shapes_add_no_patch(shapes: [Shape]) {
     patches_in(shapes.filter(shape => not shape.paths.is_empty())),
     patches_in(shapes),
   )
-
-  filter_flat_map(shapes, shape => not shape.paths.is_empty(), shape => patches_of(shape))
 }

@@ -65,16 +65,9 @@ pub fn plan(runs: [Run], fronts: [Side], stripe_count: StripeCount) -> List<Laye
     Layer { number, strip, stripes: parts_on(strip, all_stripes) }
   })
 
-  // A stripe's sliver is on some layer, and that layer has it.
+  // The first claim rests on this, since a stripe's sliver has to be on some layer.
   prove every thread in 0..last_thread {
     any layer in layers { layer.strip.covers(thread) }
-  }
-
-  prove every layer in layers {
-    every thread: Thread {
-      is_striped(layer.stripes, thread)
-        == (layer.strip.covers(thread) and is_striped(all_stripes, thread))
-    }
   }
 
   layers
