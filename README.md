@@ -24,21 +24,27 @@ The cloth is a grid of threads, each of which runs from the rail to the hem. A s
 
 | Rule | Proved | Only tested |
 |-|-|-|
-| Each stripe runs unbroken from rail to hem. | However the cloth is folded, the plan has every thread of every stripe, and stripes no other thread. A strip's outline is one closed loop, and both of its sides pass through every row from the rail to the hem. | That the shapes which get painted follow the plan, stay on the rail, and can be followed down to the hem. |
-| The number of stripes never changes as the cloth moves. | There are as many stripes as were asked for, and in the weave no two touch. Every drape's layers are those of the plan. | That a line across moving cloth with no folds crosses that many, and that the painted stripes of any scribble add up to the right width. |
-| Where the hem doubles back, one layer is in front along the whole fold. | The plan has each layer once, and whole. At every turn, the layer that was picked as the front comes after the other. | Which layer is picked, and that it's the one seen at each height of a moving pleat. |
-| Each loop is a fold. | Given how far along the hem each thread is, the layers cover the cloth and go forward and back by turns. None goes the wrong way by more than 5 pixels, and each that's counted as a fold does go back. | Measuring that from the drawn line. |
-| The draft draws the cloth toward the leg. | Nothing. | Its pull is never away from the leg or past it. Ripples and the cloth's own swing come on top of that pull. |
+| Each stripe runs unbroken from rail to hem. | However the cloth is folded, the plan has every thread of every stripe, and stripes no other thread. Each layer has just the parts that lie on it, one for each stripe that it meets. A part's outline is one closed loop, and both of its sides pass through every row from the rail to the hem. | Where the threads are: that they start on the rail, rest on the hem, and can be followed from one to the other. |
+| The number of stripes never changes as the cloth moves. | The plan has as many stripes as the sketch asks for, and in the weave no two touch. No draft changes the plan or the print. | That a line across moving cloth with no folds crosses that many. That there are that many columns of dots, which reach the hem. |
+| Where the hem doubles back, one layer is in front along the whole fold. | Each sliver of cloth is in just one layer, and the plan has each layer once, and whole. At every turn, the front comes after the other layer. That's the natural front, except at both ends of a turned fold, with a draft or without. A pin turns only its own fold, and a new rail or hem turns them all back. | Which front is the natural one, and that it's the one seen at each height of a moving pleat. That a pin is under its fold. |
+| The picture follows the plan. | In any pose, the cloth's shapes are the plan's layers in order: each one's solid ground, and then its stripes, its dots, or its stripes and bands. Every other shape among them is a thin wash or in the color of ink. No dot or band goes past the sides of its layer. The painter takes all of a picture's cloth in order, and the SVG's writer is given the same shapes. | That the washes and the ink are where they belong. Turning a shape into pixels or SVG. That the page and each download are given the right sketch and pose. |
+| Each loop is a fold. | Given how far along the hem each thread is, the layers cover the cloth, go forward and back by turns, and meet just where the hem turns. None goes the wrong way by more than 5 pixels, and every fold goes back by more than 5. | Measuring that from the drawn line. |
+| A fold's edge stays on its turn as the cloth moves. | Nothing. | On fluted and ragged hems, a strong draft makes no layer lap over itself by 5 pixels more than it does at rest. |
+| The draft draws the cloth toward the leg. | Its pull on each point of the frame is never away from the leg or past it. | That it pulls at all, and that the cloth follows. Ripples and the cloth's own swing come on top of that pull. |
 
-Light, shadows, dots, checks, the springs, the downloads and the controls are only tested.
+Light, shadows, the springs, saving and the controls are only tested. The tests read the downloads back, and compare the PNGs' pixels with the page's.
+
+The proofs are about calls that return, so they don't rule out a panic. The painter's claims also rest on Stet's model of a page.
 
 ## What it decides
 
 - The number of stripes includes those that a fold hides, so you'll usually see fewer.
 - From below, the layer with the higher hem is in front. From above, it's the one with the lower. A pin reverses that for one fold, until the rail or the hem is drawn again.
 - Layers that overlap without sharing a turn also keep one order, but in a tangled hem it may not be one that real cloth could take.
-- A hem that slips back by 5 pixels or less, in a picture 1,000 wide, is taken for a wobble. A rail can't double back, so only its first pass counts.
+- A hem that slips back by 5 pixels or less, in a picture 1,000 wide, is taken for a wobble. The hem is smoothed first, which shrinks a very tight loop by a few pixels. A rail can't double back, so only its first pass counts.
 - A hem that's mostly above the rail is refused, and one that strays above it is brought back under. A rail that's drawn below the hem removes the hem and the draft.
+- Folds are read at the hem alone. Higher up, a steep and ragged layer can lap over itself by a dozen pixels, even at rest.
+- Where short cloth hangs beside long cloth, the short gives way in a draft.
 - The bather stands where the draft ends, or just past the cloth. If there's no room there, they stand in front of it.
 - The page starts paused for someone who has asked for less motion. On a slow machine with a sharp screen, moving cloth is painted with fewer pixels.
 
@@ -48,10 +54,10 @@ It's all in site/src.
 
 | For | Files |
 |-|-|
-| The proved rules | weave, stripes, runs, layers, plan |
+| The weave and the plan | weave, stripes, runs, layers, plan |
 | From lines to cloth | strokes, sketch, examples, cloth, drape, curtain, with point and line |
 | Movement | frame, draft, sway, pose |
-| From cloth to shapes | drapery, fabric, motifs, lighting, shading, inking, hidden |
+| From cloth to shapes | drapery, fabric, motifs, lighting, shading, inking, hidden, with patches for their claims |
 | The rest of the picture | scene, rod, bathroom, bather, wind, pencil, with shapes and cartoon |
 | From shapes to pixels or a file | painter, sharpness, svg |
 | State | library, studio, motion |
