@@ -3,9 +3,9 @@ import ./gestures { colors_at }
 
 with test_tabs
 
-fn open_in_window(width: Int) -> BrowserTab {
+fn open_in_window(width: Int, pixel_ratio: F64 = 1.0) -> BrowserTab {
   tab = open_blank_tab()
-  tab.resize(width, 800)
+  tab.resize(width, 800, pixel_ratio: pixel_ratio)
   tab.set_reduced_motion(true)
   tab.visit("/")
   wait(100ms)
@@ -21,4 +21,15 @@ test "the whole picture shows on a canvas that's 300 wide, as a new one is" {
   tab = open_in_window(334)
   expect tab.bounding_box(css("canvas")).width == 300.0
   expect shows_the_tray(tab)
+}
+
+test "the whole picture shows in any window, when the page opens and after it's resized" {
+  set_time_limit(3m)
+  tab = open_in_window(234 + 100 * each(0..5), pixel_ratio: each(1.0, 1.5, 2.0))
+  expect shows_the_tray(tab)
+  for width in [1280, 334, 335] {
+    tab.resize(width, 800)
+    wait(100ms)
+    expect shows_the_tray(tab)
+  }
 }
