@@ -3,9 +3,10 @@ import browser
 import ./shapes { Picture, Shape, picture_height, picture_width }
 
 pub fn paint(canvas: HTMLCanvasElement, picture: Picture, width: Int) {
-  if canvas.width != width {
+  height = (F64(width) * picture_height / picture_width).floor().to_int_clamped()
+  if canvas.width != width or canvas.height != height {
     canvas.width = width
-    canvas.height = (F64(width) * picture_height / picture_width).floor()
+    canvas.height = height
   }
 
   pen = canvas.get_context("2d") else return
