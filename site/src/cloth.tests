@@ -48,6 +48,16 @@ test "where a rail doubles back, only its first pass counts" {
   expect rail_height(rail, 480.0).is_near(100.0, 1.0)
 }
 
+test "a rail that's sketched back and forth is as wide as it was drawn" {
+  rail = tidy_rail([at(210.0, 100.0), at(800.0, 100.0), at(200.0, 110.0), at(215.0, 112.0)])
+  expect line.width(rail).is_near(600.0, 0.01)
+}
+
+test "a rail that's drawn leftward keeps its first pass too" {
+  rail = tidy_rail([at(800.0, 100.0), at(400.0, 100.0), at(600.0, 200.0), at(200.0, 200.0)])
+  expect rail_height(rail, 520.0).is_near(100.0, 1.0)
+}
+
 test "a hem that strays above the rail is brought back under it" {
   cloth = Cloth(level_rail, [at(200.0, 600.0), at(500.0, 20.0), at(800.0, 600.0)])
   expect cloth.fibers.all(fiber => fiber.foot.y > 115.0)
