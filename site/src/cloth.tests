@@ -58,6 +58,20 @@ test "a rail that's drawn leftward keeps its first pass too" {
   expect rail_height(rail, 520.0).is_near(100.0, 1.0)
 }
 
+test "any rail reaches as far each way as the pen did, and is the same in a mirror" (
+  a: Jot,
+  b: Jot,
+  rest: [Jot],
+) {
+  drawn = scribble(a, b, rest)
+  rail = tidy_rail(drawn)
+  (left, right) = line.extent(drawn)
+  expect rail[0].x.is_near(left, 0.01) and rail[rail.size - 1].x.is_near(right, 0.01)
+
+  in_mirror = tidy_rail(drawn.map(point => at(-point.x, point.y))).reversed()
+  for i, point in in_mirror { expect at(-point.x, point.y).distance_to(rail[i]) < 0.01 }
+}
+
 test "a hem that strays above the rail is brought back under it" {
   cloth = Cloth(level_rail, [at(200.0, 600.0), at(500.0, 20.0), at(800.0, 600.0)])
   expect cloth.fibers.all(fiber => fiber.foot.y > 115.0)
