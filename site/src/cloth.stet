@@ -57,16 +57,18 @@ fn left_to_right(drawn: [Point]) -> List<Point> {
   if drawn[0].x <= drawn[drawn.size - 1].x { drawn } else { drawn.reversed() }
 }
 
-// A rail can't double back, so where it does, only its first pass counts.
+// A rail runs from the first of its two far ends that the pen reached to the other. It can't double
+// back, so where it does, only its first pass counts.
 pub fn tidy_rail(drawn: [Point]) -> List<Point> {
-  points = left_to_right(drawn)
-  (left, _) = line.extent(points)
-  start = points.find_where(point => point.x == left) else panic("some point is the leftmost")
-  var kept: List<Point> = [points[start], points[start]]
-  for point in points[start..] {
-    if point.x > kept[kept.size - 1].x { kept.push(point) }
+  (left, right) = line.extent(drawn)
+  start = drawn.find_where(it => it.x == left or it.x == right) else panic("a line has ends")
+  heading = if drawn[start].x == left { 1.0 } else { -1.0 }
+  var kept: List<Point> = [drawn[start], drawn[start]]
+  for point in drawn[start..] {
+    if (point.x - kept[kept.size - 1].x) * heading > 0.0 { kept.push(point) }
   }
 
+  if heading < 0.0 { kept.reverse() }
   line.respaced(line.smoothed(line.respaced(kept, 80), 30), 80)
 }
 
