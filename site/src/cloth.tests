@@ -77,6 +77,12 @@ test "a hem that strays above the rail is brought back under it" {
   expect cloth.fibers.all(fiber => fiber.foot.y > 115.0)
 }
 
+test "a straight hem under the high end of a sloping rail has no fold" {
+  cloth = Cloth([at(200.0, 100.0), at(800.0, 600.0)], [at(100.0, 260.0), at(300.0, 260.0)])
+  expect cloth.fold_count() == 0
+  expect cloth.fibers[last_thread].foot.y > 600.0
+}
+
 test "any two scribbles hang with their threads in order" (
   a: Jot,
   b: Jot,
