@@ -34,6 +34,12 @@ pub type Cloth {
 }
   claim @fibers.size == last_thread + 1
   claim reach(@runs, last_thread) and covers_the_cloth(@runs)
+  claim hang_down(@fibers)
+
+// Whether no thread's foot is higher than its top.
+spec fn hang_down(fibers: [Fiber]) -> Bool {
+  every fiber in fibers { not (fiber.foot.y < fiber.top.y) }
+}
 
 // Either line may have been drawn in either direction.
 pub fn Cloth.new(drawn_rail: [Point], drawn_hem: [Point]) -> Cloth {
@@ -43,7 +49,11 @@ pub fn Cloth.new(drawn_rail: [Point], drawn_hem: [Point]) -> Cloth {
   // Which way is forward depends on how the threads slant, and that depends on where they're hung.
   // A few rounds settle both.
   var fibers = hang(rail, hem, line.steps(hem).map(step => step.x))
-  for _ in 0..4 { fibers = hang(rail, hem, advances(fibers)) }
+  for _ in 0..4 {
+    invariant fibers.size == hem.size and hang_down(fibers)
+
+    fibers = hang(rail, hem, advances(fibers))
+  }
 
   progress = line.running_totals(advances(fibers)).map(total => tenths(total))
   Cloth { rail, fibers, runs: find_runs(progress) }
@@ -90,6 +100,8 @@ fn tidy_hem(drawn: [Point], rail: [Point]) -> List<Point> {
 }
 
 fn hang(rail: [Point], hem: [Point], advances: [F64]) -> List<Fiber> {
+  claim result.size == hem.size and hang_down(result)
+
   step = line.length(hem) / F64(last_thread)
   totals =
     line.running_totals(advances.map(advance => max(advance, 0.0) + least_rail * step + 1e-6))
