@@ -42,7 +42,7 @@ The proofs are about calls that return, so they don't rule out a panic. The pain
 - From below, the layer with the higher hem is in front. From above, it's the one with the lower. A pin reverses that for one fold, until the rail or the hem is drawn again.
 - Layers that overlap without sharing a turn also keep one order, but in a tangled hem it may not be one that real cloth could take.
 - A hem that slips back by 5 pixels or less, in a picture 1,000 wide, is taken for a wobble. The hem is smoothed first, which shrinks a very tight loop by a few pixels. A rail runs from one of its far ends to the other, and where it doubles back between them, only its first pass counts.
-- A hem that's mostly above the rail is refused, and one that strays above it is brought back under. A rail that's drawn below the hem removes the hem and the draft.
+- A hem that's mostly above the rail is refused, and one that strays above it is brought back under. No thread hangs upward, so the hem also drops wherever its thread comes from a lower part of the rail. A rail that's drawn below the hem removes the hem and the draft.
 - Folds are read at the hem alone. Higher up, a steep and ragged layer can lap over itself by a dozen pixels, even at rest.
 - Where short cloth hangs beside long cloth, the short gives way in a draft.
 - The bather stands where the draft ends, or just past the cloth. If there's no room there, they stand in front of it.

@@ -99,6 +99,7 @@ fn tidy_hem(drawn: [Point], rail: [Point]) -> List<Point> {
   )
 }
 
+// A thread that slants from a low part of the rail may end below the hem that was drawn.
 fn hang(rail: [Point], hem: [Point], advances: [F64]) -> List<Fiber> {
   claim result.size == hem.size and hang_down(result)
 
@@ -107,7 +108,8 @@ fn hang(rail: [Point], hem: [Point], advances: [F64]) -> List<Fiber> {
     line.running_totals(advances.map(advance => max(advance, 0.0) + least_rail * step + 1e-6))
   List.filled_by(hem.size, thread => {
     along_rail = totals[thread] / totals[last_thread]
-    Fiber { top: line.point_along(rail, along_rail), foot: hem[thread], along_rail }
+    top = line.point_along(rail, along_rail)
+    Fiber { top, foot: at(hem[thread].x, max(hem[thread].y, top.y + shortest_drop)), along_rail }
   })
 }
 
