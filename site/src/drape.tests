@@ -1,6 +1,11 @@
+import random
+import ./frame { Frame }
+import ./helpers { level_rail, looping_hem, pleated_hem, winding }
 import ./line
-import ./helpers { level_rail, looping_hem, pleated_hem }
 import ./point { Point, at }
+import ./pose { Pose }
+import ./sway { Sway }
+import ./weave { hem_row }
 
 fn order(hem: [Point], viewpoint: Viewpoint, turned: [Int] = []) -> List<Int> {
   Drape(Cloth(level_rail, hem), viewpoint, turned, 8).layers.map(layer => layer.number)
@@ -48,4 +53,52 @@ const deep_box_pleat = [
 test "one tuck of a box pleat doesn't pass through the other" {
   expect order(deep_box_pleat, :below) == [0, 1, 4, 3, 2]
   expect order(deep_box_pleat, :above) == [2, 3, 4, 1, 0]
+}
+
+// A walk across a grid of 7 by 5 that never comes to the same place twice.
+fn meander(seed: u64) -> List<(Int, Int)> {
+  var rng = random.new(seed), path: List<(Int, Int)> = [(0, 2)], seen = Set.of(path)
+  loop {
+    (x, y) = path[path.size - 1]
+    if (x, y) == (6, 2) { return path }
+    var ways: List<(Int, Int)> = [(x + 1, y), (x - 1, y), (x, y + 1), (x, y - 1)]
+    rng.shuffle(edit ways)
+    if ways.first_where(it => 0 <= it.0 < 7 and 0 <= it.1 < 5 and not seen.has(it)) is some(next) {
+      seen.add(next)
+      path.push(next)
+    } else {
+      _ = path.pop()
+    }
+  }
+}
+
+type RowGap = Int where 5 <= it <= 40
+
+test "from below, all of a hem that doesn't cross itself is in view" (
+  seed: u64,
+  gap: RowGap,
+  slope: i8,
+  viewpoint: Viewpoint,
+) {
+  set_time_limit(2m)
+  corners = meander(seed).map(((x, y)) => {
+    across = 100.0 * F64(x - 3)
+    at(500.0 + across, 480.0 + F64((y - 2) * gap) + across * F64(slope) / 200.0)
+  })
+
+  cloth = Cloth(level_rail, line.respaced(corners, 1000))
+  pose = Pose(cloth, Frame(cloth), Sway {})
+
+  // From above, the same layers are seen in the opposite order.
+  layers = Drape(cloth, viewpoint, [], 8).layers
+  from_below = if viewpoint == :below { layers } else { layers.reversed() }
+  outlines = from_below.map(layer => pose.outline(layer.strip))
+  for i, layer in from_below {
+    for thread in layer.strip.first..layer.strip.last by 3 {
+      // Under a nearer layer by more than the width of its ink line.
+      foot = pose.knot(thread, hem_row)
+      around = [foot + at(-2.0, 2.0), foot + at(2.0, 2.0)]
+      expect not outlines[i + 1..].any(it => around.all(point => winding(it, point) != 0))
+    }
+  }
 }

@@ -5,7 +5,7 @@ import ./draft { Draft }
 import ./drape { Viewpoint }
 import ./frame { Frame }
 import ./helpers {
-  Jot, leftward, level_hem, level_rail, looping_hem, pleated_hem, rightward, scribble,
+  Jot, leftward, level_hem, level_rail, looping_hem, pleated_hem, rightward, scribble, winding,
 }
 import ./line
 import ./point { at }
@@ -39,19 +39,6 @@ fn poses(curtain: Curtain, count: Int) -> List<Pose> {
   }
 
   seen
-}
-
-// How many times a path goes round a point. A canvas fills wherever that isn't 0.
-fn winding(path: [Point], point: Point) -> Int {
-  var turns = 0
-  for i, from in path {
-    to = path[(i + 1) % path.size]
-    side = (to.x - from.x) * (point.y - from.y) - (point.x - from.x) * (to.y - from.y)
-    if from.y <= point.y < to.y and side > 0.0 { turns += 1 }
-    if to.y <= point.y < from.y and side < 0.0 { turns -= 1 }
-  }
-
-  turns
 }
 
 // The last shape in one of these colors to be painted over a point.

@@ -32,3 +32,16 @@ pub fn scribble(start: Jot, next: Jot, rest: [Jot]) -> List<Point> {
   jots: List<Jot> = [start, next]
   (jots + rest).map(jot => at(F64(jot.x) * 3.9, F64(jot.y) * 2.9))
 }
+
+// How many times a path goes round a point. A canvas fills wherever that isn't 0.
+pub fn winding(path: [Point], point: Point) -> Int {
+  var turns = 0
+  for i, from in path {
+    to = path[(i + 1) % path.size]
+    side = (to.x - from.x) * (point.y - from.y) - (point.x - from.x) * (to.y - from.y)
+    if from.y <= point.y < to.y and side > 0.0 { turns += 1 }
+    if to.y <= point.y < from.y and side < 0.0 { turns -= 1 }
+  }
+
+  turns
+}
