@@ -4,6 +4,7 @@
 // of it. So a stretch that doubles back narrows to a point at the rail, and each turn of the hem
 // runs up one thread as the edge of a fold.
 import ./line
+import ./overlaps { Overlaps }
 import ./point { Point, at, mix }
 import ./runs { Run, covers_the_cloth, find_runs, reach }
 import ./weave { Thread, last_thread }
@@ -31,10 +32,12 @@ pub type Cloth {
   pub readonly rail: List<Point>,
   pub readonly fibers: List<Fiber>,
   pub readonly runs: List<Run>,
+  pub readonly overlaps: Overlaps,
 }
   claim @fibers.size == last_thread + 1
   claim reach(@runs, last_thread) and covers_the_cloth(@runs)
   claim hang_down(@fibers)
+  claim @overlaps.counts.size == @runs.size
 
 // Whether no thread's foot is higher than its top.
 spec fn hang_down(fibers: [Fiber]) -> Bool {
@@ -56,7 +59,9 @@ pub fn Cloth.new(drawn_rail: [Point], drawn_hem: [Point]) -> Cloth {
   }
 
   progress = line.running_totals(advances(fibers)).map(total => tenths(total))
-  Cloth { rail, fibers, runs: find_runs(progress) }
+  runs = find_runs(progress)
+  overlaps = Overlaps(fibers.map(it => it.foot), fibers.map(it => it.heading()), runs)
+  Cloth { rail, fibers, runs, overlaps }
 }
 
 fn tenths(pixels: F64) -> i32 {

@@ -3,7 +3,6 @@ import ./cloth { Cloth }
 import ./layers { Side }
 import ./plan { Layer, plan }
 import ./stripes { StripeCount }
-import ./weave { last_thread }
 
 // From below, the higher of two hems is the nearer. From above, it's the lower.
 pub type Viewpoint = below | above
@@ -14,12 +13,15 @@ pub type Drape {
   pub readonly stripe_count: StripeCount,
   // The side that's in front at each turn.
   pub readonly fronts: List<Side>,
+  // Whether each layer looks as if it's in front of each other.
+  covers: List<List<Bool>>,
   // From back to front.
   pub readonly layers: List<Layer>,
 }
+  claim @covers.size == @cloth.runs.size and @covers.all(row => row.size == @covers.size)
   // So all that `plan` promises holds of every drape.
   claim @fronts.size == @cloth.runs.size - 1
-    and @layers == plan(@cloth.runs, @fronts, @stripe_count)
+    and @layers == plan(@cloth.runs, @fronts, @covers, @stripe_count)
 
 // Whether each turn has its natural front, except at both ends of the folds in `turned`. A fold is
 // a run that doubles back, and they're numbered along the hem from 0.
@@ -47,16 +49,25 @@ pub fn Drape.new(
     if turned.has(fold_at(cloth, turn)) { front.opposite() } else { front }
   })
 
-  layers = plan(cloth.runs, fronts, stripe_count)
-  Drape { cloth, viewpoint, stripe_count, fronts, layers }
+  covers = List.filled_by(cloth.runs.size, layer => {
+    List.filled_by(cloth.runs.size, other => looks_nearer(cloth, layer, other, viewpoint))
+  })
+
+  layers = plan(cloth.runs, fronts, covers, stripe_count)
+  Drape { cloth, viewpoint, stripe_count, fronts, covers, layers }
 }
 
-// The side that looks nearer, going by whether the hem climbs or sinks as it turns.
+// The side that looks nearer, going by which has the higher hem.
 pub fn natural_front(cloth: Cloth, turn: Int, viewpoint: Viewpoint) -> Side {
-  thread = cloth.runs[turn].strip.last
-  before = cloth.fibers[max(thread - 3, 0)].foot
-  after = cloth.fibers[min(thread + 3, last_thread)].foot
-  if (after.y < before.y) == (viewpoint == :below) { :later } else { :earlier }
+  is_later_higher = cloth.overlaps.is_mostly_higher(turn + 1, turn)
+  if is_later_higher == (viewpoint == :below) { :later } else { :earlier }
+}
+
+fn looks_nearer(cloth: Cloth, layer: Int, other: Int, viewpoint: Viewpoint) -> Bool {
+  match viewpoint {
+    :below => cloth.overlaps.is_wholly_higher(layer, other)
+    :above => cloth.overlaps.is_wholly_higher(other, layer)
+  }
 }
 
 // The number of the fold that a turn is at one end of.

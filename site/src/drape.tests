@@ -55,6 +55,14 @@ test "one tuck of a box pleat doesn't pass through the other" {
   expect order(deep_box_pleat, :above) == [2, 3, 4, 1, 0]
 }
 
+test "a turned fold goes the other way round, and the layers under it stay there" {
+  expect order(deep_box_pleat, :below, turned: [1]) == [0, 1, 2, 3, 4]
+}
+
+test "where the hem crosses itself, each loop laps over the one before" {
+  expect order(looping_hem(3, 60.0), :below) == [0, 2, 4, 6, 1, 3, 5]
+}
+
 // A walk across a grid of 7 by 5 that never comes to the same place twice.
 fn meander(seed: u64) -> List<(Int, Int)> {
   var rng = random.new(seed), path: List<(Int, Int)> = [(0, 2)], seen = Set.of(path)

@@ -26,8 +26,18 @@ fn nearness_of(fronts: [Side]) -> List<Int> {
   nearness
 }
 
-// The numbers of the layers, in the order to paint them. Layers n and n + 1 meet at turn n.
-pub fn back_to_front(fronts: [Side]) -> List<Int> {
+// Whether two layers meet at a turn, with the first in front. Layers n and n + 1 meet at turn n.
+fn is_front_of(fronts: [Side], layer: Int, other: Int) -> Bool {
+  (layer == other + 1 and fronts[other] == :later)
+    or (other == layer + 1 and fronts[layer] == :earlier)
+}
+
+// The numbers of the layers, in the order to paint them. If `covers[a][b]`, then layer a is painted
+// over layer b, as far as the fronts allow.
+pub fn back_to_front(fronts: [Side], covers: [List<Bool>]) -> List<Int> {
+  require covers.size == fronts.size + 1 and covers.all(row => row.size == covers.size)
+  claim never panics
+
   // Every layer is painted, and only once, so none can be both in front of another and behind it.
   claim is_permutation(result, range_list(0, fronts.size + 1))
 
@@ -39,7 +49,28 @@ pub fn back_to_front(fronts: [Side]) -> List<Int> {
   }
 
   nearness = nearness_of(fronts)
-  List.filled_by(nearness.size, layer => layer).sorted_by(layer => nearness[layer])
+  var order = List.filled_by(nearness.size, layer => layer).sorted_by(layer => nearness[layer])
+
+  // That suits the fronts already. Now each place goes to the first layer that covers none of those
+  // still waiting. If there's none, the hem is tangled or a fold was turned, and the order stands.
+  for place in 0..nearness.size {
+    invariant is_permutation(order, range_list(0, fronts.size + 1))
+    invariant every j, later in order {
+      every i in 0..j { not is_front_of(fronts, order[i], later) }
+    }
+
+    waiting = order[place..]
+    next = waiting.find_where(layer => {
+      not waiting.any(other => is_front_of(fronts, layer, other) or covers[layer][other])
+    })
+
+    if next is some(skipped) {
+      layer = order.remove(place + skipped)
+      order.insert(place, layer)
+    }
+  }
+
+  order
 }
 
 // The parts of some stripes that are on one layer. A stripe is only ever parted lengthwise, where
