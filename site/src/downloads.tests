@@ -110,6 +110,20 @@ test "the cloth's PNG has the cloth that's on the page, in its pose, and nothing
   expect saved[on_cloth.size..].all(color => color.a == 0)
 }
 
+test "cloth that laps over itself beside a steep rail has no hole in it" {
+  set_time_limit(2m)
+  tab = open_page()
+  tab.click("Pause")
+  tab.click("Blank page")
+  draw(tab, [(200, 80), (500, 380)])
+  draw(tab, [(550, 620), (950, 620)])
+  wait(200ms)
+
+  // These are just over the rail's low end, where the threads from higher up sweep past it.
+  spots = List.filled_by(16, i => (480 + 2 * i, 352 + i))
+  expect colors_in(download(tab, "Cloth as PNG"), spots).all(color => color.a == 255)
+}
+
 test "the whole picture's PNG has all that's on the page" {
   set_time_limit(2m)
   tab = open_page()
