@@ -12,7 +12,7 @@ import ./point { at }
 import ./shapes { ink }
 import ./stripes { StripeCount, stripes }
 import ./sway { Sway }
-import ./weave { Strip, hem_row }
+import ./weave { Strip, hem_row, last_thread }
 
 const red = Palette.tomato.print
 const cream = Palette.tomato.ground
@@ -119,6 +119,33 @@ test "whatever is drawn, all the stripes are painted, each hooked to the rail" (
 
   // Each part goes along the hem and back along the rail, so its size tells its width.
   expect parts.sum(part => part.size / 2 - hem_row) == stripes(count).sum(it => it.last - it.first)
+}
+
+test "whatever is drawn, there's no hole in the cloth and no gap in a stripe" (
+  ends: (Jot, Jot),
+  rail: [Jot],
+  hem: [Jot],
+  stroke: [Jot],
+) {
+  set_time_limit(2m)
+  (a, b) = ends
+  curtain = hang(scribble(a, b, rail), scribble(b, a, hem), scribble(a, b, stroke), :below, 6)
+  pose = poses(curtain, 1)[0]
+  shapes = curtain.drapery.draw(pose)
+  for thread in 0..last_thread by 47 {
+    for row in 0..hem_row by 3 {
+      (top, left, right) =
+        (pose.knot(thread, row), pose.knot(thread, row + 1), pose.knot(thread + 1, row))
+
+      // Cloth that's seen edge on has no inside.
+      if (left - top).sideways().dot(right - top).abs() < 0.001 { continue }
+      point = (top + left + right) * (1.0 / 3.0)
+      expect seen_at(shapes, [cream], point) is not none
+      if stripes(6).any(stripe => stripe.covers(thread)) {
+        expect seen_at(shapes, [red], point) is not none
+      }
+    }
+  }
 }
 
 test "a fold's edge is inked all the way up, over the layer in front" {
