@@ -24,10 +24,10 @@ The cloth is a grid of threads, each of which runs from the rail to the hem. A s
 
 | Rule | Proved | Only tested |
 |-|-|-|
-| Each stripe runs unbroken from rail to hem. | However the cloth is folded, the plan has every thread of every stripe, and stripes no other thread. Each layer has just the parts that lie on it, one for each stripe that it meets. A part's outline is one closed loop, and both of its sides pass through every row from the rail to the hem. | Where the threads are: that they start on the rail, rest on the hem, and can be followed from one to the other. |
+| Each stripe runs unbroken from rail to hem. | However the cloth is folded, the plan has every thread of every stripe, and stripes no other thread. Each layer has just the parts that lie on it, one for each stripe that it meets. A part's outline is one closed loop, and both of its sides pass through every row from the rail to the hem. | Where the threads are: that they start on the rail, rest on the hem, and can be followed from one to the other. That every spot of the cloth and of each stripe is painted, even where a layer laps over itself. |
 | The number of stripes never changes as the cloth moves. | The plan has as many stripes as the sketch asks for, and in the weave no two touch. No draft changes the plan or the print. | That a line across moving cloth with no folds crosses that many. That there are that many columns of dots, which reach the hem. |
 | Where the hem doubles back, one layer is in front along the whole fold. | Each sliver of cloth is in just one layer, and the plan has each layer once, and whole. At every turn, the front comes after the other layer. That's the natural front, except at both ends of a turned fold, with a draft or without. A pin turns only its own fold, and a new rail or hem turns them all back. | Which front is the natural one, and that it's the one seen at each height of a moving pleat. The order of layers that share no turn: from below, all of a hem that doesn't cross itself is in view. That a pin is under its fold. |
-| The picture follows the plan. | In any pose, the cloth's shapes are the plan's layers in order: each one's solid ground, and then its stripes, its dots, or its stripes and bands. Every other shape among them is a thin wash or in the color of ink. No dot or band goes past the sides of its layer. The painter takes all of a picture's cloth in order, and the SVG's writer is given the same shapes. | That the washes and the ink are where they belong. Turning a shape into pixels or SVG. That the page and each download are given the right sketch and pose. |
+| The picture follows the plan. | In any pose, the cloth's shapes are the plan's layers in order: each one's solid ground, and then its stripes, its dots, or its stripes and bands. A ground or a stripe is its outline, with any laps, which keep to its own threads. Every other shape among them is a thin wash or in the color of ink. No dot or band goes past the sides of its layer. The painter takes all of a picture's cloth in order, and the SVG's writer is given the same shapes. | That the washes and the ink are where they belong. Turning a shape into pixels or SVG. That the page and each download are given the right sketch and pose. |
 | Each loop is a fold. | Given how far along the hem each thread is, the layers cover the cloth, go forward and back by turns, and meet just where the hem turns. None goes the wrong way by more than 5 pixels, and every fold goes back by more than 5. | Measuring that from the drawn line. |
 | A fold's edge stays on its turn as the cloth moves. | Nothing. | On fluted and ragged hems, a strong draft makes no layer lap over itself by 5 pixels more than it does at rest. |
 | The draft draws the cloth toward the leg. | Its pull on each point of the frame is never away from the leg or past it. | That it pulls at all, and that the cloth follows. Ripples and the cloth's own swing come on top of that pull. |
@@ -43,7 +43,7 @@ The proofs are about calls that return, so they don't rule out a panic. The pain
 - That goes for layers that overlap without sharing a turn, too. If the hem crosses itself, or a pin has turned a fold in a stack, they still keep one order, but it may not be one that real cloth could take.
 - A hem that slips back by 5 pixels or less, in a picture 1,000 wide, is taken for a wobble. The hem is smoothed first, which shrinks a very tight loop by a few pixels. A rail runs from one of its far ends to the other, and where it doubles back between them, only its first pass counts.
 - A hem that's mostly above the rail is refused, and one that strays above it is brought back under. No thread hangs upward, so the hem also drops wherever its thread comes from a lower part of the rail. A rail that's drawn below the hem removes the hem and the draft.
-- Folds are read at the hem alone. Higher up, a steep and ragged layer can lap over itself by a dozen pixels, even at rest.
+- Folds are read at the hem alone. Higher up, a layer can lap over itself, even at rest: by a dozen pixels over a steep and ragged hem, and by far more where threads sweep past a steep rail, or the hem is off to one side. Such a lap is painted solid, but it has no ink line, and the print of its two sides runs together.
 - Where short cloth hangs beside long cloth, the short gives way in a draft.
 - The bather stands where the draft ends, or just past the cloth. If there's no room there, they stand in front of it.
 - The page starts paused for someone who has asked for less motion. On a slow machine with a sharp screen, moving cloth is painted with fewer pixels.
@@ -57,7 +57,7 @@ It's all in site/src.
 | The weave and the plan | weave, stripes, runs, overlaps, layers, plan |
 | From lines to cloth | strokes, sketch, examples, cloth, drape, curtain, with point and line |
 | Movement | frame, draft, sway, pose |
-| From cloth to shapes | drapery, fabric, motifs, lighting, shading, inking, hidden, with patches for their claims |
+| From cloth to shapes | drapery, laps, fabric, motifs, lighting, shading, inking, hidden, with patches for their claims |
 | The rest of the picture | scene, rod, bathroom, bather, wind, pencil, with shapes and cartoon |
 | From shapes to pixels or a file | painter, sharpness, svg |
 | State | library, studio, motion |

@@ -2,6 +2,7 @@
 import ./drape { Drape }
 import ./fabric { Palette, Pattern }
 import ./inking
+import ./laps { laps_in }
 import ./lighting { LightAngle }
 import ./motifs { Repeat, stay_on }
 import ./patches { Patch, filled, patches_in }
@@ -9,7 +10,8 @@ import ./plan { Layer }
 import ./point { Point }
 import ./pose { Pose }
 import ./shading
-import ./shapes { Shape, fill }
+import ./shapes { Shape }
+import ./weave { Strip }
 
 // A drape with its print and its light worked out, ready to be drawn in any pose.
 pub type Drapery {
@@ -49,12 +51,12 @@ pub fn Drapery.new(
 // What a layer has to show: its whole ground, with nothing showing through, and then its print.
 spec fn Drapery.patches_of(self, i: Int, pose: Pose) -> [Patch] {
   layer = @drape.layers.get(i) else return []
-  filled([pose.outline(layer.strip)], @palette.ground, 1.0)
+  filled([pose.outline(layer.strip)] + @laps(layer, [layer.strip], pose), @palette.ground, 1.0)
     + @printed_patches(layer, @motifs[i], pose)
 }
 
 spec fn Drapery.printed_patches(self, layer: Layer, motifs: [List<Point>], pose: Pose) -> [Patch] {
-  stripes = layer.stripes.map(stripe => pose.outline(stripe))
+  stripes = layer.stripes.map(stripe => pose.outline(stripe)) + @laps(layer, layer.stripes, pose)
   marks = motifs.map(motif => motif.map(spot => pose.place(spot)))
   match @pattern {
     :stripes => filled(stripes, @palette.print, 1.0)
@@ -91,7 +93,8 @@ fn Drapery.draw_layer(self, i: Int, pose: Pose) -> List<Shape> {
 
   layer = @drape.layers[i]
   shadows = shading.cast_shadow(@drape.cloth.runs[layer.number], @light, @palette.shade, pose)
-  fabric = [fill(pose.outline(layer.strip), @palette.ground)] + @print(layer, @motifs[i], pose)
+  ground = [pose.outline(layer.strip)] + @laps(layer, [layer.strip], pose)
+  fabric = [Shape { paths: ground, color: @palette.ground }] + @print(layer, @motifs[i], pose)
   finish = shading.light_and_shade(layer.strip, @shades, @palette.shade, pose)
     + inking.lines_of(@drape, layer, pose)
     + @creases[i].map(thread => inking.crease(thread, pose))
@@ -99,6 +102,12 @@ fn Drapery.draw_layer(self, i: Int, pose: Pose) -> List<Shape> {
   proof patches.washes_and_ink_add_no_patch(shadows)
   proof patches.washes_and_ink_add_no_patch(finish)
   shadows + fabric + finish
+}
+
+fn Drapery.laps(self, layer: Layer, strips: [Strip], pose: Pose) -> List<List<Point>> {
+  is_doubled_back = @drape.cloth.runs[layer.number].is_doubled_back
+  laps = strips.flat_map(strip => laps_in(strip, is_doubled_back, pose))
+  laps.map(lap => lap.map(knot => pose.knot(knot.thread, knot.row)))
 }
 
 pub fn Drapery.shadow_on_wall(self, pose: Pose) -> List<Shape> {
@@ -109,7 +118,8 @@ fn Drapery.print(self, layer: Layer, motifs: [List<Point>], pose: Pose) -> List<
   claim identical(patches_in(result), @printed_patches(layer, motifs, pose))
 
   color = @palette.print
-  stripes = Shape { paths: layer.stripes.map(stripe => pose.outline(stripe)), color }
+  outlines = layer.stripes.map(stripe => pose.outline(stripe))
+  stripes = Shape { paths: outlines + @laps(layer, layer.stripes, pose), color }
   marks = Shape { paths: motifs.map(motif => motif.map(spot => pose.place(spot))), color }
   match @pattern {
     :stripes => [stripes]

@@ -111,7 +111,9 @@ test "whatever is drawn, all the stripes are painted, each hooked to the rail" (
   expect shapes.all(shape => shape.paths.all(path => path.all(point => point.length() < 3000.0)))
 
   // A part begins with its first thread, from rail to hem. The first thread of a stripe begins one.
-  parts = shapes.filter(shape => shape.color == red).flat_map(shape => shape.paths)
+  // The other paths in that color are laps, which go round twice.
+  paths = shapes.filter(shape => shape.color == red).flat_map(shape => shape.paths)
+  parts = paths.filter(path => path[..path.size / 2] != path[path.size / 2..])
   for stripe in stripes(count) {
     expect parts.any(part => part[..=hem_row] == pose.thread(stripe.first))
     expect pose.knot(stripe.first, 0).distance_to(curtain.cloth().fibers[stripe.first].top) < 1e-6
