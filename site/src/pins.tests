@@ -69,6 +69,20 @@ test "a pin sits under its fold" {
   expect ((pin.y + pin.height / 2.0 - canvas.y) * scale).is_near(642.0, 8.0)
 }
 
+test "folds that are stacked at the foot of the picture each have a pin to press" {
+  stacked = [
+    (200, 690), (450, 690), (600, 692), (450, 700), (400, 705), (450, 708), (600, 715), (450, 722),
+    (400, 728), (450, 732), (800, 740),
+  ]
+  tab = open_with_hem(stacked)
+  tab.click("Folds")
+  pin = tab.bounding_box("Turn fold 1")
+  tab.point_at("Turn fold 1", pin.width / 2.0, pin.height / 2.0)
+  tab.pointer_down()
+  tab.pointer_up()
+  expect tab.texts(css(".pin[aria-pressed=true]")) == ["1"]
+}
+
 test "pins are numbered along the hem, as the folds are" {
   tab = open_page()
   tab.click("Folds")
