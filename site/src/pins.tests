@@ -2,6 +2,7 @@ import test_tabs { css, wait }
 import ./gestures {
   begin_line, colors_at, draw, is_paper, one_pleat, open_page, open_with_hem, summary,
 }
+import ./helpers { Jot, level_rail, scribble }
 
 with test_tabs
 
@@ -81,6 +82,24 @@ test "folds that are stacked at the foot of the picture each have a pin to press
   tab.pointer_down()
   tab.pointer_up()
   expect tab.texts(css(".pin[aria-pressed=true]")) == ["1"]
+}
+
+type Jots = List<Jot> where it.size <= 60
+
+test "on any hem, each pin is in the picture, and has its middle clear on a phone" (
+  a: Jot,
+  b: Jot,
+  rest: Jots,
+) {
+  cloth = Cloth(level_rail, scribble(a, b, rest))
+  pins = places(cloth)
+  expect pins.size == cloth.fold_count()
+
+  // A pin is 26 of the screen's pixels across, and a phone's picture is 326.
+  for i, pin in pins {
+    expect 20.0 <= pin.x <= 980.0 and 20.0 <= pin.y <= 730.0
+    expect pins[..i].all(other => other.distance_to(pin) * 0.326 > 13.0)
+  }
 }
 
 test "pins are numbered along the hem, as the folds are" {
