@@ -46,6 +46,20 @@ test "Pause holds the cloth where it is, and Play lets it go" {
   expect row_of(tab, 560) != moving
 }
 
+test "a paused pose is still there after a look at the folds" {
+  set_time_limit(2m)
+  tab = open_page()
+  wait(1200ms)
+  tab.click("Pause")
+  chosen = row_of(tab, 560)
+  for next in ["Folds", "Hem"] {
+    tab.click(next)
+    wait(200ms)
+  }
+
+  expect row_of(tab, 560) == chosen
+}
+
 test "someone who asks for less motion gets a still picture" {
   set_time_limit(2m)
   tab = open_blank_tab()
