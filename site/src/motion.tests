@@ -1,6 +1,6 @@
 import test_tabs { BrowserTab, TestColor, open_blank_tab, wait }
 import ./gestures {
-  colors_at, draw, hint, is_paper, is_red, open_page, open_with_hem, straight_hem, tool,
+  begin_line, colors_at, draw, hint, is_paper, is_red, open_page, open_with_hem, straight_hem, tool,
 }
 
 with test_tabs
@@ -58,6 +58,43 @@ test "a paused pose is still there after a look at the folds" {
   }
 
   expect row_of(tab, 560) == chosen
+}
+
+// Ways to change what's shown, and end with the sketch as it was.
+type Detour = folds | dropped_line(tool: Text) | undone(button: Text) | undone_line(tool: Text)
+
+fn make_detour(tab: BrowserTab, detour: Detour) {
+  match detour {
+    :folds => tab.click("Folds")
+    :undone(button) => tab.click(button)
+    :dropped_line(name) | :undone_line(name) => {
+      tab.click(name)
+      begin_line(tab, [(600, 300), (200, 300)])
+    }
+  }
+
+  wait(200ms)
+  if detour is :dropped_line(_) { tab.press("escape") }
+  if detour is :dropped_line(_) | :undone_line(_) { tab.pointer_up() }
+  if detour is :undone(_) | :undone_line(_) { tab.click("Undo") }
+  tab.click("Hem")
+  wait(200ms)
+}
+
+test "whatever is tried and taken back, a paused picture comes back as it was" {
+  set_time_limit(3m)
+  tab = open_page()
+  wait(1200ms)
+  tab.click("Pause")
+  chosen = row_of(tab, 560)
+  var detours: List<Detour> = [:folds]
+  for name in ["Rail", "Hem", "Draft"] { detours.append([:dropped_line(name), :undone_line(name)]) }
+  for name in ["Still the air", "Blank page", "Skirt", "Dots"] { detours.push(:undone(name)) }
+
+  for detour in detours {
+    make_detour(tab, detour)
+    expect (detour, row_of(tab, 560)) == (detour, chosen)
+  }
 }
 
 test "someone who asks for less motion gets a still picture" {
