@@ -46,6 +46,7 @@ The proofs are about calls that return, so they don't rule out a panic. The pain
 - Folds are read at the hem alone. Higher up, a layer can lap over itself, even at rest: by a dozen pixels over a steep and ragged hem, and by far more where threads sweep past a steep rail, or the hem is off to one side. Such a lap is painted solid, but it has no ink line, and the print of its two sides runs together.
 - Where short cloth hangs beside long cloth, the short gives way in a draft.
 - The bather stands where the draft ends, or just past the cloth. If there's no room there, they stand in front of it.
+- A paused pose comes back whenever its three lines do, as after an Undo or a look at the folds. It isn't saved, and nor is what Undo remembers, so a reload loses both.
 - The page starts paused for someone who has asked for less motion. On a slow machine with a sharp screen, moving cloth is painted with fewer pixels.
 
 ## The code

@@ -13,7 +13,15 @@ pub var is_paused = Window.matches_media("(prefers-reduced-motion: reduce)")
 var hung_from: (Stroke?, Stroke?) = (none, none)
 var blown_by: Stroke? = none
 
-pub fn toggle_pause() { @is_paused = not @is_paused }
+// The pose that someone paused on. It comes back whenever its lines and its draft do.
+data Paused { hung_from: (Stroke?, Stroke?), blown_by: Stroke?, sway: Sway }
+
+var paused_on: Paused? = none
+
+pub fn toggle_pause() {
+  @is_paused = not @is_paused
+  @paused_on = Paused { hung_from: @hung_from, blown_by: @blown_by, sway: @sway }
+}
 
 // A hand at this point has moved some way to the right.
 pub fn ruffle(point: Point, distance: F64) {
@@ -31,7 +39,10 @@ pub fn advance(seconds: F64) {
       if is_newly_hung { @sway.push(curtain.frame, middle, 22.0) }
       @sway.advance(curtain.frame, curtain.draft, seconds)
     } else if is_newly_hung or studio.shown.draft != @blown_by {
-      @sway = Sway.held(curtain.frame, curtain.draft)
+      @sway = match @paused_on {
+        some(pose) if pose.hung_from == lines and pose.blown_by == studio.shown.draft => pose.sway
+        else => Sway.held(curtain.frame, curtain.draft)
+      }
     }
 
     @hung_from = lines
