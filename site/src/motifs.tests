@@ -31,3 +31,8 @@ test "a band crosses its whole layer, and no more" {
   expect bands.size == 9
   expect bands.all(band => line.extent(band) == (100.0, 205.0))
 }
+
+test "a short valance has all of its columns of dots" {
+  valance = Cloth(level_rail, [at(200.0, 200.0), at(800.0, 200.0)])
+  expect columns(Repeat(valance, 4).dots_on(whole_cloth)) == [90, 270, 450, 630]
+}
