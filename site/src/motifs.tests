@@ -1,4 +1,4 @@
-import ./helpers { level_hem, level_rail }
+import ./helpers { Jot, level_hem, level_rail, scribble }
 import ./weave { Thread, whole_cloth }
 
 fn columns(dots: [List<Point>]) -> List<Int> {
@@ -35,4 +35,18 @@ test "a band crosses its whole layer, and no more" {
 test "a short valance has all of its columns of dots" {
   valance = Cloth(level_rail, [at(200.0, 200.0), at(800.0, 200.0)])
   expect columns(Repeat(valance, 4).dots_on(whole_cloth)) == [90, 270, 450, 630]
+}
+
+// A mark that's past the hem is flattened against it.
+fn is_on_the_cloth(mark: [Point]) -> Bool { mark.any(spot => spot.y < F64(hem_row)) }
+
+test "any cloth shows a dot in every column, and a band across its checks" (
+  a: Jot,
+  b: Jot,
+  hem: [Jot],
+  count: StripeCount,
+) {
+  repeat = Repeat(Cloth(level_rail, scribble(a, b, hem)), count)
+  expect columns(repeat.dots_on(whole_cloth).filter(dot => is_on_the_cloth(dot))).size == count
+  expect repeat.bands_on(whole_cloth).any(band => is_on_the_cloth(band))
 }
