@@ -66,7 +66,12 @@ pub fn Repeat.dots_on(self, layer: Strip) -> List<List<Point>> {
   for column, stripe in stripes(@count) {
     middle = F64(stripe.first + stripe.last) / 2.0
     if middle + radius <= F64(layer.first) or middle - radius >= F64(layer.last) { continue }
-    start = @size * (if column % 2 == 0 { 0.5 } else { 1.1 })
+
+    // Cloth that's shorter than the repeat still gets half a dot, at its hem.
+    start = min(
+      @size * (if column % 2 == 0 { 0.5 } else { 1.1 }),
+      @drops[(stripe.first + stripe.last) / 2],
+    )
     for depth in @depths(layer, start, @size * 1.2) {
       dot = oval(at(middle, depth), radius, 0.3 * @size)
       dots.push(dot.map(point => @spot_on(layer, point.x, point.y)))
@@ -80,7 +85,8 @@ pub fn Repeat.dots_on(self, layer: Strip) -> List<List<Point>> {
 pub fn Repeat.bands_on(self, layer: Strip) -> List<List<Point>> {
   claim stay_on(result, layer)
 
-  @depths(layer, @size / 4.0, @size).map(depth => {
+  longest = @drops.max() else panic("cloth has threads")
+  @depths(layer, min(@size / 4.0, longest / 2.0), @size).map(depth => {
     @across(layer, depth) + @across(layer, depth + @size / 2.0).reversed()
   })
 }
