@@ -84,6 +84,30 @@ test "a hem that climbs steeply at its end is twisted by less than a wobble" {
   expect twist(Cloth(level_rail, hem), leftward) < wobble
 }
 
+test "under a steep or a sagging rail, a fold's edge stays on its turn in a strong draft" {
+  rail: List<Point> = each(
+    [at(300.0, 60.0), at(700.0, 360.0)],
+    [at(300.0, 360.0), at(700.0, 60.0)],
+    [at(300.0, 60.0), at(500.0, 260.0), at(700.0, 60.0)],
+  )
+  expect twist(Cloth(rail, fluted_hem(30.0)), each(leftward, rightward)) < wobble
+}
+
+test "a fold's edge stays on its turn while a hand shakes the cloth" {
+  cloth = Cloth(narrow_rail, fluted_hem(each(0.0, 12.0, 30.0)))
+  frame = Frame(cloth)
+  at_rest = overlap(cloth, Pose(cloth, frame, Sway {}))
+  var sway = Sway {}
+  for step in 0..60 {
+    angle = F64(step) / 10.0
+    sway.push(frame, at(500.0 + 300.0 * angle.sin(), 550.0), 30.0 * angle.cos())
+    sway.advance(frame, none, 0.016)
+    if step % 10 == 9 {
+      expect overlap(cloth, Pose(cloth, frame, sway)) - at_rest < wobble
+    }
+  }
+}
+
 // A hem that crosses the picture, and at each step may climb 380 pixels or go back 130.
 type Jogs = List<(i8, u8)> where 2 <= it.size <= 10
 
