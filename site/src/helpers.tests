@@ -47,4 +47,6 @@ pub fn winding(path: [Point], point: Point) -> Int {
 }
 
 // Says that none of these layers looks as if it's in front of another.
-pub fn no_covers(layers: Int) -> List<List<Bool>> { List.filled(layers, List.filled(layers, false)) }
+pub fn no_covers(layers: Int) -> List<List<Bool>> {
+  List.filled(layers, List.filled(layers, false))
+}

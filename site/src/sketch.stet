@@ -44,6 +44,20 @@ pub fn Sketch.redrawn(self, part: Part, spots: [Spot]) -> Sketch {
   claim if succeeds and part == :draft { result == Sketch { ..self, draft: result.draft } }
   claim if succeeds and part != :draft { result.turned.is_empty() }
 
+  // The line is kept as it was drawn, and the fabric and the view stay as they were chosen.
+  claim if succeeds and part == :draft { result.draft is some(draft) and draft[..] == spots }
+  claim if succeeds and part == :hem {
+    result.hem is some(hem) and hem[..] == spots and result == Sketch { ..self, hem, turned: [] }
+  }
+
+  // A new rail keeps both the hem and the draft, or neither.
+  claim if succeeds and part == :rail {
+    rehung = Sketch { ..self, rail: result.rail, turned: [] }
+    result.rail is some(rail)
+      and rail[..] == spots
+      and (result == rehung or result == Sketch { ..rehung, hem: none, draft: none })
+  }
+
   match part {
     :rail => {
       rail = wide_stroke(spots) else fail Refusal.short_rail
