@@ -212,3 +212,30 @@ test "the inside of a pleat gets more washes of shade than the cloth beside it" 
 
   expect counts[0] >= counts[1] + 3
 }
+
+// The share of the fabric's own color that shows through what's painted over it at a point.
+fn clearness_at(shapes: [Shape], point: Point) -> F64 {
+  var clearness = 0.0
+  for shape in shapes {
+    if shape.brush != :fill or shape.paths.sum(path => winding(path, point)) == 0 { continue }
+    is_fabric = shape.color == red or shape.color == cream
+    clearness = if is_fabric { 1.0 } else { clearness * (1.0 - shape.opacity) }
+  }
+
+  clearness
+}
+
+test "neither the washes nor the ink hide the fabric of any layer" {
+  curtain = hang(level_rail, pleated_hem, rightward, each(Viewpoint.all), 8)
+  pose = poses(curtain, 1)[0]
+  shapes = curtain.drapery.draw(pose)
+  for layer in curtain.drapery.drape.layers {
+    var spots = List<Point>()
+    for thread in layer.strip.first + 10..layer.strip.last by 20 {
+      for row in [4.5, 12.5, 19.5] { spots.push(pose.place(at(F64(thread), row))) }
+    }
+
+    // A few of the spots are on an ink line.
+    expect 10 * spots.count(spot => clearness_at(shapes, spot) < 0.25) < spots.size
+  }
+}
