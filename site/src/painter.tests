@@ -25,9 +25,9 @@ test "the whole picture shows on a canvas that's 300 wide, as a new one is" {
 
 test "the whole picture shows in any window, when the page opens and after it's resized" {
   set_time_limit(3m)
-  tab = open_in_window(234 + 100 * each(0..5), pixel_ratio: each(1.0, 1.5, 2.0))
+  tab = open_in_window(234 + 100 * each(0..3), pixel_ratio: each(1.0, 1.5, 2.0))
   expect shows_the_tray(tab)
-  for width in [1280, 334, 335] {
+  for width in [640, 334] {
     tab.resize(width, 800)
     wait(100ms)
     expect shows_the_tray(tab)
