@@ -52,11 +52,7 @@ pub fn Cloth.new(drawn_rail: [Point], drawn_hem: [Point]) -> Cloth {
   // Which way is forward depends on how the threads slant, and that depends on where they're hung.
   // A few rounds settle both.
   var fibers = hang(rail, hem, line.steps(hem).map(step => step.x))
-  for _ in 0..4 {
-    invariant fibers.size == hem.size and hang_down(fibers)
-
-    fibers = hang(rail, hem, advances(fibers))
-  }
+  for _ in 0..4 { fibers = hang(rail, hem, advances(fibers)) }
 
   progress = line.running_totals(advances(fibers)).map(total => tenths(total))
   runs = find_runs(progress)

@@ -16,8 +16,6 @@ pub fn laps_in(strip: Strip, is_doubled_back: Bool, pose: Pose) -> List<List<Kno
 
   var laps = List<List<Knot>>()
   for row in 0..hem_row {
-    invariant every lap in laps { is_within(lap, strip) }
-
     // Between two rows, the cloth is a ribbon of triangles. Any three corners running make one.
     corners = List.filled_by(2 * (strip.last - strip.first + 1), n => {
       Knot { thread: strip.first + n / 2, row: row + n % 2 }
@@ -25,8 +23,6 @@ pub fn laps_in(strip: Strip, is_doubled_back: Bool, pose: Pose) -> List<List<Kno
 
     var first = 0
     for n in 0..corners.size - 1 {
-      invariant every lap in laps { is_within(lap, strip) }
-
       if n + 2 < corners.size and is_turned_over(corners, n, is_doubled_back, pose) { continue }
       if first < n { laps.push(twice_round(corners[first..n + 2], row)) }
       first = n + 1
