@@ -24,13 +24,15 @@ The cloth is a grid of threads, each of which runs from the rail to the hem. A s
 
 | Rule | Proved | Only tested |
 |-|-|-|
-| Each stripe runs unbroken from rail to hem. | However the cloth is folded, the plan has every thread of every stripe, and stripes no other thread. Each layer has just the parts that lie on it, one for each stripe that it meets. A part's outline is one closed loop, and both of its sides pass through every row from the rail to the hem. | Where the threads are: that they start on the rail, rest on the hem, and can be followed from one to the other. That every spot of the cloth and of each stripe is painted, even where a layer laps over itself. |
+| Each stripe runs unbroken from rail to hem. | However the cloth is folded, the plan has every thread of every stripe, and stripes no other thread. Each layer has just the parts that lie on it, one for each stripe that it meets. A part's outline is one closed loop, and both of its sides pass through every row from the rail to the hem. | Where the threads are: that they start on the rail, rest on the hem, and can be followed from one to the other. Finding where a layer laps over itself, so that every spot of the cloth and of each stripe is painted. |
 | The number of stripes never changes as the cloth moves. | The plan has as many stripes as the sketch asks for, and in the weave no two touch. No draft changes the plan or the print. | That a line across moving cloth with no folds crosses that many. That there are that many columns of dots, which reach the hem. |
-| Where the hem doubles back, one layer is in front along the whole fold. | Each sliver of cloth is in just one layer, and the plan has each layer once, and whole. At every turn, the front comes after the other layer. That's the natural front, except at both ends of a turned fold, with a draft or without. A pin turns only its own fold, and a new rail or hem turns them all back. | Which front is the natural one, and that it's the one seen at each height of a moving pleat. The order of layers that share no turn: from below, all of a hem that doesn't cross itself is in view. That a pin is under its fold, or moved aside so that it covers no other. |
+| Where the hem doubles back, one layer is in front along the whole fold. | Each sliver of cloth is in just one layer, and the plan has each layer once, and whole. At every turn, the front comes after the other layer. That's the natural front, except at both ends of a turned fold, with a draft or without. A pin turns only its own fold, and a new rail or hem turns them all back. | Which front is the natural one, and that it's the one seen at each height of a moving pleat. The order of layers that share no turn: from below, all of a hem that doesn't cross itself is in view. That a pin is under its fold, or moved aside so that it covers no other while there's room. |
 | The picture follows the plan. | In any pose, the cloth's shapes are the plan's layers in order: each one's solid ground, and then its stripes, its dots, or its stripes and bands. A ground or a stripe is its outline, with any laps, which keep to its own threads. Every other shape among them is a thin wash or in the color of ink. No dot or band goes past the sides of its layer. The painter takes all of a picture's cloth in order, and the SVG's writer is given the same shapes. | That the washes and the ink are where they belong, and leave a pleat's fabric showing. Turning a shape into pixels or SVG. That the page and each download are given the right sketch and pose. |
 | Each loop is a fold. | Given how far along the hem each thread is, the layers cover the cloth, go forward and back by turns, and meet just where the hem turns. None goes the wrong way by more than 5 pixels, and every fold goes back by more than 5. | Measuring that from the drawn line. |
 | A fold's edge stays on its turn as the cloth moves. | Nothing. | On fluted and ragged hems, a strong draft makes no layer lap over itself by 5 pixels more than it does at rest. On fluted hems, that's also tried under steep rails, and with a hand shaking the cloth. |
 | The draft draws the cloth toward the leg. | Its pull on each point of the frame is never away from the leg or past it. | That it pulls at all, and that the cloth follows. Ripples and the cloth's own swing come on top of that pull. |
+| Cloth hangs down. | At rest, no thread's foot is higher than its top. | That the rail reaches as far as the pen did. |
+| A new line spoils nothing else. | A line that's accepted is kept as it was drawn, and changes no choice of fabric or view. A new rail keeps both the hem and the draft, or neither. | Which lines are accepted, and when a rail removes the other two. |
 
 Light, shadows, the springs, saving and the controls are only tested. The tests read the downloads back, and compare the PNGs' pixels with the page's.
 
@@ -48,6 +50,17 @@ The proofs are about calls that return, so they don't rule out a panic. The pain
 - The bather stands where the draft ends, or just past the cloth. If there's no room there, they stand in front of it.
 - A paused pose comes back whenever its three lines do, as after an Undo or a look at the folds. It isn't saved, and nor is what Undo remembers, so a reload loses both.
 - The page starts paused for someone who has asked for less motion. On a slow machine with a sharp screen, moving cloth is painted with fewer pixels.
+
+## Open questions
+
+The spec is silent on these, so they're for the owner.
+
+- **Should a keyboard be able to draw?** It can work every control and pin, but it can't draw a rail, a hem or a draft, or ruffle the cloth. Arrow keys could steer a pen.
+- **Should there be more than one saved sketch?** An example or a blank page replaces the drawing, in every tab, and after a reload Undo can't bring it back. A browser that's killed can also lose the last minute's changes.
+- **Should a lap above the hem become a fold?** It would get an edge and a front, but layers would no longer be strips of whole threads. Or the page could refuse such lines.
+- **Should a hem be refused if some threads would have to hang upward?** It's lowered for now, which can take it far from the line that was drawn.
+- **Should a pin be refused if it makes cloth pass through itself?** It's obeyed for now.
+- **Should the leg stop the cloth?** A gust's swing can carry the hem about a quarter of the way again past it, as if it wrapped the leg.
 
 ## The code
 
