@@ -1,5 +1,8 @@
 // Steps for the page tests, in the picture's own coordinates.
+import json
 import test_tabs { BrowserTab, TestColor, css, open_tab }
+import ./examples { Example }
+import ./sketch { Sketch }
 
 pub const straight_rail = [(200, 100), (800, 100)]
 pub const straight_hem = [(200, 600), (800, 600)]
@@ -56,3 +59,14 @@ pub fn is_red(color: TestColor) -> Bool { color.r * 10 > color.g * 17 }
 pub fn summary(tab: BrowserTab) -> Text { tab.texts(css(".summary")).join("") }
 pub fn hint(tab: BrowserTab) -> Text { tab.texts(css(".caption [role=status]")).join("") }
 pub fn tool(tab: BrowserTab) -> Text { tab.name_of(css(".tools [aria-pressed=true]")) }
+
+pub fn saved_sketch(tab: BrowserTab) -> Sketch {
+  text = tab.stored(:local, "sketch") else return Example.shower.sketch()
+  json.try_decode<Sketch>(text) else panic("the page saves a sketch that can be read")
+}
+
+// Those of the rail, the hem and the draft that are there.
+pub fn saved_lines(tab: BrowserTab) -> List<List<(Int, Int)>> {
+  Sketch { rail, hem, draft, .. } = saved_sketch(tab)
+  [rail, hem, draft].filter_map(it => it.map(stroke => stroke.map(spot => (spot.x, spot.y))))
+}

@@ -1,6 +1,7 @@
-import test_tabs { wait }
+import test_tabs { BrowserTab, wait }
 import ./gestures {
-  begin_line, draw, one_pleat, open_page, open_with_hem, straight_hem, summary, tool,
+  begin_line, draw, one_pleat, open_page, open_with_hem, saved_lines, straight_hem, straight_rail,
+  summary, tool,
 }
 
 with test_tabs
@@ -78,4 +79,35 @@ test "drawing goes on when nothing can be saved" {
   tab.set_storage_full(true)
   draw(tab, one_pleat)
   expect summary(tab) == "1 fold, 20 stripes"
+}
+
+fn click_each(tab: BrowserTab, buttons: [Str]) {
+  for button in buttons { tab.click(button) }
+}
+
+test "an example isn't put by, even in another fabric" {
+  tab = open_page()
+  expect tab.is_disabled("My drawing")
+  click_each(tab, ["Skirt", "Checks", "Blank page"])
+  expect tab.is_disabled("My drawing")
+}
+
+test "my drawing outlasts the examples and a reload, and changes places with my next one" {
+  tab = open_with_hem(straight_hem)
+  click_each(tab, ["Dots", "Theater", "Checks", "Blank page", "Cascade"])
+  tab.reload()
+  tab.click("My drawing")
+  expect summary(tab) == "0 folds, 20 columns of dots"
+  expect saved_lines(tab) == [straight_rail, straight_hem]
+  tab.click("Undo")
+  expect summary(tab) == "4 folds, 20 checks across"
+
+  short_hem = [(300, 500), (700, 500)]
+  click_each(tab, ["Redo", "Blank page"])
+  draw(tab, straight_rail)
+  draw(tab, short_hem)
+  tab.click("My drawing")
+  expect saved_lines(tab) == [straight_rail, straight_hem]
+  tab.click("My drawing")
+  expect saved_lines(tab) == [straight_rail, short_hem]
 }
