@@ -1,7 +1,8 @@
+import json
 import test_tabs { BrowserTab, wait }
 import ./gestures {
-  begin_line, draw, one_pleat, open_page, open_with_hem, saved_lines, straight_hem, straight_rail,
-  summary, tool,
+  begin_line, draw, one_pleat, open_page, open_with_hem, saved_lines, saved_sketch, straight_hem,
+  straight_rail, summary, tool,
 }
 
 with test_tabs
@@ -110,4 +111,79 @@ test "my drawing outlasts the examples and a reload, and changes places with my 
   expect saved_lines(tab) == [straight_rail, straight_hem]
   tab.click("My drawing")
   expect saved_lines(tab) == [straight_rail, short_hem]
+}
+
+// What's left on the easel. The lines are borrowed, so it's someone's own if they don't match.
+data Work { rail: Example, hem: Example?, has_draft: Bool, pin: u8 }
+
+fn Work.is_own(self) -> Bool { @hem is some(hem) and hem != @rail }
+
+fn Work.sketch(self) -> Sketch {
+  Sketch {
+    ..@rail.sketch(),
+    hem: @hem?.sketch().hem,
+    draft: if @has_draft and @hem is not none { Example.shower.sketch().draft } else { none },
+    viewpoint: :above,
+    turned: [Int(@pin)],
+    light: 60,
+  }
+}
+
+type Button = example(Example) | blank_page | my_drawing
+type Sequel = nothing | reload | change_tabs | undo | undo_and_redo
+data Round { work: Work?, button: Button, sequel: Sequel }
+type Rounds = List<Round> where 1 <= it.size <= 6
+
+test "whatever is opened, in either tab, the last drawing that it replaced comes back whole" (
+  rounds: Rounds,
+) {
+  set_time_limit(3m)
+  var tab = open_page(), other = open_page()
+  var put_by: Sketch? = none, is_own = false
+  for round in rounds {
+    if round.work is some(work) {
+      for it in [tab, other] { it.store(:local, "sketch", json.encode(work.sketch())) }
+      is_own = work.is_own()
+      wait(200ms)
+    }
+
+    before = saved_sketch(tab)
+    (label, opened) = match round.button {
+      :example(example) => (example.label, example.sketch())
+      :blank_page =>
+        ("Blank page", Sketch { ..before, rail: none, hem: none, draft: none, turned: [] })
+      :my_drawing => ("My drawing", copy put_by else continue)
+    }
+
+    if opened == before { continue }
+    tab.click(label)
+    expect saved_sketch(tab) == opened
+    was_own = is_own
+    if was_own { put_by = before }
+    is_own = round.button == :my_drawing
+
+    match round.sequel {
+      :nothing => {}
+      :reload => tab.reload()
+      :change_tabs => (tab, other) = (other, tab)
+      :undo_and_redo => click_each(tab, ["Undo", "Redo"])
+      :undo => {
+        tab.click("Undo")
+        expect saved_sketch(tab) == before
+
+        // Undo mustn't lose the drawing that it takes away.
+        if is_own { put_by = opened }
+        is_own = was_own
+      }
+    }
+
+    wait(200ms)
+    expect [tab, other].all(it => it.is_disabled("My drawing") == (put_by is none))
+  }
+
+  if put_by is some(drawing) {
+    tab.reload()
+    tab.click("My drawing")
+    expect saved_sketch(tab) == drawing
+  }
 }
