@@ -9,6 +9,8 @@ Draw a rail and a wavy hem, and the page hangs patterned cloth between them, wit
 
 Choose stripes, dots or checks, move the light, and pause on a pose that you like. Then download the whole picture, or just the cloth as a PNG or an SVG. The sketch is kept in your browser.
 
+When an example or Blank page replaces a drawing of your own, the drawing is put by, and **My drawing** brings it back, after a reload or in another tab too. Only one is kept: the last that was replaced.
+
 The keys 1 to 4 pick a tool, P pauses, Escape drops a line that's half drawn, and Ctrl+Z and Ctrl+Shift+Z undo and redo. Drawing takes a mouse, a pen or a finger.
 
 It's written in Stet, whose pages are experimental, and it has been tried only in Chromium.
@@ -34,7 +36,7 @@ The cloth is a grid of threads, each of which runs from the rail to the hem. A s
 | Cloth hangs down. | At rest, no thread's foot is higher than its top. | That the rail reaches as far as the pen did. |
 | A new line spoils nothing else. | A line that's accepted is kept as it was drawn, and changes no choice of fabric or view. A new rail keeps both the hem and the draft, or neither. | Which lines are accepted, and when a rail removes the other two. |
 
-Light, shadows, the springs, saving and the controls are only tested. The tests read the downloads back, and compare the PNGs' pixels with the page's.
+Light, shadows, the springs, saving and the controls are only tested. So is the rule that trying an example or a blank page never costs you your latest drawing. The tests read the downloads back, and compare the PNGs' pixels with the page's.
 
 The proofs are about calls that return, so they don't rule out a panic. The painter's claims also rest on Stet's model of a page.
 
@@ -48,6 +50,7 @@ The proofs are about calls that return, so they don't rule out a panic. The pain
 - Folds are read at the hem alone. Higher up, a layer can lap over itself, even at rest: by a dozen pixels over a steep and ragged hem, and by far more where threads sweep past a steep rail, or the hem is off to one side. Such a lap is painted solid, but it has no ink line, and the print of its two sides runs together.
 - Where short cloth hangs beside long cloth, the short gives way in a draft.
 - The bather stands where the draft ends, or just past the cloth. If there's no room there, they stand in front of it.
+- A sketch is your own if it has a hem, and its rail and hem aren't both those of one example. If My drawing replaces one of your own, the two change places, and Undo changes them back. Undoing an example leaves the drawing put by, and redoing it puts the drawing by again.
 - A paused pose comes back whenever its three lines do, as after an Undo or a look at the folds. It isn't saved, and nor is what Undo remembers, so a reload loses both.
 - The page starts paused for someone who has asked for less motion. On a slow machine with a sharp screen, moving cloth is painted with fewer pixels.
 
@@ -56,7 +59,6 @@ The proofs are about calls that return, so they don't rule out a panic. The pain
 The spec is silent on these, so they're for the owner.
 
 - **Should a keyboard be able to draw?** It can work every control and pin, but it can't draw a rail, a hem or a draft, or ruffle the cloth. Arrow keys could steer a pen.
-- **Should there be more than one saved sketch?** An example or a blank page replaces the drawing, in every tab, and after a reload Undo can't bring it back. A browser that's killed can also lose the last minute's changes.
 - **Should a lap above the hem become a fold?** It would get an edge and a front, but layers would no longer be strips of whole threads. Or the page could refuse such lines.
 - **Should a hem be refused if some threads would have to hang upward?** It's lowered for now, which can take it far from the line that was drawn.
 - **Should a pin be refused if it makes cloth pass through itself?** It's obeyed for now.

@@ -135,6 +135,7 @@ legend {
 }
 
 .choices { display: flex; gap: 0.25rem }
+.choices.starts { flex-wrap: wrap }
 .choices button { flex: auto; padding-inline: 0.25rem }
 .choices button[aria-pressed="true"]:not(.swatch) { background: var(--foreground); color: var(--background) }
 

@@ -51,6 +51,14 @@ pub fn Example.sketch(self) -> Sketch {
   }
 }
 
+// Whether someone drew this cloth. Another fabric or draft doesn't make an example theirs.
+pub fn is_own(sketch: Sketch) -> Bool {
+  sketch.hem is not none and not Example.all.any(example => {
+    given = example.sketch()
+    sketch.rail == given.rail and sketch.hem == given.hem
+  })
+}
+
 fn traced(point_at: fn(F64) -> Point) -> Stroke? {
   Stroke.of(List.filled_by(241, i => spot_near(point_at(F64(i) / 240.0))))
 }

@@ -1,18 +1,26 @@
-// The sketch as it's kept in the browser, and its earlier versions.
+// The sketch as it's kept in the browser, its earlier versions, and the drawing that's put by.
 import storage
 import extra/undo
-import ./examples { Example }
+import ./examples { Example, is_own }
 import ./sketch { Sketch }
 
 // After another tab's change, Undo here would erase that tab's work.
 live saved = storage.slot("sketch", Example.shower.sketch(), on.outside_change: forget_history())
 
-var history = undo.History<Sketch>.new(max_steps: 200)
+live shelf = storage.slot<Sketch?>("put-by", none)
+
+// Each sketch that's opened is on a new sheet, and the changes to it stay on that sheet.
+data Version { sketch: Sketch, sheet: Int }
+
+var sheet = 0
+var history = undo.History<Version>.new(max_steps: 200)
+live current = Version { sketch: @saved.value, sheet: @sheet }
 
 // Whether the latest step is a slider's, and that slider is still held.
 var is_sliding = false
 
 pub live sketch = @saved.value
+pub live put_by = @shelf.value
 pub live can_undo = @history.can_undo()
 pub live can_redo = @history.can_redo()
 
@@ -24,24 +32,34 @@ fn forget_history() {
 // One pull of a slider makes many changes, which are undone together.
 pub fn keep(sketch: Sketch, is_slide: Bool = false) {
   if sketch == @saved.value { return }
-  if not (is_slide and @is_sliding) { @history.record(@saved.value) }
+  if not (is_slide and @is_sliding) { @history.record(@current) }
   @is_sliding = is_slide
   @saved.set(sketch)
 }
 
 pub fn end_slide() { @is_sliding = false }
 
+// Replaces the whole sketch, as one step.
+pub fn open(sketch: Sketch) {
+  if sketch == @saved.value { return }
+  @history.record(@current)
+  turn_to(Version { sketch, sheet: @sheet + 1 })
+}
+
 pub fn go_back() {
-  var earlier = copy @saved.value
-  if @history.undo(edit earlier) { restore(earlier) }
+  var earlier = copy @current
+  if @history.undo(edit earlier) { turn_to(earlier) }
 }
 
 pub fn go_forward() {
-  var later = copy @saved.value
-  if @history.redo(edit later) { restore(later) }
+  var later = copy @current
+  if @history.redo(edit later) { turn_to(later) }
 }
 
-fn restore(sketch: Sketch) {
+// A drawing is put by whenever its sheet is left. So an Undo of My drawing swaps the two back.
+fn turn_to(version: Version) {
+  if version.sheet != @sheet and is_own(@saved.value) { @shelf.set(@saved.value) }
   @is_sliding = false
-  @saved.set(sketch)
+  @sheet = version.sheet
+  @saved.set(version.sketch)
 }

@@ -1,4 +1,5 @@
 import json
+import random
 import test_tabs { BrowserTab, wait }
 import ./gestures {
   begin_line, draw, one_pleat, open_page, open_with_hem, saved_lines, saved_sketch, straight_hem,
@@ -114,7 +115,7 @@ test "my drawing outlasts the examples and a reload, and changes places with my 
 }
 
 // What's left on the easel. The lines are borrowed, so it's someone's own if they don't match.
-data Work { rail: Example, hem: Example?, has_draft: Bool, pin: u8 }
+data Work { rail: Example, hem: Example?, has_draft: Bool, pin: Int }
 
 fn Work.is_own(self) -> Bool { @hem is some(hem) and hem != @rail }
 
@@ -124,7 +125,7 @@ fn Work.sketch(self) -> Sketch {
     hem: @hem?.sketch().hem,
     draft: if @has_draft and @hem is not none { Example.shower.sketch().draft } else { none },
     viewpoint: :above,
-    turned: [Int(@pin)],
+    turned: [@pin],
     light: 60,
   }
 }
@@ -132,19 +133,33 @@ fn Work.sketch(self) -> Sketch {
 type Button = example(Example) | blank_page | my_drawing
 type Sequel = nothing | reload | change_tabs | undo | undo_and_redo
 data Round { work: Work?, button: Button, sequel: Sequel }
-type Rounds = List<Round> where 1 <= it.size <= 6
 
-test "whatever is opened, in either tab, the last drawing that it replaced comes back whole" (
-  rounds: Rounds,
-) {
+// Each button with each sequel: as things stand, after some work, and on a bare rail.
+fn shuffled_rounds(seed: Int) -> List<Round> {
+  var rng = random.new(seed), rounds = List<Round>()
+  for sequel in Sequel.all {
+    [rail, hem, shown] = List.filled_by(3, _ => Example.all[rng.below(4)]) else panic("three")
+    work = Work { rail, hem, has_draft: rng.chance(0.5), pin: rng.below(4) }
+    for button in [Button.example(shown), :blank_page, :my_drawing] {
+      for done in [none, some(work), some(Work { ..work, hem: none })] {
+        rounds.push(Round { work: done, button, sequel })
+      }
+    }
+  }
+
+  rng.shuffle(edit rounds)
+  rounds
+}
+
+test "whatever is opened, in either tab, the last drawing that it replaced comes back whole" {
   set_time_limit(3m)
   var tab = open_page(), other = open_page()
-  var put_by: Sketch? = none, is_own = false
-  for round in rounds {
+  var kept: Sketch? = none, is_mine = false
+  for round in shuffled_rounds(each(0..3)) {
     if round.work is some(work) {
       for it in [tab, other] { it.store(:local, "sketch", json.encode(work.sketch())) }
-      is_own = work.is_own()
-      wait(200ms)
+      is_mine = work.is_own()
+      wait(1ms)
     }
 
     before = saved_sketch(tab)
@@ -152,15 +167,15 @@ test "whatever is opened, in either tab, the last drawing that it replaced comes
       :example(example) => (example.label, example.sketch())
       :blank_page =>
         ("Blank page", Sketch { ..before, rail: none, hem: none, draft: none, turned: [] })
-      :my_drawing => ("My drawing", copy put_by else continue)
+      :my_drawing => ("My drawing", copy kept else continue)
     }
 
     if opened == before { continue }
     tab.click(label)
     expect saved_sketch(tab) == opened
-    was_own = is_own
-    if was_own { put_by = before }
-    is_own = round.button == :my_drawing
+    was_mine = is_mine
+    if was_mine { kept = before }
+    is_mine = round.button == :my_drawing
 
     match round.sequel {
       :nothing => {}
@@ -172,18 +187,35 @@ test "whatever is opened, in either tab, the last drawing that it replaced comes
         expect saved_sketch(tab) == before
 
         // Undo mustn't lose the drawing that it takes away.
-        if is_own { put_by = opened }
-        is_own = was_own
+        if is_mine { kept = opened }
+        is_mine = was_mine
       }
     }
 
-    wait(200ms)
-    expect [tab, other].all(it => it.is_disabled("My drawing") == (put_by is none))
+    wait(1ms)
+    expect [tab, other].all(it => it.is_disabled("My drawing") == (kept is none))
   }
 
-  if put_by is some(drawing) {
-    tab.reload()
-    tab.click("My drawing")
-    expect saved_sketch(tab) == drawing
-  }
+  tab.reload()
+  tab.click("My drawing")
+  expect saved_sketch(tab) == kept
+}
+
+test "Undo swaps two drawings back, and Redo of an example puts a drawing by again" {
+  tab = open_with_hem(straight_hem)
+  tab.click("Blank page")
+  draw(tab, straight_rail)
+  draw(tab, one_pleat)
+  click_each(tab, ["My drawing", "Theater", "Undo", "Undo"])
+  expect summary(tab) == "1 fold, 20 stripes"
+  click_each(tab, ["Redo", "Redo", "My drawing"])
+  expect summary(tab) == "0 folds, 20 stripes"
+}
+
+test "an example doesn't overwrite a saved drawing while nothing can be saved" {
+  tab = open_with_hem(one_pleat)
+  tab.set_storage_full(true)
+  tab.click("Blank page")
+  tab.reload()
+  expect summary(tab) == "1 fold, 20 stripes"
 }

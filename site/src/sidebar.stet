@@ -21,10 +21,16 @@ pub view Sidebar() {
 view Examples() {
   <fieldset>
     <legend>"Start from"</legend>
-    <div class="choices">
+    <div class="choices starts">
       for example in Example.all {
         <button on.click={studio.open(example.sketch())}>{example.label}</button>
       }
+      <button
+        disabled={library.put_by is none}
+        on.click={if library.put_by is some(drawing) { studio.open(drawing) }}
+      >
+        "My drawing"
+      </button>
     </div>
   </fieldset>
 }

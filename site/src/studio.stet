@@ -66,7 +66,7 @@ pub fn change(sketch: Sketch) {
 }
 
 pub fn open(sketch: Sketch) {
-  change(sketch)
+  library.open(sketch)
   pick(if sketch.rail is none { :rail } else { :hem })
 }
 
