@@ -1,7 +1,7 @@
 import test_tabs { css, open_blank_tab, wait }
 import ./gestures {
   begin_line, colors_at, draw, hint, is_paper, is_red, one_pleat, open_page, open_with_hem,
-  straight_hem, straight_rail, summary, tool,
+  saved_lines, straight_hem, straight_rail, summary, tool,
 }
 
 with test_tabs
@@ -63,6 +63,33 @@ test "a line that won't do is explained, and changes nothing" {
   expect hint(tab) == "Cloth hangs down, so draw the hem well below the rail."
   expect summary(tab) == "1 fold, 20 stripes"
   draw(tab, straight_hem)
+  expect hint(tab).starts_with("Drag across the picture to draw a new hem.")
+}
+
+test "a hem that the cloth can't reach is refused when the pen lifts, with advice" {
+  tab = open_page()
+  tab.click("Blank page")
+  draw(tab, [(200, 450), (500, 100), (800, 450)])
+  begin_line(tab, [(350, 350), (650, 350)])
+  expect summary(tab) == "0 folds, 20 stripes"
+  tab.pointer_up()
+  expect summary(tab) == "A bare rail"
+  expect hint(tab) == "Part of that hem is too high to hang. Draw it lower, or the rail shorter."
+  draw(tab, [(200, 650), (800, 650)])
+  expect summary(tab) == "0 folds, 20 stripes"
+}
+
+test "a rail that can't hold the hem removes it and says so, and Undo brings it back" {
+  (hem, draft) = ([(150, 400), (450, 400)], [(300, 300), (700, 300)])
+  tab = open_with_hem(hem)
+  draw(tab, draft)
+  tab.click("Rail")
+  draw(tab, each([(200, 100), (800, 500)], [(200, 600), (800, 600)]))
+  expect summary(tab) == "A bare rail" and tab.is_disabled("Still the air")
+  expect hint(tab)
+    == "That rail is too low, so the hem was removed, along with any draft. Undo brings them back."
+  tab.click("Undo")
+  expect saved_lines(tab) == [straight_rail, hem, draft]
   expect hint(tab).starts_with("Drag across the picture to draw a new hem.")
 }
 

@@ -1,3 +1,5 @@
+import ./point { Point }
+
 fn across(from: Int, to: Int, y: Int) -> List<Spot> { [Spot { x: from, y }, Spot { x: to, y }] }
 
 fn hung() -> Sketch {
@@ -28,4 +30,36 @@ test "a rail that removes the hem removes the draft too" {
 test "a new line has new folds, so none of them starts out turned" {
   turned = Sketch { ..hung(), turned: [0] }
   expect turned.redrawn(each(Part.rail, Part.hem), across(200, 700, 300)).turned.is_empty()
+}
+
+fn through(corners: [(Int, Int)]) -> List<Spot> { corners.map(((x, y)) => Spot { x, y }) }
+
+fn under(rail: [(Int, Int)], hem: [(Int, Int)]) -> Sketch {
+  Sketch {}.redrawn(:rail, through(rail)).redrawn(:hem, through(hem))
+}
+
+fn feet_of(sketch: Sketch) -> List<Point> {
+  (some(rail), some(hem)) = (sketch.rail, sketch.hem) else panic("a line is missing")
+  Cloth(points_of(rail), points_of(hem)).fibers.map(fiber => fiber.foot)
+}
+
+test "a hem inside a peaked rail is refused, and one below it hangs as it was drawn" {
+  peaked = [(200, 450), (500, 100), (800, 450)]
+  expect under(peaked, [(350, 350), (650, 350)]) fails _
+  expect feet_of(under(peaked, [(200, 650), (800, 650)])).all(foot => foot.y.is_near(650.0, 0.01))
+}
+
+test "under a sloping rail, a hem is lowered by up to 30 pixels and refused past that" {
+  sloping = [(200, 100), (800, 400)]
+  y = each(400, 386)
+  expect feet_of(under(sloping, [(200, y), (500, y)])).last() is some(end)
+    and end.y.is_near(416.0, 0.01)
+  expect under(sloping, [(200, y - 30), (500, y - 30)]) fails _
+  expect under(sloping, [(200, 385), (500, 385)]) fails _
+}
+
+test "a hem may rise to the rail, but not far above it" {
+  level = [(200, 200), (800, 200)]
+  expect under(level, [(200, 600), (600, 600), (800, each(200, 186))]).hem is not none
+  expect under(level, [(200, 600), (600, 600), (800, each(185, 60))]) fails _
 }
