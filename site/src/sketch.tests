@@ -1,4 +1,6 @@
-import ./point { Point }
+import ./helpers { Jot }
+import ./point { Point, at }
+import ./strokes { spot_near }
 
 fn across(from: Int, to: Int, y: Int) -> List<Spot> { [Spot { x: from, y }, Spot { x: to, y }] }
 
@@ -62,4 +64,46 @@ test "a hem may rise to the rail, but not far above it" {
   level = [(200, 200), (800, 200)]
   expect under(level, [(200, 600), (600, 600), (800, each(200, 186))]).hem is not none
   expect under(level, [(200, 600), (600, 600), (800, each(185, 60))]) fails _
+}
+
+type Bends = List<Jot> where it.size <= 4
+
+// A line as a pen reports it, from one side of the picture toward the other. It's at most 255 high.
+fn penned(ends: (Jot, Jot), bends: Bends, top: Int) -> List<Spot> {
+  corners = [at(F64(ends.0.x), F64(ends.0.y))]
+    + bends.map(bend => at(3.9 * F64(bend.x), F64(bend.y)))
+    + [at(400.0 + 2.0 * F64(ends.1.x), F64(ends.1.y))]
+  points = line.respaced(corners, (line.length(corners) / 4.0).to_int_clamped(2, 1500))
+  points.map(point => spot_near(at(point.x, point.y + F64(top))))
+}
+
+// How far the cloth hangs below the nearest of the pen's spots that are over it, at worst. The
+// spots are 4 pixels apart, and smoothing moves a sharp corner by about as much.
+fn sag(sketch: Sketch, hem: [Spot]) -> F64 {
+  gaps = feet_of(sketch).map(foot => {
+    over = points_of(hem).filter(spot => spot.x.is_near(foot.x, 6.0))
+    over.map(spot => foot.y - spot.y).min() else panic("the cloth is far to the side of the hem")
+  })
+
+  gaps.max() else panic("cloth has threads")
+}
+
+test "the highest hem that a rail takes hangs within 30 pixels of the pen, whichever came first" (
+  rail: ((Jot, Jot), Bends),
+  hem: ((Jot, Jot), Bends),
+) {
+  set_time_limit(2m)
+  bare = Sketch {}.redrawn(:rail, penned(rail.0, rail.1, 100))
+  for top in 0..=420 by 15 {
+    spots = penned(hem.0, hem.1, top)
+    rehung = Sketch { hem: Stroke.of(spots) }.redrawn(:rail, penned(rail.0, rail.1, 100))
+    hung = bare.redrawn(:hem, spots) catch _ {
+      // Any hem that's well below all of the rail will do.
+      expect top < 420 and rehung == bare
+      continue
+    }
+
+    expect sag(hung, spots) <= 30.5 and rehung == hung
+    return
+  }
 }
