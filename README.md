@@ -34,6 +34,7 @@ The cloth is a grid of threads, each of which runs from the rail to the hem. A s
 | A fold's edge stays on its turn as the cloth moves. | Nothing. | On fluted and ragged hems, a strong draft makes no layer lap over itself by 5 pixels more than it does at rest. On fluted hems, that's also tried under steep rails, and with a hand shaking the cloth. |
 | The draft draws the cloth toward the leg. | Its pull on each point of the frame is never away from the leg or past it. | That it pulls at all, and that the cloth follows. Ripples and the cloth's own swing come on top of that pull. |
 | Cloth hangs down. | At rest, no thread's foot is higher than its top. | That the rail reaches as far as the pen did. |
+| A hem hangs no more than 30 pixels below where it was drawn. | That's checked on every call: no new hem or rail leaves a hem whose measured lowering is more, to a thousandth of a pixel. | The measuring itself, against the cloth as it's hung. That a hem within the limit is taken. |
 | A new line spoils nothing else. | A line that's accepted is kept as it was drawn, and changes no choice of fabric or view. A new rail keeps both the hem and the draft, or neither. | Which lines are accepted, and when a rail removes the other two. |
 
 Light, shadows, the springs, saving and the controls are only tested. So is the rule that trying an example or a blank page never costs you your latest drawing. The tests read the downloads back, and compare the PNGs' pixels with the page's.
@@ -46,7 +47,9 @@ The proofs are about calls that return, so they don't rule out a panic. The pain
 - From below, the layer with the higher hem is in front. From above, it's the one with the lower. A pin reverses that for one fold, until the rail or the hem is drawn again.
 - That goes for layers that overlap without sharing a turn, too. If the hem crosses itself, or a pin has turned a fold in a stack, they still keep one order, but it may not be one that real cloth could take.
 - A hem that slips back by 5 pixels or less, in a picture 1,000 wide, is taken for a wobble. The hem is smoothed first, which shrinks a very tight loop by a few pixels. A rail runs from one of its far ends to the other, and where it doubles back between them, only its first pass counts.
-- A hem that's mostly above the rail is refused, and one that strays above it is brought back under. No thread hangs upward, so the hem also drops wherever its thread comes from a lower part of the rail. A rail that's drawn below the hem removes the hem and the draft.
+- A hem that's mostly above the rail is refused. No thread hangs upward, so a hem is lowered where it strays above the rail, or where its thread comes from a lower part of the rail. If any part would be lowered by more than 30 pixels, the hem is refused when the pen lifts. A sketch that's already saved isn't judged again until its rail or its hem is redrawn.
+- Those 30 pixels are measured from the smooth curve through the pen's points, and they include what smoothing takes off a peak. So a jagged scribble that's over 35,000 pixels long can be refused wherever it is.
+- A new rail removes the hem and the draft if it would have refused that hem. The page says so, and Undo brings them back.
 - Folds are read at the hem alone. Higher up, a layer can lap over itself, even at rest: by a dozen pixels over a steep and ragged hem, and by far more where threads sweep past a steep rail, or the hem is off to one side. Such a lap is painted solid, but it has no ink line, and the print of its two sides runs together.
 - Where short cloth hangs beside long cloth, the short gives way in a draft.
 - The bather stands where the draft ends, or just past the cloth. If there's no room there, they stand in front of it.
@@ -60,7 +63,6 @@ The spec is silent on these, so they're for the owner.
 
 - **Should a keyboard be able to draw?** It can work every control and pin, but it can't draw a rail, a hem or a draft, or ruffle the cloth. Arrow keys could steer a pen.
 - **Should a lap above the hem become a fold?** It would get an edge and a front, but layers would no longer be strips of whole threads. Or the page could refuse such lines.
-- **Should a hem be refused if some threads would have to hang upward?** It's lowered for now, which can take it far from the line that was drawn.
 - **Should a pin be refused if it makes cloth pass through itself?** It's obeyed for now.
 - **Should the leg stop the cloth?** A gust's swing can carry the hem about a quarter of the way again past it, as if it wrapped the leg.
 

@@ -7,6 +7,7 @@ import ./toolbar { Toolbar }
 import ./words
 
 live hint = words.hint(studio.tool, studio.sketch, studio.curtain)
+live warning = words.warning(studio.refusal, studio.has_lost_hem)
 live summary = words.summary(studio.shown, studio.curtain)
 
 view Page() {
@@ -18,8 +19,8 @@ view Page() {
     <section class="easel" aria-label="Drawing">
       <Toolbar/>
       <Stage description="The picture: {@summary}"/>
-      <div class="caption" class.refused={studio.refusal is not none}>
-        <p role="status">{studio.refusal?.advice else @hint}</p>
+      <div class="caption" class.refused={@warning is not none}>
+        <p role="status">{@warning else @hint}</p>
         <p class="summary">{@summary}</p>
       </div>
     </section>

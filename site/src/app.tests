@@ -74,7 +74,8 @@ test "a hem that the cloth can't reach is refused when the pen lifts, with advic
   expect summary(tab) == "0 folds, 20 stripes"
   tab.pointer_up()
   expect summary(tab) == "A bare rail"
-  expect hint(tab) == "Part of that hem is too high to hang. Draw it lower, or the rail shorter."
+  expect hint(tab)
+    == "Part of that hem is too high. Draw it lower or smoother, or the rail shorter."
   draw(tab, [(200, 650), (800, 650)])
   expect summary(tab) == "0 folds, 20 stripes"
 }
@@ -91,6 +92,20 @@ test "a rail that can't hold the hem removes it and says so, and Undo brings it 
   tab.click("Undo")
   expect saved_lines(tab) == [straight_rail, hem, draft]
   expect hint(tab).starts_with("Drag across the picture to draw a new hem.")
+}
+
+test "the page speaks of a removed hem only while Undo would bring it back" {
+  tab = open_with_hem(straight_hem)
+  tab.click("Rail")
+  draw(tab, [(200, 100), (800, 700)])
+  expect hint(tab).contains("removed")
+  tab.type("Repeats", "4")
+  expect hint(tab).starts_with("Now draw a wavy hem")
+
+  // This rail has no hem to remove.
+  tab.click("Rail")
+  draw(tab, straight_rail)
+  expect hint(tab).starts_with("Now draw a wavy hem")
 }
 
 test "a second finger doesn't spoil the line, and a canceled touch draws nothing" {

@@ -47,17 +47,33 @@ spec fn hang_down(fibers: [Fiber]) -> Bool {
 // Either line may have been drawn in either direction.
 pub fn Cloth.new(drawn_rail: [Point], drawn_hem: [Point]) -> Cloth {
   rail = tidy_rail(drawn_rail)
-  hem = tidy_hem(drawn_hem, rail)
-
-  // Which way is forward depends on how the threads slant, and that depends on where they're hung.
-  // A few rounds settle both.
-  var fibers = hang(rail, hem, line.steps(hem).map(step => step.x))
-  for _ in 0..4 { fibers = hang(rail, hem, advances(fibers)) }
-
+  fibers = settle(rail, tidy_hem(curve_of(drawn_hem), rail))
   progress = line.running_totals(advances(fibers)).map(total => tenths(total))
   runs = find_runs(progress)
   overlaps = Overlaps(fibers.map(it => it.foot), fibers.map(it => it.heading()), runs)
   Cloth { rail, fibers, runs, overlaps }
+}
+
+// The farthest that any point of a drawn hem hangs below where it was drawn.
+pub fn lowering(drawn_rail: [Point], drawn_hem: [Point]) -> F64 {
+  rail = tidy_rail(drawn_rail)
+  curve = curve_of(drawn_hem)
+  hem = tidy_hem(curve, rail)
+  feet = settle(rail, hem).map(fiber => fiber.foot)
+  passed = line.running_totals(line.steps(hem).map(cloth_in))
+
+  // The drawn line again, with the share of the cloth that it has passed in place of its x. These
+  // points are much closer together than the hem's, so as not to miss the tip of a spike.
+  drawn = line.respaced(curve, 6 * hem.size)
+  trail = List.filled_by(drawn.size, n => {
+    (i, rest) = line.locate(F64(n * (hem.size - 1)) / F64(drawn.size - 1), hem.size - 1)
+    at(mix(passed[i], passed[i + 1], rest) / passed[hem.size - 1], drawn[n].y)
+  })
+
+  // Under a very steep rail, one thread can hang lower than its neighbors, so each is measured too.
+  at_threads = line.respaced_by(trail, feet.size, step => step.x)
+  drops = (trail + at_threads).map(point => line.point_along(feet, point.x).y - point.y)
+  drops.max() else panic("a hem has points")
 }
 
 fn tenths(pixels: F64) -> i32 {
@@ -88,16 +104,25 @@ pub fn rail_height(rail: [Point], x: F64) -> F64 {
   rail[min(rail.partition_point(point => point.x < x), rail.size - 1)].y
 }
 
-// The foot of each thread. Where the hem strays above the rail, it's brought back under.
-fn tidy_hem(drawn: [Point], rail: [Point]) -> List<Point> {
-  curve = line.curve_through(left_to_right(drawn))
+fn curve_of(drawn_hem: [Point]) -> List<Point> { line.curve_through(left_to_right(drawn_hem)) }
+
+// Its points stand for even steps along the curve. Where that strays above the rail, it's brought
+// back under.
+fn tidy_hem(curve: [Point], rail: [Point]) -> List<Point> {
   even = line.respaced(curve, (line.length(curve) / 3.0).to_int_clamped(8, 4000))
   hanging = even.map(point => at(point.x, max(point.y, rail_height(rail, point.x) + shortest_drop)))
-  line.respaced_by(
-    line.smoothed(hanging, 6),
-    last_thread + 1,
-    step => step.x.hypot(step.y * foreshortening),
-  )
+  line.smoothed(hanging, 6)
+}
+
+fn cloth_in(step: Point) -> F64 { step.x.hypot(step.y * foreshortening) }
+
+// Which way is forward depends on how the threads slant, and that depends on where they're hung.
+// A few rounds settle both.
+fn settle(rail: [Point], hem: [Point]) -> List<Fiber> {
+  feet = line.respaced_by(hem, last_thread + 1, cloth_in)
+  var fibers = hang(rail, feet, line.steps(feet).map(step => step.x))
+  for _ in 0..4 { fibers = hang(rail, feet, advances(fibers)) }
+  fibers
 }
 
 // A thread that slants from a low part of the rail may end below the hem that was drawn.

@@ -219,3 +219,14 @@ test "an example doesn't overwrite a saved drawing while nothing can be saved" {
   tab.reload()
   expect summary(tab) == "1 fold, 20 stripes"
 }
+
+test "a saved hem that would now be refused still opens, and takes a draft" {
+  tab = open_page()
+  rail = `[{"x":200,"y":450},{"x":500,"y":100},{"x":800,"y":450}]`
+  hem = `[{"x":350,"y":350},{"x":650,"y":350}]`
+  tab.store(:local, "sketch", `{"rail":` + rail + `,"hem":` + hem + "}")
+  tab.reload()
+  tab.click("Draft")
+  draw(tab, straight_hem)
+  expect summary(tab) == "0 folds, 20 stripes" and saved_lines(tab).size == 3
+}

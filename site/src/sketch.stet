@@ -1,6 +1,6 @@
 // Everything that someone has drawn and chosen.
 import json { Json }
-import ./cloth { Cloth, rail_height, tidy_rail }
+import ./cloth { Cloth, lowering, rail_height, tidy_rail }
 import ./drape { Drape, Viewpoint }
 import ./fabric { Palette, Pattern }
 import ./lighting { LightAngle }
@@ -10,6 +10,9 @@ import ./strokes { Spot, Stroke, points_of }
 
 const narrowest_line = 50.0
 const least_drop = 50.0
+
+// The thousandth allows for rounding in a hem that's lowered by just 30.
+const most_lowering = 30.001
 const shortest_draft = 40.0
 
 pub type Part = rail | hem | draft
@@ -19,6 +22,7 @@ pub table Refusal | advice: Str {
   short_hem       | "That hem is too narrow. Drag further across the picture."
   no_rail         | "Draw a rail first, so the cloth has something to hang from."
   high_hem        | "Cloth hangs down, so draw the hem well below the rail."
+  unreached_hem   | "Part of that hem is too high. Draw it lower or smoother, or the rail shorter."
   no_cloth        | "Draw a rail and a hem first, so the draft has something to blow."
   short_draft     | "That's hardly a breath. Draw a longer stroke for the draft."
 }
@@ -38,8 +42,9 @@ pub data Sketch {
 
 pub Sketch is Json
 
-// The sketch with one of its lines drawn again. It fails with a Refusal if the line won't do.
-pub fn Sketch.redrawn(self, part: Part, spots: [Spot]) -> Sketch {
+// The sketch with one of its lines drawn again. It fails with a Refusal if the line won't do. A
+// hem that isn't finished hasn't come to all of the rail, so it's too soon to judge its lowering.
+pub fn Sketch.redrawn(self, part: Part, spots: [Spot], is_finished: Bool = true) -> Sketch {
   // A draft changes nothing else. A new rail or hem has new folds, so none of them is turned.
   claim if succeeds and part == :draft { result == Sketch { ..self, draft: result.draft } }
   claim if succeeds and part != :draft { result.turned.is_empty() }
@@ -58,6 +63,11 @@ pub fn Sketch.redrawn(self, part: Part, spots: [Spot]) -> Sketch {
       and (result == rehung or result == Sketch { ..rehung, hem: none, draft: none })
   }
 
+  // Whichever of the two lines is new, the hem that's left is lowered by no more than 30 pixels.
+  claim if succeeds and part != :draft and is_finished and result.hem is some(hem) {
+    result.rail is some(rail) and lowering(points_of(rail), points_of(hem)) <= 30.001
+  }
+
   match part {
     :rail => {
       rail = wide_stroke(spots) else fail Refusal.short_rail
@@ -65,13 +75,14 @@ pub fn Sketch.redrawn(self, part: Part, spots: [Spot]) -> Sketch {
       rehung = Sketch { ..self, rail, turned: [] }
 
       // Cloth can't hang up to a hem that the new rail has passed.
-      if @hem is some(hem) and hangs_below(hem, rail) { return rehung }
+      if @hem is some(hem) and hangs_below(hem, rail) and is_in_reach(hem, rail) { return rehung }
       Sketch { ..rehung, hem: none, draft: none }
     }
     :hem => {
       rail = @rail else fail Refusal.no_rail
       hem = wide_stroke(spots) else fail Refusal.short_hem
       if not hangs_below(hem, rail) { fail Refusal.high_hem }
+      if is_finished and not is_in_reach(hem, rail) { fail Refusal.unreached_hem }
       Sketch { ..self, hem, turned: [] }
     }
     :draft => {
@@ -103,4 +114,8 @@ fn hangs_below(hem: Stroke, rail: Stroke) -> Bool {
   tidied = tidy_rail(points_of(rail))
   feet = line.respaced(points_of(hem), 40)
   feet.sum(foot => foot.y - rail_height(tidied, foot.x)) >= least_drop * F64(feet.size)
+}
+
+fn is_in_reach(hem: Stroke, rail: Stroke) -> Bool {
+  lowering(points_of(rail), points_of(hem)) <= most_lowering
 }

@@ -47,7 +47,7 @@ fn feet_of(sketch: Sketch) -> List<Point> {
 
 test "a hem inside a peaked rail is refused, and one below it hangs as it was drawn" {
   peaked = [(200, 450), (500, 100), (800, 450)]
-  expect under(peaked, [(350, 350), (650, 350)]) fails _
+  expect under(peaked, [(350, 350), (650, 350)]) fails Refusal.unreached_hem
   expect feet_of(under(peaked, [(200, 650), (800, 650)])).all(foot => foot.y.is_near(650.0, 0.01))
 }
 
@@ -56,14 +56,22 @@ test "under a sloping rail, a hem is lowered by up to 30 pixels and refused past
   y = each(400, 386)
   expect feet_of(under(sloping, [(200, y), (500, y)])).last() is some(end)
     and end.y.is_near(416.0, 0.01)
-  expect under(sloping, [(200, y - 30), (500, y - 30)]) fails _
-  expect under(sloping, [(200, 385), (500, 385)]) fails _
+  expect under(sloping, [(200, y - 30), (500, y - 30)]) fails Refusal.unreached_hem
+  expect under(sloping, [(200, 385), (500, 385)]) fails Refusal.unreached_hem
 }
 
 test "a hem may rise to the rail, but not far above it" {
   level = [(200, 200), (800, 200)]
   expect under(level, [(200, 600), (600, 600), (800, each(200, 186))]).hem is not none
-  expect under(level, [(200, 600), (600, 600), (800, each(185, 60))]) fails _
+  expect under(level, [(200, 600), (600, 600), (800, each(185, 60))]) fails Refusal.unreached_hem
+}
+
+test "a narrow spike is judged by its tip" {
+  (tip, is_taken) = each((187, true), (185, false))
+  corners = [at(200.0, 500.0), at(490.0, 500.0), at(500.0, F64(tip)), at(510.0, 500.0)]
+  spike = line.respaced(corners[..3], 90) + line.respaced(corners[2..] + [at(800.0, 500.0)], 90)
+  bare = Sketch {}.redrawn(:rail, across(200, 800, 200))
+  expect ((bare.redrawn(:hem, spike.map(spot_near)).hem is not none) catch _ { false }) == is_taken
 }
 
 type Bends = List<Jot> where it.size <= 4
@@ -106,4 +114,10 @@ test "the highest hem that a rail takes hangs within 30 pixels of the pen, which
     expect sag(hung, spots) <= 30.5 and rehung == hung
     return
   }
+}
+
+test "a hem is refused for a single thread that would hang 36 pixels low, from a steep rail" {
+  corner = Jot { x: 0, y: 0 }
+  bare = Sketch {}.redrawn(:rail, penned((corner, corner), [Jot { x: 1, y: 253 }, corner], 100))
+  expect bare.redrawn(:hem, across(1, 400, 270)) fails Refusal.unreached_hem
 }

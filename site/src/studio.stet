@@ -21,6 +21,11 @@ var chosen_tool = Tool.hem
 pub var gesture: Gesture? = none
 pub var refusal: Refusal? = none
 
+// What was left when the last line, a rail, removed the hem. That's news only while Undo would
+// bring the hem back, which a slider or another tab can put an end to.
+var bared: Sketch? = none
+pub live has_lost_hem = @bared == @sketch and library.can_undo
+
 // A tool can't be used until the lines before it are there.
 pub fn can_use(tool: Tool) -> Bool {
   match tool {
@@ -32,7 +37,7 @@ pub fn can_use(tool: Tool) -> Bool {
 
 pub live tool = [@chosen_tool, Tool.hem].first_where(it => can_use(it)) else Tool.rail
 
-// What the sketch would be if the pen were lifted now.
+// The sketch with the line so far.
 live preview = if @gesture is some(gesture) { redrawn_by(gesture) } else { none }
 
 // The Folds tool shows the cloth in still air, so that each fold stays by its pin.
@@ -46,13 +51,14 @@ pub live is_shaping = @preview is not none and @gesture?.part != :draft
 pub live curtain = hang(@shown, is_hem_finished: not (@is_shaping and @gesture?.part == :hem))
 
 fn redrawn_by(gesture: Gesture) -> Sketch? {
-  some(@sketch.redrawn(gesture.part, gesture.spots)) catch _ { none }
+  some(@sketch.redrawn(gesture.part, gesture.spots, is_finished: false)) catch _ { none }
 }
 
 // Drops a line that's half drawn, and whatever was said about the last one.
 pub fn interrupt() {
   @gesture = none
   @refusal = none
+  @bared = none
 }
 
 pub fn pick(tool: Tool) {
@@ -91,7 +97,7 @@ pub fn press(pointer: Int, point: Point) {
   // If the same pointer comes down again, its release was lost, and its old line is dropped.
   if @gesture is some(gesture) and gesture.pointer != pointer { return }
   part = @tool.part else return
-  @refusal = none
+  interrupt()
   @gesture = Gesture { pointer, part, spots: [spot_near(point)] }
 }
 
@@ -115,6 +121,7 @@ pub fn release(pointer: Int) {
   }
 
   library.keep(redrawn)
+  if had_hem and redrawn.hem is none { @bared = redrawn }
 
   // The tools lead through a first drawing. After that, one hem is usually followed by another.
   if finished.part == :rail { @chosen_tool = :hem }

@@ -1,6 +1,6 @@
 // What the page says about the sketch.
 import ./curtain { Curtain }
-import ./sketch { Sketch }
+import ./sketch { Refusal, Sketch }
 import ./studio { Tool }
 
 pub fn hint(tool: Tool, sketch: Sketch, hung: Curtain?) -> Text {
@@ -17,6 +17,12 @@ pub fn hint(tool: Tool, sketch: Sketch, hung: Curtain?) -> Text {
     :folds if folds == 0 => "This hem never doubles back, so it has no folds to turn."
     :folds => "Blue dots show what's hidden. Press a pin to bring the other side to the front."
   }
+}
+
+// What went wrong with the last line, if anything did.
+pub fn warning(refusal: Refusal?, has_lost_hem: Bool) -> Text? {
+  if not has_lost_hem { return refusal?.advice }
+  "That rail is too low, so the hem was removed, along with any draft. Undo brings them back."
 }
 
 pub fn light(angle: Int) -> Text {
