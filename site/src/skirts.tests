@@ -1,10 +1,11 @@
 // These hang skirts whose hems go all the way round, and look for the far half through the near.
 import json
 import math { tau }
+import random
 import test_tabs { open_blank_tab, wait }
 import ./cloth { Cloth }
 import ./draft { Draft }
-import ./drape { Drape }
+import ./drape { Drape, Viewpoint }
 import ./frame { Frame }
 import ./gestures { colors_at, summary }
 import ./helpers { leftward, rightward, winding }
@@ -96,4 +97,59 @@ test "no stick is inked across the skirt on the page" with test_tabs {
   wait(200ms)
   expect summary(tab) == "1 fold, 20 stripes"
   expect colors_at(tab, List.filled_by(30, i => (372 + i, 338))).all(color => color.r > 130)
+}
+
+test "flutes of any size leave no stick" {
+  flutes = F64(each(6..=26)) / 2.0
+  skirt = Skirt { flutes, swing: each(4.0, 12.0, 20.0, 28.0), height: each(8.0, 15.0, 24.0) }
+  expect sticks_from_above(skirt) == []
+}
+
+// It may begin anywhere, go either way, swing to one side, and stop short or run on.
+fn any_skirt(seed: u64) -> Skirt {
+  var rng = random.new(seed)
+  Skirt {
+    flutes: 3.0 + 10.0 * rng.float(),
+    swing: 30.0 * rng.float(),
+    height: 25.0 * rng.float(),
+    phase: tau * rng.float(),
+    start: if rng.chance(0.3) { 0.0 } else { tau * rng.float() },
+    turns: (0.9 + 0.13 * rng.float()) * (if rng.chance(0.5) { 1.0 } else { -1.0 }),
+    tilt: 0.5 * rng.float() - 0.25,
+  }
+}
+
+// How far a thread's foot is below the line through the skirt's sides.
+fn Skirt.depth_at(self, cloth: Cloth, thread: Int) -> F64 {
+  foot = cloth.fibers[thread].foot
+  foot.y - 560.0 - @tilt * (foot.x - 500.0)
+}
+
+// The flutes at the sides belong to neither half, so a half begins 40 pixels from that line. And a
+// layer is painted whole, so one that goes round a side counts only if it's mostly in the near
+// half.
+test "from either view, the far half of any round skirt is hidden by the near half" (
+  seed: u64,
+  half_waist: u8,
+  viewpoint: Viewpoint,
+) {
+  set_time_limit(2m)
+  skirt = any_skirt(seed)
+  reach = 30.0 + F64(half_waist) / 2.0
+  cloth = Cloth([at(500.0 - reach, 150.0), at(500.0 + reach, 150.0)], skirt.hem())
+  toward = if viewpoint == :above { 1.0 } else { -1.0 }
+  nearness = List.filled_by(last_thread, thread => toward * skirt.depth_at(cloth, thread))
+  var halves = List<Int>()
+  for run in cloth.runs {
+    layer = nearness[run.strip.first..run.strip.last]
+    (is_ahead, is_behind) = (layer.sum() / F64(layer.size) > 20.0, layer.all(it => it < 0.0))
+    for it in layer {
+      halves.push(
+        if is_ahead and it > 40.0 { 1 } else if is_behind and it < -40.0 { -1 } else { 0 }
+      )
+    }
+  }
+
+  drape = Drape(cloth, viewpoint, [], 8)
+  expect showing_through(drape, thread => halves[thread] > 0, thread => halves[thread] < 0) == []
 }
