@@ -3,6 +3,7 @@ import ./cloth { Cloth }
 import ./layers { Side }
 import ./plan { Layer, plan }
 import ./stripes { StripeCount }
+import ./sweeps
 
 // From below, the higher of two hems is the nearer. From above, it's the lower.
 pub type Viewpoint = below | above
@@ -15,13 +16,16 @@ pub type Drape {
   pub readonly fronts: List<Side>,
   // Whether each layer looks as if it's in front of each other.
   covers: List<List<Bool>>,
+  // How near each layer looks by itself.
+  guesses: List<i16>,
   // From back to front.
   pub readonly layers: List<Layer>,
 }
   claim @covers.size == @cloth.runs.size and @covers.all(row => row.size == @covers.size)
+  claim @guesses.size == @cloth.runs.size
   // So all that `plan` promises holds of every drape.
   claim @fronts.size == @cloth.runs.size - 1
-    and @layers == plan(@cloth.runs, @fronts, @covers, @stripe_count)
+    and @layers == plan(@cloth.runs, @fronts, @covers, @guesses, @stripe_count)
 
 // Whether each turn has its natural front, except at both ends of the folds in `turned`. A fold is
 // a run that doubles back, and they're numbered along the hem from 0.
@@ -49,12 +53,20 @@ pub fn Drape.new(
     if turned.has(fold_at(cloth, turn)) { front.opposite() } else { front }
   })
 
+  // Where the ends of a round hem overlap, a tip on the outside would lie across the skirt like a
+  // stick, so it's tucked in. From below, that would hide some of the hem.
+  tucks_tips = viewpoint == :above and sweeps.is_round(cloth)
   covers = List.filled_by(cloth.runs.size, layer => {
-    List.filled_by(cloth.runs.size, other => looks_nearer(cloth, layer, other, viewpoint))
+    List.filled_by(cloth.runs.size, other => {
+      looks_nearer(cloth, layer, other, viewpoint)
+        and not (tucks_tips
+          and sweeps.is_tip_against(cloth.runs[layer].strip, cloth.runs[other].strip))
+    })
   })
 
-  layers = plan(cloth.runs, fronts, covers, stripe_count)
-  Drape { cloth, viewpoint, stripe_count, fronts, covers, layers }
+  guesses = sweeps.heights(cloth).map(height => if viewpoint == :below { height } else { -height })
+  layers = plan(cloth.runs, fronts, covers, guesses, stripe_count)
+  Drape { cloth, viewpoint, stripe_count, fronts, covers, guesses, layers }
 }
 
 // The side that looks nearer, going by which has the higher hem.

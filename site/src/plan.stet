@@ -16,16 +16,19 @@ spec fn is_striped(strips: [Strip], thread: Int) -> Bool {
   any strip in strips { strip.covers(thread) }
 }
 
-// `fronts` has the side that's in front at each turn, and `covers` is as for `back_to_front`.
+// `fronts` has the side that's in front at each turn, and `covers` and `guesses` are as for
+// `back_to_front`.
 pub fn plan(
   runs: [Run],
   fronts: [Side],
   covers: [List<Bool>],
+  guesses: [i16],
   stripe_count: StripeCount,
 ) -> List<Layer> {
   proved require covers_the_cloth(runs)
   require fronts.size == runs.size - 1
   require covers.size == runs.size and covers.all(row => row.size == covers.size)
+  require guesses.size == runs.size
   claim never panics
 
   // Every sliver of every stripe gets painted, however the cloth is folded, and nothing else does.
@@ -67,7 +70,7 @@ pub fn plan(
   }
 
   all_stripes = stripes(stripe_count)
-  layers = back_to_front(fronts, covers).map(number => {
+  layers = back_to_front(fronts, covers, guesses).map(number => {
     strip = runs[number].strip
     Layer { number, strip, stripes: parts_on(strip, all_stripes) }
   })

@@ -6,7 +6,7 @@ test "a pleat's stripes are shared among its layers, which come back to front" {
     is_doubled_back: first == 300,
   })
 
-  layers = plan(runs, [:earlier, :earlier], no_covers(3), 4)
+  layers = plan(runs, [:earlier, :earlier], no_covers(3), [0, 0, 0], 4)
   expect layers.map(layer => layer.number) == [2, 1, 0]
   parts = layers.map(layer => layer.stripes.map(part => "{part.first}-{part.last}").join(" "))
   expect parts == ["585-675", "300-315 405-495", "45-135 225-300"]

@@ -105,6 +105,29 @@ test "flutes of any size leave no stick" {
   expect sticks_from_above(skirt) == []
 }
 
+test "turning a flute of the near half brings no stick back" {
+  expect sticks_from_above(Skirt { flutes: 10.0, swing: 20.0 }, turned: [each(0..=4)]) == []
+}
+
+// A plain ellipse that runs on past its start, outside of it.
+fn spiral_order(turns: F64, viewpoint: Viewpoint) -> List<Int> {
+  hem = List.filled_by(601, step => {
+    (t, around) = (F64(step) / 600.0, turns * tau * F64(step) / 600.0)
+    at(500.0 - (260.0 + 20.0 * t) * around.cos(), 560.0 + (70.0 + 20.0 * t) * around.sin())
+  })
+
+  Drape(Cloth(waist, hem), viewpoint, [], 8).layers.map(layer => layer.number)
+}
+
+test "from above, a tip that runs on is tucked in, and the flap of a wrapped skirt isn't" {
+  expect spiral_order(1.08, :above) == [1, 2, 0]
+  expect spiral_order(1.3, :above) == [1, 0, 2]
+}
+
+test "from below, a tip that runs on hides none of the hem" {
+  expect spiral_order(1.08, :below) == [2, 0, 1]
+}
+
 // It may begin anywhere, go either way, swing to one side, and stop short or run on.
 fn any_skirt(seed: u64) -> Skirt {
   var rng = random.new(seed)
