@@ -11,7 +11,7 @@ Choose stripes, dots or checks, move the light, and pause on a pose that you lik
 
 When an example or Blank page replaces a drawing of your own, the drawing is put by, and **My drawing** brings it back, after a reload or in another tab too. Only one is kept: the last that was replaced.
 
-The keys 1 to 4 pick a tool, P pauses, Escape drops a line that's half drawn, and Ctrl+Z and Ctrl+Shift+Z undo and redo. Drawing takes a mouse, a pen or a finger.
+The keys 1 to 4 pick a tool, P pauses, Escape drops a line that's half drawn, and Ctrl+Z and Ctrl+Shift+Z undo and redo.
 
 It's written in Stet, whose pages are experimental, and it has been tried only in Chromium.
 
@@ -44,8 +44,9 @@ The proofs are about calls that return, so they don't rule out a panic. The pain
 
 ## What it decides
 
+- Drawing and ruffling take a mouse, a pen or a finger. A keyboard works every other control, and the pins.
 - The number of stripes includes those that a fold hides, so you'll usually see fewer.
-- From below, the layer with the higher hem is in front. From above, it's the one with the lower. A pin reverses that for one fold, until the rail or the hem is drawn again.
+- From below, the layer with the higher hem is in front. From above, it's the one with the lower. A pin reverses that for one fold, until the rail or the hem is drawn again. A pin is always obeyed, even if it makes cloth pass through itself.
 - That goes for layers that overlap without sharing a turn, too. If the hem crosses itself, or a pin has turned a fold in a stack, they still keep one order, but it may not be one that real cloth could take.
 - If a hem goes back by more than a third of its width, as a round skirt's does, layers can overlap higher up although their hems don't. They go by how high their hems are on the whole, allowing for any tilt. A layer is still painted whole, so one that runs round a skirt's side is in front or behind for all of its width.
 - Where the two ends of a round hem overlap, a tip of up to a sixth of the cloth is tucked in when it's seen from above, even if it was drawn outside. A longer flap stays outside.
@@ -53,21 +54,19 @@ The proofs are about calls that return, so they don't rule out a panic. The pain
 - A hem that's mostly above the rail is refused. No thread hangs upward, so a hem is lowered where it strays above the rail, or where its thread comes from a lower part of the rail. If any part would be lowered by more than 30 pixels, the hem is refused when the pen lifts. A sketch that's already saved isn't judged again until its rail or its hem is redrawn.
 - Those 30 pixels are measured from the smooth curve through the pen's points, and they include what smoothing takes off a peak. So a jagged scribble that's over 35,000 pixels long can be refused wherever it is.
 - A new rail removes the hem and the draft if it would have refused that hem. The page says so, and Undo brings them back.
-- Folds are read at the hem alone. Higher up, a layer can lap over itself, even at rest: by a dozen pixels over a steep and ragged hem, and by far more where threads sweep past a steep rail, or the hem is off to one side. Such a lap is painted solid, but it has no ink line, and the print of its two sides runs together.
+- Folds are read at the hem alone. Higher up, a layer can lap over itself, even at rest: by a dozen pixels over a steep and ragged hem, and by far more where threads sweep past a steep rail, or the hem is off to one side. Such a lap stays a lap, and is neither a fold nor refused. It's painted solid, but it has no ink line, and the print of its two sides runs together.
 - Where short cloth hangs beside long cloth, the short gives way in a draft.
+- A gust may wrap the hem past the leg, by about a quarter of the way to it.
 - The bather stands where the draft ends, or just past the cloth. If there's no room there, they stand in front of it.
 - A sketch is your own if it has a hem, and its rail and hem aren't both those of one example. If My drawing replaces one of your own, the two change places, and Undo changes them back. Undoing an example leaves the drawing put by, and redoing it puts the drawing by again.
-- A paused pose comes back whenever its three lines do, as after an Undo or a look at the folds. It isn't saved, and nor is what Undo remembers, so a reload loses both.
+- A paused pose comes back whenever its three lines do, as after an Undo or a look at the folds. It isn't saved, and nor is what Undo remembers, so a reload loses both. A browser that's killed can lose the last minute's changes.
 - The page starts paused for someone who has asked for less motion. On a slow machine with a sharp screen, moving cloth is painted with fewer pixels.
 
 ## Open questions
 
-The spec is silent on these, so they're for the owner.
+The spec is silent on this, so it's for the owner.
 
-- **Should a keyboard be able to draw?** It can work every control and pin, but it can't draw a rail, a hem or a draft, or ruffle the cloth. Arrow keys could steer a pen.
-- **Should a lap above the hem become a fold?** It would get an edge and a front, but layers would no longer be strips of whole threads. Or the page could refuse such lines.
-- **Should a pin be refused if it makes cloth pass through itself?** It's obeyed for now.
-- **Should the leg stop the cloth?** A gust's swing can carry the hem about a quarter of the way again past it, as if it wrapped the leg.
+- **Should a round skirt's near half always take the whole waist?** Whichever half runs leftward narrows to a point on the rail. If that's the near half, it looks like a wrap, and the far half is seen beside it. Hanging it otherwise would change saved sketches.
 
 ## The code
 
