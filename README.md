@@ -29,7 +29,7 @@ The cloth is a grid of threads, each of which runs from the rail to the hem. A s
 | Each stripe runs unbroken from rail to hem. | However the cloth is folded, the plan has every thread of every stripe, and stripes no other thread. Each layer has just the parts that lie on it, one for each stripe that it meets. A part's outline is one closed loop, and both of its sides pass through every row from the rail to the hem. | Where the threads are: that they start on the rail, rest on the hem, and can be followed from one to the other. Finding where a layer laps over itself, so that every spot of the cloth and of each stripe is painted. |
 | The number of stripes never changes as the cloth moves. | The plan has as many stripes as the sketch asks for, and in the weave no two touch. No draft changes the plan or the print. | That a line across moving cloth with no folds crosses that many. That there are that many columns of dots, which reach the hem. |
 | Where the hem doubles back, one layer is in front along the whole fold. | Each sliver of cloth is in just one layer, and the plan has each layer once, and whole. At every turn, the front comes after the other layer. That's the natural front, except at both ends of a turned fold, with a draft or without. A pin turns only its own fold, and a new rail or hem turns them all back. | Which front is the natural one, and that it's the one seen at each height of a moving pleat. The order of layers that share no turn: from below, all of a hem that doesn't cross itself is in view. That a pin is under its fold, or moved aside so that it covers no other while there's room. |
-| From above, the far half of a round skirt doesn't show through the near half. | Only that each fold keeps its one front, as above. | That it's hidden, at rest and in a draft, for many sizes of flute, and for hems that begin anywhere, go either way, tilt, or run on. From below, too. |
+| From above, the far half of a round skirt doesn't show through the near half. | Only that each fold keeps its one front, as above. | That it's hidden, at rest and in a draft, for many sizes of flute, and for hems that begin anywhere, go either way, tilt, or run on. From below, too. For those other hems, the flutes at the skirt's sides count as neither half. |
 | The picture follows the plan. | In any pose, the cloth's shapes are the plan's layers in order: each one's solid ground, and then its stripes, its dots, or its stripes and bands. A ground or a stripe is its outline, with any laps, which keep to its own threads. Every other shape among them is a thin wash or in the color of ink. No dot or band goes past the sides of its layer. The painter takes all of a picture's cloth in order, and the SVG's writer is given the same shapes. | That the washes and the ink are where they belong, and leave a pleat's fabric showing. Turning a shape into pixels or SVG. That the page and each download are given the right sketch and pose. |
 | Each loop is a fold. | Given how far along the hem each thread is, the layers cover the cloth, go forward and back by turns, and meet just where the hem turns. None goes the wrong way by more than 5 pixels, and every fold goes back by more than 5. | Measuring that from the drawn line. |
 | A fold's edge stays on its turn as the cloth moves. | Nothing. | On fluted and ragged hems, a strong draft makes no layer lap over itself by 5 pixels more than it does at rest. On fluted hems, that's also tried under steep rails, and with a hand shaking the cloth. |
@@ -49,7 +49,7 @@ The proofs are about calls that return, so they don't rule out a panic. The pain
 - From below, the layer with the higher hem is in front. From above, it's the one with the lower. A pin reverses that for one fold, until the rail or the hem is drawn again. A pin is always obeyed, even if it makes cloth pass through itself.
 - That goes for layers that overlap without sharing a turn, too. If the hem crosses itself, or a pin has turned a fold in a stack, they still keep one order, but it may not be one that real cloth could take.
 - If a hem goes back by more than a third of its width, as a round skirt's does, layers can overlap higher up although their hems don't. They go by how high their hems are on the whole, allowing for any tilt. A layer is still painted whole, so one that runs round a skirt's side is in front or behind for all of its width.
-- Where the two ends of a round hem overlap, a tip of up to a sixth of the cloth is tucked in when it's seen from above, even if it was drawn outside. A longer flap stays outside.
+- Where the two ends of a round hem overlap, a layer within the first or last sixth of the cloth doesn't go in front just for being drawn outside. So from above, a tip that runs on is tucked in, and a longer flap stays out. From below, both stay as they were drawn.
 - A hem that slips back by 5 pixels or less, in a picture 1,000 wide, is taken for a wobble. The hem is smoothed first, which shrinks a very tight loop by a few pixels. A rail runs from one of its far ends to the other, and where it doubles back between them, only its first pass counts.
 - A hem that's mostly above the rail is refused. No thread hangs upward, so a hem is lowered where it strays above the rail, or where its thread comes from a lower part of the rail. If any part would be lowered by more than 30 pixels, the hem is refused when the pen lifts. A sketch that's already saved isn't judged again until its rail or its hem is redrawn.
 - Those 30 pixels are measured from the smooth curve through the pen's points, and they include what smoothing takes off a peak. So a jagged scribble that's over 35,000 pixels long can be refused wherever it is.
