@@ -7,11 +7,26 @@ Draw a rail and a wavy hem, and the page hangs patterned cloth between them, wit
 3. **Draft.** Sweep a third stroke sideways. A bather steps in, and gusts draw the curtain toward their leg. A longer stroke blows harder.
 4. **Folds.** See what's hidden, press a pin to bring a fold's other side to the front, or drag to ruffle the cloth.
 
+For a round skirt, leave a small gap at the back of the hem, which gives the near half the whole waist.
+
 Choose stripes, dots or checks, move the light, and pause on a pose that you like. Then download the whole picture, or just the cloth as a PNG or an SVG. The sketch is kept in your browser.
 
 When an example or Blank page replaces a drawing of your own, the drawing is put by, and **My drawing** brings it back, after a reload or in another tab too. Only one is kept: the last that was replaced.
 
-The keys 1 to 4 pick a tool, P pauses, Escape drops a line that's half drawn, and Ctrl+Z and Ctrl+Shift+Z undo and redo.
+The keys 1 to 6 pick a tool, P pauses, Escape drops a line that's half drawn, and Ctrl+Z and Ctrl+Shift+Z undo and redo.
+
+## On your own panel
+
+**Open panel** lays a PNG or a JPEG of up to 5,000 pixels a side behind the cloth. There's then no rod, bathroom, bather or shadow on the wall, and a draft blows all of the cloth the way that you swept it.
+
+5. **Panel.** Drag the panel under the cloth. **Zoom** enlarges it about the picture's center, up to 800%.
+6. **In front.** Draw round a part of the panel, such as an arm, and the cloth goes behind it. There can be 20 outlines, each at least 10 pixels wide and tall.
+
+Every download then covers the whole panel at its own size, whatever the zoom. The cloth's PNG and SVG hold nothing of the panel, and are clear inside the outlines.
+
+The panel, its place and its outlines belong to the sketch, and never leave your browser. Examples and Blank page keep them, and a drawing is put by with them. A new panel starts again at 100%, with no outlines.
+
+## Running it
 
 It's written in Stet, whose pages are experimental, and it has been tried only in Chromium.
 
@@ -49,6 +64,7 @@ The proofs are about calls that return, so they don't rule out a panic. The pain
 - From below, the layer with the higher hem is in front. From above, it's the one with the lower. A pin reverses that for one fold, until the rail or the hem is drawn again. A pin is always obeyed, even if it makes cloth pass through itself.
 - That goes for layers that overlap without sharing a turn, too. If the hem crosses itself, or a pin has turned a fold in a stack, they still keep one order, but it may not be one that real cloth could take.
 - If a hem goes back by more than a third of its width, as a round skirt's does, layers can overlap higher up although their hems don't. They go by how high their hems are on the whole, allowing for any tilt. A layer is still painted whole, so one that runs round a skirt's side is in front or behind for all of its width.
+- Whichever half of a round hem runs leftward narrows to a point on the rail. If that's the near half, the skirt looks like a wrap, unless the hem has a gap at the back.
 - Where the two ends of a round hem overlap, a layer within the first or last sixth of the cloth doesn't go in front just for being drawn outside. So from above, a tip that runs on is tucked in, and a longer flap stays out. From below, both stay as they were drawn.
 - A hem that slips back by 5 pixels or less, in a picture 1,000 wide, is taken for a wobble. The hem is smoothed first, which shrinks a very tight loop by a few pixels. A rail runs from one of its far ends to the other, and where it doubles back between them, only its first pass counts.
 - A hem that's mostly above the rail is refused. No thread hangs upward, so a hem is lowered where it strays above the rail, or where its thread comes from a lower part of the rail. If any part would be lowered by more than 30 pixels, the hem is refused when the pen lifts. A sketch that's already saved isn't judged again until its rail or its hem is redrawn.
@@ -61,12 +77,6 @@ The proofs are about calls that return, so they don't rule out a panic. The pain
 - A sketch is your own if it has a hem, and its rail and hem aren't both those of one example. If My drawing replaces one of your own, the two change places, and Undo changes them back. Undoing an example leaves the drawing put by, and redoing it puts the drawing by again.
 - A paused pose comes back whenever its three lines do, as after an Undo or a look at the folds. It isn't saved, and nor is what Undo remembers, so a reload loses both. A browser that's killed can lose the last minute's changes.
 - The page starts paused for someone who has asked for less motion. On a slow machine with a sharp screen, moving cloth is painted with fewer pixels.
-
-## Open questions
-
-The spec is silent on this, so it's for the owner.
-
-- **Should a round skirt's near half always take the whole waist?** Whichever half runs leftward narrows to a point on the rail. If that's the near half, it looks like a wrap, and the far half is seen beside it. Hanging it otherwise would change saved sketches.
 
 ## The code
 
