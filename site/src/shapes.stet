@@ -18,6 +18,9 @@ pub data Shape {
   is_only_on_cloth: Bool = false,
 }
 
+// An upright box of the picture, from its top left corner.
+pub data Area { corner: Point, size: Point }
+
 // Its parts, from back to front.
 pub data Picture {
   backdrop: List<Shape> = [],

@@ -5,6 +5,7 @@ import ./drape { Drape, Viewpoint }
 import ./fabric { Palette, Pattern }
 import ./lighting { LightAngle }
 import ./line
+import ./panel { Panel }
 import ./stripes { StripeCount }
 import ./strokes { Spot, Stroke, points_of }
 
@@ -38,6 +39,7 @@ pub data Sketch {
   palette: Palette = :tomato,
   stripe_count: StripeCount = 20,
   light: LightAngle = -35,
+  panel: Panel? = none,
 }
 
 pub Sketch is Json

@@ -121,3 +121,8 @@ test "a hem is refused for a single thread that would hang 36 pixels low, from a
   bare = Sketch {}.redrawn(:rail, penned((corner, corner), [Jot { x: 1, y: 253 }, corner], 100))
   expect bare.redrawn(:hem, across(1, 400, 270)) fails Refusal.unreached_hem
 }
+
+test "a sketch that was saved before there were panels has none" {
+  saved = `{"rail":[{"x":200,"y":100},{"x":800,"y":100}],"hem":null,"pattern":"dots"}`
+  expect json.decode<Sketch>(saved) == Sketch { rail: across(200, 800, 100), pattern: :dots }
+}

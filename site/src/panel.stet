@@ -1,0 +1,53 @@
+// An artist's own panel, and where it lies under the cloth.
+import json { Json }
+import ./point { Point, at }
+import ./shapes { Area, picture_height, picture_width }
+
+pub const longest_side = 5000
+pub const least_zoom = 100
+pub const most_zoom = 800
+
+pub type Side = Int where 1 <= it <= longest_side
+pub type Zoom = Int where least_zoom <= it <= most_zoom
+type Share = F64 where 0.0 <= it <= 1.0
+
+// The picture's center is this far across the panel and down it, so it's never off the panel.
+pub data Place { zoom: Zoom = least_zoom, across: Share = 0.5, down: Share = 0.5 }
+pub Place is Json
+
+pub data Panel {
+  // Names its pixels, which are too many to keep in the sketch. No two openings share an id.
+  id: Text,
+  // In its own pixels, once it's upright.
+  width: Side,
+  height: Side,
+  place: Place = Place {},
+}
+
+pub Panel is Json
+
+// The part of the picture that it covers. At 100%, it's as large as fits.
+pub fn Panel.area(self) -> Area {
+  fit = min(picture_width / F64(@width), picture_height / F64(@height))
+  size = at(F64(@width), F64(@height)) * (fit * F64(@place.zoom) / 100.0)
+  center = at(picture_width, picture_height) * 0.5
+  Area { corner: center - at(@place.across * size.x, @place.down * size.y), size }
+}
+
+pub fn Panel.zoomed(self, zoom: Zoom) -> Panel {
+  // The same spot of the panel stays at the picture's center.
+  claim identical(result, Panel { ..self, place: Place { ..@place, zoom } })
+
+  Panel { ..self, place: Place { ..@place, zoom } }
+}
+
+// It's moved by this step, or by as much of it as keeps the picture's center on the panel.
+pub fn Panel.dragged(self, step: Point) -> Panel {
+  claim identical(result, Panel { ..self, place: result.place })
+  claim result.place.zoom == @place.zoom
+
+  size = @area().size
+  across = (@place.across - step.x / size.x).clamp(0.0, 1.0)
+  down = (@place.down - step.y / size.y).clamp(0.0, 1.0)
+  Panel { ..self, place: Place { ..@place, across, down } }
+}
