@@ -5,6 +5,7 @@ import ./drape { Drape }
 import ./drapery { Drapery }
 import ./frame { Frame }
 import ./line
+import ./panel { Panel }
 import ./point { Point }
 import ./pose { Pose }
 import ./sketch { Sketch }
@@ -24,11 +25,15 @@ pub fn hang(sketch: Sketch, is_hem_finished: Bool = true) -> Curtain? {
       and curtain.drapery.palette == sketch.palette
   }
 
+  // There's a leg for a draft to go to just when there's no panel.
+  claim if result?.draft is some(draft) { (draft.leg is none) == (sketch.panel is not none) }
+
   rail = points_of(try sketch.rail)
   hem = points_of(try sketch.hem)
   cloth = Cloth(if is_hem_finished { rail } else { rail_reached(rail, hem) }, hem)
   frame = Frame(cloth)
-  draft = sketch.draft.map(stroke => Draft(points_of(stroke), frame))
+  has_bather = sketch.panel is none
+  draft = sketch.draft.map(stroke => Draft(points_of(stroke), frame, has_bather: has_bather))
   drape = Drape(cloth, sketch.viewpoint, sketch.turned, sketch.stripe_count)
   Curtain { drapery: Drapery(drape, sketch.pattern, sketch.palette, sketch.light), frame, draft }
 }
@@ -37,6 +42,15 @@ pub fn hang(sketch: Sketch, is_hem_finished: Bool = true) -> Curtain? {
 pub proof fn drapery_ignores_the_draft(sketch: Sketch, draft: Stroke?, is_hem_finished: Bool) {
   claim if hang(sketch, is_hem_finished: is_hem_finished) returns some(before) {
     if hang(Sketch { ..sketch, draft }, is_hem_finished: is_hem_finished) returns some(after) {
+      identical(before.drapery, after.drapery)
+    }
+  }
+}
+
+// Nor can any panel, wherever it lies and whatever is outlined on it.
+pub proof fn drapery_ignores_the_panel(sketch: Sketch, panel: Panel?, is_hem_finished: Bool) {
+  claim if hang(sketch, is_hem_finished: is_hem_finished) returns some(before) {
+    if hang(Sketch { ..sketch, panel }, is_hem_finished: is_hem_finished) returns some(after) {
       identical(before.drapery, after.drapery)
     }
   }

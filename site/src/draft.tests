@@ -1,5 +1,5 @@
 import ./cloth { Cloth }
-import ./helpers { Jot, level_hem, level_rail, scribble }
+import ./helpers { Jot, level_hem, level_rail, leftward, rightward, scribble }
 import ./point { at }
 import ./weave { hem_row }
 
@@ -15,7 +15,7 @@ test "the bather stands where the stroke ends, but clear of the cloth and inside
   for (from, to, leg) in [
     (400.0, 760.0, 760.0), (400.0, 500.0, 690.0), (400.0, 990.0, 830.0), (500.0, 400.0, 260.0),
   ] {
-    expect blowing(from, to, frame).leg.is_near(leg, 0.01)
+    expect blowing(from, to, frame).leg is some(found) and found.is_near(leg, 0.01)
   }
 }
 
@@ -39,11 +39,29 @@ test "a draft pulls toward the leg, and leaves the rail" (
 ) {
   frame = Frame(Cloth(level_rail, scribble(a, b, hem)))
   draft = Draft(scribble(b, a, stroke), frame)
+  leg = draft.leg else panic("it has a bather")
   for rib in 0..=last_rib {
     expect draft.pull(frame, rib, 0) == 0.0
     for row in 0..=hem_row {
       x = frame.resting_at(rib, row).x
-      expect min(x, draft.leg) - 1e-6 <= x + draft.pull(frame, rib, row) <= max(x, draft.leg) + 1e-6
+      expect min(x, leg) - 1e-6 <= x + draft.pull(frame, rib, row) <= max(x, leg) + 1e-6
+    }
+  }
+}
+
+test "with no leg, a draft blows all that's below the rail the way that it was swept" (
+  a: Jot,
+  b: Jot,
+  hem: [Jot],
+  is_leftward: Bool,
+) {
+  frame = Frame(Cloth(level_rail, scribble(a, b, hem)))
+  draft = Draft(if is_leftward { leftward } else { rightward }, frame, has_bather: false)
+  for rib in 0..=last_rib {
+    expect draft.pull(frame, rib, 0) == 0.0
+    for row in 1..=hem_row {
+      pull = draft.pull(frame, rib, row)
+      expect if is_leftward { pull < 0.0 } else { pull > 0.0 }
     }
   }
 }

@@ -1,5 +1,6 @@
 // Lines for the tests to hang cloth between.
 import math { tau }
+import ./panel { Panel }
 import ./point { Point, at }
 
 pub const level_rail = [at(200.0, 100.0), at(800.0, 100.0)]
@@ -24,6 +25,8 @@ pub fn looping_hem(count: Int, swing: F64) -> List<Point> {
 // Strokes for the strongest of drafts.
 pub const leftward = [at(800.0, 400.0), at(50.0, 500.0)]
 pub const rightward = [at(200.0, 300.0), at(950.0, 550.0)]
+
+pub const tall_panel = Panel { id: "tall", width: 1000, height: 1500 }
 
 // Any point of the picture, for a test that scribbles.
 pub data Jot { x: u8, y: u8 }

@@ -1,4 +1,4 @@
-const tall = Panel { id: "tall", width: 1000, height: 1500 }
+import ./helpers { tall_panel }
 
 fn covers(panel: Panel, corner: Point, size: Point) -> Bool {
   area = panel.area()
@@ -6,19 +6,23 @@ fn covers(panel: Panel, corner: Point, size: Point) -> Bool {
 }
 
 test "a panel lies whole, centered and as large as fits" {
-  expect covers(tall, at(250.0, 0.0), at(500.0, 750.0))
-  expect covers(Panel { ..tall, width: 5000, height: 5000 }, at(125.0, 0.0), at(750.0, 750.0))
-  expect covers(Panel { ..tall, width: 40, height: 10 }, at(0.0, 250.0), at(1000.0, 250.0))
+  expect covers(tall_panel, at(250.0, 0.0), at(500.0, 750.0))
+  expect covers(Panel { ..tall_panel, width: 5000, height: 5000 }, at(125.0, 0.0), at(750.0, 750.0))
+  expect covers(Panel { ..tall_panel, width: 40, height: 10 }, at(0.0, 250.0), at(1000.0, 250.0))
 }
 
 test "a zoom is about the picture's center, wherever the panel has been dragged" {
-  expect covers(tall.zoomed(200), at(0.0, -375.0), at(1000.0, 1500.0))
-  expect covers(tall.dragged(at(100.0, 0.0)).zoomed(200), at(200.0, -375.0), at(1000.0, 1500.0))
+  expect covers(tall_panel.zoomed(200), at(0.0, -375.0), at(1000.0, 1500.0))
+  expect covers(
+    tall_panel.dragged(at(100.0, 0.0)).zoomed(200),
+    at(200.0, -375.0),
+    at(1000.0, 1500.0),
+  )
 }
 
 test "a drag stops where the picture's center would leave the panel" {
-  expect covers(tall.dragged(at(900.0, 30.0)), at(500.0, 30.0), at(500.0, 750.0))
-  expect covers(tall.dragged(at(-900.0, -900.0)), at(0.0, -375.0), at(500.0, 750.0))
+  expect covers(tall_panel.dragged(at(900.0, 30.0)), at(500.0, 30.0), at(500.0, 750.0))
+  expect covers(tall_panel.dragged(at(-900.0, -900.0)), at(0.0, -375.0), at(500.0, 750.0))
 }
 
 test "any panel follows a drag as far as the picture's center stays on it" (
@@ -26,7 +30,7 @@ test "any panel follows a drag as far as the picture's center stays on it" (
   height: Side,
   drags: [(Zoom, i16, i16)],
 ) {
-  var panel = Panel { ..tall, width, height }
+  var panel = Panel { ..tall_panel, width, height }
   for (zoom, x, y) in drags {
     Area { corner, size } = panel.zoomed(zoom).area()
     step = at(F64(x), F64(y)) * 0.1

@@ -51,9 +51,7 @@ fn overlap(cloth: Cloth, pose: Pose) -> F64 {
 }
 
 // How much a draft adds to that, through the rise and fall of a gust and when it's paused.
-fn twist(cloth: Cloth, stroke: [Point]) -> F64 {
-  frame = Frame(cloth)
-  draft = Draft(stroke, frame)
+fn twist_in(draft: Draft, cloth: Cloth, frame: Frame) -> F64 {
   var sway = Sway {}, worst = overlap(cloth, Pose(cloth, frame, Sway.held(frame, draft)))
   for _ in 0..4 {
     for _ in 0..6 { sway.advance(frame, draft, 0.2) }
@@ -61,6 +59,13 @@ fn twist(cloth: Cloth, stroke: [Point]) -> F64 {
   }
 
   worst - overlap(cloth, Pose(cloth, frame, Sway {}))
+}
+
+// The worse of that with a bather and with none.
+fn twist(cloth: Cloth, stroke: [Point]) -> F64 {
+  frame = Frame(cloth)
+  toward_a_leg = twist_in(Draft(stroke, frame), cloth, frame)
+  max(toward_a_leg, twist_in(Draft(stroke, frame, has_bather: false), cloth, frame))
 }
 
 test "on a deeply fluted hem, a fold's edge stays on its turn in a strong draft" {
@@ -126,17 +131,34 @@ test "once a draft has set in, the cloth's corner stays on the leg's side of whe
   cloth = Cloth(narrow_rail, fluted_hem(30.0))
   frame = Frame(cloth)
   draft = Draft(stroke, frame)
+  leg = draft.leg else panic("it has a bather")
   resting = cloth.fibers[corner].foot.x
   var sway = Sway {}, shares = List<F64>()
   for _ in 0..100 {
     sway.advance(frame, draft, 0.2)
     x = Pose(cloth, frame, sway).knot(corner, hem_row).x
-    shares.push((x - resting) / (draft.leg - resting))
+    shares.push((x - resting) / (leg - resting))
   }
 
   // These are shares of the way to the leg. Ripples and the cloth's own swing come on top of the
   // pull, and carry it as much as a quarter past.
   expect shares[5..].all(share => 0.0 < share < 1.3) and shares.any(share => share > 0.9)
+}
+
+test "with no leg, the whole hem stays downwind of where it was drawn, in gusts and in lulls" {
+  (stroke, heading) = each((leftward, -1.0), (rightward, 1.0))
+  cloth = Cloth(narrow_rail, fluted_hem(30.0))
+  frame = Frame(cloth)
+  draft = Draft(stroke, frame, has_bather: false)
+  var sway = Sway {}
+  for step in 0..100 {
+    sway.advance(frame, draft, 0.2)
+    if step < 5 { continue }
+    pose = Pose(cloth, frame, sway)
+    for thread, fiber in cloth.fibers {
+      expect (pose.knot(thread, hem_row).x - fiber.foot.x) * heading > 0.0
+    }
+  }
 }
 
 test "every thread rests between its two ends, and stays on the rail in a draft" (

@@ -22,8 +22,18 @@ pub fn picture(sketch: Sketch, hung: Curtain?, sway: Sway) -> Picture {
     curtain.drapery.is_shown_by(result.cloth, curtain.pose(sway))
   }
 
+  // A panel is the whole setting, so only the cloth is put on it.
+  claim if sketch.panel is not none {
+    result.backdrop.size == 1 and result.hanging.is_empty() and result.foreground.is_empty()
+  }
+
   sheet = box(at(0.0, 0.0), at(picture_width, picture_height))
   var picture = Picture { backdrop: [fill(sheet, paper)] }
+  if sketch.panel is not none {
+    if hung is some(curtain) { picture.cloth = curtain.drapery.draw(curtain.pose(sway)) }
+    return picture
+  }
+
   rail = sketch.rail else return picture
   picture.hanging = rod.rod(tidy_rail(points_of(rail)))
   curtain = hung else return picture
@@ -41,25 +51,25 @@ pub fn picture(sketch: Sketch, hung: Curtain?, sway: Sway) -> Picture {
 }
 
 fn add_bather(edit picture: Picture, draft: Draft, frame: Frame, pose: Pose, seconds: F64) {
-  alarm = alarm_at(draft, pose)
-  figure = bather.bather(draft.leg, draft.heading, alarm)
-  picture.backdrop.append(bathroom.fittings(draft.leg, draft.heading, seconds))
+  leg = draft.leg else return
+  alarm = alarm_at(leg, draft.heading, pose)
+  figure = bather.bather(leg, draft.heading, alarm)
+  picture.backdrop.append(bathroom.fittings(leg, draft.heading, seconds))
 
   // The cloth blows over the leg. But if it left no room, the bather steps in front, to be seen.
-  if draft.gap(frame) > 20.0 {
+  if draft.gap(frame, leg) > 20.0 {
     picture.backdrop.append(figure)
   } else {
     picture.foreground = figure
   }
 
   picture.foreground.append(wind.streaks(draft, seconds))
-  picture.foreground.append(bather.cry(draft.leg, draft.heading, alarm))
+  picture.foreground.append(bather.cry(leg, draft.heading, alarm))
 }
 
 // It rises from 0 to 1 as the hem, or the side that faces the bather, comes up to their leg.
-fn alarm_at(draft: Draft, pose: Pose) -> F64 {
-  edge =
-    pose.row(hem_row, whole_cloth) + pose.thread(if draft.heading > 0.0 { last_thread } else { 0 })
-  distances = edge.map(knot => knot.distance_to(at(draft.leg, knot.y.clamp(400.0, 700.0))))
+fn alarm_at(leg: F64, heading: F64, pose: Pose) -> F64 {
+  edge = pose.row(hem_row, whole_cloth) + pose.thread(if heading > 0.0 { last_thread } else { 0 })
+  distances = edge.map(knot => knot.distance_to(at(leg, knot.y.clamp(400.0, 700.0))))
   ease(distances.min() else panic("a hem has knots"), 62.0, 22.0)
 }

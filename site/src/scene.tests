@@ -1,11 +1,13 @@
 import ./curtain { hang }
 import ./examples { Example }
+import ./helpers { tall_panel }
 import ./strokes { Spot, Stroke }
 
 fn alarm_in(sketch: Sketch, is_gusting: Bool) -> F64 {
   curtain = hang(sketch) else panic("it has both lines")
   draft = curtain.draft else panic("it has a draft")
-  alarm_at(draft, curtain.pose(if is_gusting { Sway.held(curtain.frame, draft) } else { Sway {} }))
+  sway = if is_gusting { Sway.held(curtain.frame, draft) } else { Sway {} }
+  alarm_at(draft.leg else panic("it has a bather"), draft.heading, curtain.pose(sway))
 }
 
 test "the bather is calm until a gust brings the curtain to their leg" {
@@ -25,4 +27,12 @@ test "the bather is behind the cloth, unless it leaves them no room" {
   skin = "#e9a87c"
   expect drawn.foreground.any(shape => shape.color == skin) == is_in_front
   expect drawn.backdrop.any(shape => shape.color == skin) == not is_in_front
+}
+
+test "on a panel there's the same cloth on the paper, and nothing else" {
+  staged = each(Example.all).sketch()
+  sketch = Sketch { ..staged, panel: tall_panel }
+  drawn = picture(sketch, hang(sketch), Sway {})
+  expect drawn.cloth == picture(staged, hang(staged), Sway {}).cloth
+  expect (drawn.backdrop + drawn.hanging + drawn.foreground).map(shape => shape.color) == [paper]
 }

@@ -11,6 +11,8 @@ pub fn hint(tool: Tool, sketch: Sketch, hung: Curtain?) -> Text {
     :hem if sketch.hem is none =>
       "Now draw a wavy hem below it. Every time you double back, you get a fold."
     :hem => "Drag across the picture to draw a new hem. Double back to make a fold."
+    :draft if sketch.draft is none and sketch.panel is not none =>
+      "Sweep a third stroke sideways. It's a draft, and it blows the cloth that way."
     :draft if sketch.draft is none =>
       "Sweep a third stroke sideways. It's a draft, and it blows the cloth toward a bather's leg."
     :draft => "Sweep a new draft, to the left or the right. A longer stroke blows harder."
