@@ -1,5 +1,6 @@
 import widgets/toasts
 import widgets/tooltips
+import ./artwork
 import ./sidebar { Sidebar }
 import ./stage { Stage }
 import ./studio
@@ -7,7 +8,7 @@ import ./toolbar { Toolbar }
 import ./words
 
 live hint = words.hint(studio.tool, studio.sketch, studio.curtain)
-live warning = words.warning(studio.refusal, studio.has_lost_hem)
+live warning = words.warning(studio.refusal, studio.has_lost_hem, artwork.is_lost)
 live summary = words.summary(studio.shown, studio.curtain)
 
 view Page() {

@@ -17,7 +17,7 @@ action save_png(picture: Picture, name: Text) {
   queue if running
 
   canvas = document.create_element("canvas")
-  painter.paint(canvas, picture, saved_width)
+  painter.paint(canvas, picture, saved_width, none)
   if await canvas.blob("image/png") is some(blob) {
     Files.download(File([blob], name, type: "image/png"))
   } else {

@@ -37,6 +37,20 @@ pub fn keep(sketch: Sketch, is_slide: Bool = false) {
   @saved.set(sketch)
 }
 
+// The same, except that a sketch which the browser can't save is no step at all.
+pub fn keep_if_saved(sketch: Sketch) -> Bool {
+  before = copy @current
+  @saved.set(sketch)
+  if @saved.has_failed {
+    @saved.set(before.sketch)
+    return false
+  }
+
+  @history.record(before)
+  @is_sliding = false
+  true
+}
+
 pub fn end_slide() { @is_sliding = false }
 
 // Replaces the whole sketch, as one step.

@@ -1,8 +1,8 @@
 // Paints shapes on a canvas.
 import browser
-import ./shapes { Picture, Shape, picture_height, picture_width }
+import ./shapes { Area, Picture, Shape, picture_height, picture_width }
 
-pub fn paint(canvas: HTMLCanvasElement, picture: Picture, width: Int) {
+pub fn paint(canvas: HTMLCanvasElement, picture: Picture, width: Int, panel: ImageBitmap?) {
   height = (F64(width) * picture_height / picture_width).floor().to_int_clamped()
   if canvas.width != width or canvas.height != height {
     canvas.width = width
@@ -15,10 +15,10 @@ pub fn paint(canvas: HTMLCanvasElement, picture: Picture, width: Int) {
   pen.clear_rect(0, 0, picture_width, picture_height)
   pen.line_cap = :round
   pen.line_join = :round
-  paint_parts(pen, picture)
+  paint_parts(pen, picture, panel)
 }
 
-fn paint_parts(pen: CanvasRenderingContext2D, picture: Picture) {
+fn paint_parts(pen: CanvasRenderingContext2D, picture: Picture, panel: ImageBitmap?) {
   // All of the cloth's shapes are painted, in their order, and none is slipped behind another.
   claim paint_shape.calls.size >= picture.cloth.size
   claim before paint_shape(_, shape, blend) {
@@ -33,10 +33,20 @@ fn paint_parts(pen: CanvasRenderingContext2D, picture: Picture) {
     paint_shape(pen, shape, if shape.is_only_on_cloth { :source_atop } else { :source_over })
   }
 
+  if picture.panel is some(area) and panel is some(pixels) { slip_behind(pen, pixels, area) }
   for shape in reverse picture.backdrop { paint_shape(pen, shape, :destination_over) }
   for shape in picture.hanging + picture.foreground + picture.pencil {
     paint_shape(pen, shape, :source_over)
   }
+}
+
+fn slip_behind(pen: CanvasRenderingContext2D, pixels: ImageBitmap, area: Area) {
+  pen.global_composite_operation = :destination_over
+  pen.global_alpha = 1.0
+
+  // Otherwise a large panel's thin lines break up as it's shrunk.
+  pen.image_smoothing_quality = :high
+  pen.draw_image(pixels, area.corner.x, area.corner.y, area.size.x, area.size.y)
 }
 
 fn paint_shape(pen: CanvasRenderingContext2D, shape: Shape, blend: GlobalCompositeOperation) {

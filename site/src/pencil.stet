@@ -14,11 +14,11 @@ const blue = "#1287d6"
 
 pub fn line_so_far(spots: [Spot]) -> List<Shape> {
   path = points_of(spots)
-  [
-    stroke(path, "#ffffff", 7.0, opacity: 0.7),
-    stroke(path, blue, 3.5),
-    fill(oval(path[path.size - 1], 5.5, 5.5), blue),
-  ]
+  line_along(path) + [fill(oval(path[path.size - 1], 5.5, 5.5), blue)]
+}
+
+fn line_along(path: [Point]) -> List<Shape> {
+  [stroke(path, "#ffffff", 7.0, opacity: 0.7), stroke(path, blue, 3.5)]
 }
 
 // Dotted lines for what the folds hide.
@@ -30,7 +30,11 @@ pub fn construction(drape: Drape, pose: Pose) -> List<Shape> {
 // A dotted line to trace, for the next line that the sketch needs. It leaves room for a bather.
 pub fn suggestion(sketch: Sketch) -> List<Shape> {
   rail = sketch.rail else return dotted([at(150.0, 110.0), at(630.0, 110.0)])
-  if sketch.hem is not none { [] } else { dotted(suggested_hem(tidy_rail(points_of(rail)))) }
+  if sketch.hem is not none { return [] }
+  tidied = tidy_rail(points_of(rail))
+
+  // On a panel, there's no rod to show where the rail is.
+  (if sketch.panel is none { [] } else { line_along(tidied) }) + dotted(suggested_hem(tidied))
 }
 
 fn suggested_hem(rail: [Point]) -> List<Point> {

@@ -29,7 +29,8 @@ pub fn picture(sketch: Sketch, hung: Curtain?, sway: Sway) -> Picture {
 
   sheet = box(at(0.0, 0.0), at(picture_width, picture_height))
   var picture = Picture { backdrop: [fill(sheet, paper)] }
-  if sketch.panel is not none {
+  if sketch.panel is some(panel) {
+    picture.panel = panel.area()
     if hung is some(curtain) { picture.cloth = curtain.drapery.draw(curtain.pose(sway)) }
     return picture
   }

@@ -24,6 +24,8 @@ pub data Area { corner: Point, size: Point }
 // Its parts, from back to front.
 pub data Picture {
   backdrop: List<Shape> = [],
+  // Where the artist's panel lies. The painter is given its pixels.
+  panel: Area? = none,
   cloth: List<Shape> = [],
   // The rod and its rings.
   hanging: List<Shape> = [],

@@ -1,4 +1,7 @@
 // The choices beside the picture.
+import icons { Icon }
+import uploads
+import ./artwork
 import ./downloads { Downloads }
 import ./drape { Viewpoint }
 import ./examples { Example }
@@ -12,6 +15,7 @@ import ./words
 pub view Sidebar() {
   <aside>
     <Examples/>
+    <OwnPanel/>
     <Fabric/>
     <Staging/>
     <Downloads/>
@@ -30,6 +34,25 @@ view Examples() {
         on.click={if library.put_by is some(drawing) { studio.open(drawing) }}
       >
         "My drawing"
+      </button>
+    </div>
+  </fieldset>
+}
+
+view OwnPanel() {
+  <fieldset>
+    <legend>"Your panel"</legend>
+    <div class="choices">
+      <uploads.FileButton
+        accept="image/png,image/jpeg"
+        multiple={false}
+        on.files={for file in value { artwork.open(file) }}
+      >
+        <Icon name={icons.image_plus}/>
+        "Open panel"
+      </uploads.FileButton>
+      <button disabled={studio.sketch.panel is none} on.click={studio.remove_panel()}>
+        "Remove panel"
       </button>
     </div>
   </fieldset>

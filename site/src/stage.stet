@@ -1,5 +1,6 @@
 // The canvas, which turns the pointer into lines and keeps the picture up to date.
 import browser
+import ./artwork
 import ./motion
 import ./painter
 import ./pencil
@@ -37,7 +38,8 @@ fn animate(canvas: HTMLCanvasElement) {
       width,
     }
 
-    if painted != showing {
+    // A sketch is never shown before its panel has been loaded.
+    if painted != showing and not artwork.is_loading {
       paint(canvas, showing)
       painted = showing
     }
@@ -47,7 +49,7 @@ fn animate(canvas: HTMLCanvasElement) {
 fn paint(canvas: HTMLCanvasElement, showing: Showing) {
   var picture = scene.picture(showing.sketch, studio.curtain, showing.sway)
   picture.pencil = pencil_marks(showing)
-  painter.paint(canvas, picture, showing.width)
+  painter.paint(canvas, picture, showing.width, artwork.pixels)
 }
 
 fn pencil_marks(showing: Showing) -> List<Shape> {

@@ -93,6 +93,8 @@ pub fn start_over() {
 
 pub fn still_the_air() { change(Sketch { ..@sketch, draft: none }) }
 
+pub fn remove_panel() { change(Sketch { ..@sketch, panel: none }) }
+
 pub fn press(pointer: Int, point: Point) {
   // If the same pointer comes down again, its release was lost, and its old line is dropped.
   if @gesture is some(gesture) and gesture.pointer != pointer { return }

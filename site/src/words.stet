@@ -21,10 +21,15 @@ pub fn hint(tool: Tool, sketch: Sketch, hung: Curtain?) -> Text {
   }
 }
 
-// What went wrong with the last line, if anything did.
-pub fn warning(refusal: Refusal?, has_lost_hem: Bool) -> Text? {
-  if not has_lost_hem { return refusal?.advice }
-  "That rail is too low, so the hem was removed, along with any draft. Undo brings them back."
+// What went wrong with the last line, or else with the panel, if anything did.
+pub fn warning(refusal: Refusal?, has_lost_hem: Bool, has_lost_panel: Bool) -> Text? {
+  if has_lost_hem {
+    "That rail is too low, so the hem was removed, along with any draft. Undo brings them back."
+  } else if has_lost_panel and refusal is none {
+    "The browser couldn't find this sketch's panel. Reload, or open the panel again."
+  } else {
+    refusal?.advice
+  }
 }
 
 pub fn light(angle: Int) -> Text {

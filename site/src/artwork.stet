@@ -1,0 +1,46 @@
+// Opens a panel, and keeps the pixels of the sketch's panel at hand.
+import browser
+import widgets/toasts
+import ./library
+import ./panel_files { Fault }
+import ./sketch { Sketch }
+import ./studio
+
+// The pixels are none if the browser has lost the file.
+data Loaded { id: Text, pixels: ImageBitmap? }
+
+var loaded: Loaded? = none
+live wanted = library.sketch.panel?.id
+
+pub live is_loading = @loaded?.id != @wanted
+pub live pixels = if @is_loading { none } else { @loaded?.pixels }
+pub live is_lost = @wanted is not none and not @is_loading and @pixels is none
+
+// A panel's pixels can take 100 MB, so the last one's are freed at once.
+fn put_up(next: Loaded?) {
+  if @loaded?.pixels is some(earlier) { earlier.close() }
+  @loaded = next
+}
+
+task load {
+  restart on @wanted
+
+  if not @is_loading { return }
+  id = @wanted else return put_up(none)
+  put_up(Loaded { id, pixels: await panel_files.pixels_of(id) })
+}
+
+pub action open(file: File) {
+  queue if running
+
+  await lay_down(file) catch fault { toasts.show(fault.advice, kind: :error) }
+}
+
+// The file is stored first, so that no saved sketch names a panel that isn't there.
+fn lay_down(file: File) {
+  (panel, decoded) = await panel_files.read(file)
+  if not await panel_files.store(panel.id, file) { fail Fault.no_room }
+  if not library.keep_if_saved(Sketch { ..library.sketch, panel }) { fail Fault.no_room }
+  studio.interrupt()
+  put_up(Loaded { id: panel.id, pixels: decoded })
+}
