@@ -1,5 +1,8 @@
 import test_tabs { BrowserTab, TestColor, becomes_true, css, wait }
-import ./gestures { colors_at, draw, hint, is_paper, open_page, saved_lines, saved_sketch, summary }
+import ./gestures {
+  colors_at, draw, hint, is_paper, open_page, open_with_hem, straight_hem, saved_lines,
+  saved_sketch, summary,
+}
 import ./sample_panels {
   blue, choose, flat_png, gray, green, open_panel, open_with_panel, test_panel, turned_jpeg, yellow,
 }
@@ -103,4 +106,26 @@ test "if the browser has lost the panel's file, the page says so" {
   expect hint(tab).contains("couldn't find") and colors_at(tab, [(400, 100)]).all(is_paper)
   open_panel(tab, test_panel)
   expect hint(tab).starts_with("Drag") and colors_at(tab, [(400, 100)]) == [green]
+}
+
+test "examples and Blank page keep the panel, which doesn't make an example my own" {
+  tab = open_page()
+  open_panel(tab, test_panel)
+  panel = saved_sketch(tab).panel
+  for button in ["Theater", "Blank page", "Shower"] {
+    tab.click(button)
+    expect saved_sketch(tab).panel == panel and tab.is_disabled("My drawing")
+  }
+}
+
+test "a drawing that's put by with no panel comes back with none" {
+  tab = open_with_hem(straight_hem)
+  tab.click("Skirt")
+  open_panel(tab, test_panel)
+  tab.click("My drawing")
+  wait(200ms)
+  expect summary(tab) == "0 folds, 20 stripes" and colors_at(tab, [(400, 20)]).all(is_paper)
+  tab.click("Undo")
+  wait(200ms)
+  expect colors_at(tab, [(400, 20)]) == [green]
 }

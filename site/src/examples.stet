@@ -1,5 +1,6 @@
 // Sketches to start from. Their hems come from a formula for the way that a hand draws loops.
 import math { pi, tau }
+import ./panel { Panel }
 import ./point { Point, at, mix }
 import ./sketch { Sketch }
 import ./strokes { Stroke, spot_near }
@@ -51,7 +52,14 @@ pub fn Example.sketch(self) -> Sketch {
   }
 }
 
-// Whether someone drew this cloth. Another fabric or draft doesn't make an example theirs.
+// The example as it's opened, on the panel that's there.
+pub fn Example.sketch_on(self, panel: Panel?) -> Sketch {
+  claim identical(result.panel, panel)
+
+  Sketch { ..@sketch(), panel }
+}
+
+// Whether someone drew this cloth. Another fabric, draft or panel doesn't make an example theirs.
 pub fn is_own(sketch: Sketch) -> Bool {
   sketch.hem is not none and not Example.all.any(example => {
     given = example.sketch()

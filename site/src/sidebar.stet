@@ -27,7 +27,7 @@ view Examples() {
     <legend>"Start from"</legend>
     <div class="choices starts">
       for example in Example.all {
-        <button on.click={studio.open(example.sketch())}>{example.label}</button>
+        <button on.click={studio.open(example.sketch_on(studio.sketch.panel))}>{example.label}</button>
       }
       <button
         disabled={library.put_by is none}

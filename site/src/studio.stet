@@ -86,7 +86,7 @@ pub fn redo() {
   library.go_forward()
 }
 
-// The lines go, and the fabric stays.
+// The lines go, and the fabric and the panel stay.
 pub fn start_over() {
   open(Sketch { ..@sketch, rail: none, hem: none, draft: none, turned: [] })
 }
