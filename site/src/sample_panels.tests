@@ -1,7 +1,7 @@
 // Pictures for the tests to open as panels, and the steps that open them.
 import crc
 import gzip
-import test_tabs { BrowserTab, TestColor, becomes_true, wait }
+import test_tabs { BrowserTab, TestColor, becomes_true, role, wait }
 import ./gestures { draw, open_page, saved_sketch }
 
 pub const green = TestColor { r: 40, g: 170, b: 80, a: 255 }
@@ -73,4 +73,16 @@ pub fn open_with_panel(file: [u8] = test_panel) -> BrowserTab {
   draw(tab, [(300, 600), (700, 600)])
   wait(200ms)
   tab
+}
+
+pub fn zoom_to(tab: BrowserTab, percent: Int) {
+  tab.type("Zoom", "{percent}")
+  tab.focus("Undo")
+  wait(200ms)
+}
+
+pub fn drag_panel(tab: BrowserTab, path: [(Int, Int)]) {
+  tab.click(role(:button, "Panel"))
+  draw(tab, path)
+  wait(200ms)
 }

@@ -7,6 +7,7 @@ import ./drape { Viewpoint }
 import ./examples { Example }
 import ./fabric { Palette, Pattern }
 import ./library
+import ./panel { least_zoom, most_zoom }
 import ./sketch { Sketch }
 import ./stripes { fewest_stripes, most_stripes }
 import ./studio
@@ -27,7 +28,9 @@ view Examples() {
     <legend>"Start from"</legend>
     <div class="choices starts">
       for example in Example.all {
-        <button on.click={studio.open(example.sketch_on(studio.sketch.panel))}>{example.label}</button>
+        <button on.click={studio.open(example.sketch_on(studio.sketch.panel))}>
+          {example.label}
+        </button>
       }
       <button
         disabled={library.put_by is none}
@@ -40,6 +43,8 @@ view Examples() {
 }
 
 view OwnPanel() {
+  live zoom = studio.sketch.panel?.place.zoom else least_zoom
+
   <fieldset>
     <legend>"Your panel"</legend>
     <div class="choices">
@@ -55,6 +60,19 @@ view OwnPanel() {
         "Remove panel"
       </button>
     </div>
+    <label>
+      <span>"Zoom" <small>"{@zoom}%"</small></span>
+      <input
+        type="range"
+        aria-label="Zoom"
+        disabled={studio.sketch.panel is none}
+        min={least_zoom}
+        max={most_zoom}
+        value={@zoom}
+        on.input={studio.slide_zoom(value)}
+        on.change={library.end_slide()}
+      />
+    </label>
   </fieldset>
 }
 

@@ -53,7 +53,8 @@ fn paint(canvas: HTMLCanvasElement, showing: Showing) {
 }
 
 fn pencil_marks(showing: Showing) -> List<Shape> {
-  if showing.gesture is some(gesture) { return pencil.line_so_far(gesture.spots) }
+  if showing.tool == :panel { return [] }
+  if showing.gesture?.trail is some(:line(_, spots)) { return pencil.line_so_far(spots) }
   curtain = studio.curtain else return pencil.suggestion(showing.sketch)
   if showing.tool != :folds { return [] }
   pencil.construction(curtain.drapery.drape, curtain.pose(showing.sway))
@@ -82,7 +83,7 @@ task drop_line_on_blur {
 pub view Stage(description: Str) {
   <div class="panel">
     <canvas
-      class.grabbing={studio.tool == :folds}
+      class.grabbing={studio.tool is :folds | :panel}
       role="img"
       aria-label={description}
       on.mount={await animate(element)}

@@ -1,6 +1,7 @@
 // The tool in hand, the line that's being drawn, and the ways to change the sketch.
 import ./curtain { hang }
 import ./library
+import ./panel { Zoom }
 import ./point { Point }
 import ./sketch { Part, Refusal, Sketch }
 import ./strokes { Spot, spot_near }
@@ -10,10 +11,14 @@ pub table Tool | label: Str | part: Part? {
   hem          | "Hem"      | :hem
   draft        | "Draft"    | :draft
   folds        | "Folds"    | none
+  panel        | "Panel"    | none
 }
 
-// A line that's being drawn, and the pointer that's drawing it. Any other pointer is ignored.
-pub data Gesture { pointer: Int, part: Part, spots: List<Spot> }
+// Unlike a line, a drag goes on outside the picture.
+pub type Trail = line(part: Part, spots: List<Spot>) | drag(from: Point, to: Point)
+
+// What a pointer has done since it came down. Any other pointer is ignored.
+pub data Gesture { pointer: Int, trail: Trail }
 
 pub live sketch = library.sketch
 
@@ -26,32 +31,40 @@ pub var refusal: Refusal? = none
 var bared: Sketch? = none
 pub live has_lost_hem = @bared == @sketch and library.can_undo
 
-// A tool can't be used until the lines before it are there.
+// A tool can't be used until the lines before it are there, or the panel that it works on.
 pub fn can_use(tool: Tool) -> Bool {
   match tool {
     :rail => true
     :hem => @sketch.rail is not none
     :draft | :folds => @sketch.rail is not none and @sketch.hem is not none
+    :panel => @sketch.panel is not none
   }
 }
 
 pub live tool = [@chosen_tool, Tool.hem].first_where(it => can_use(it)) else Tool.rail
 
-// The sketch with the line so far.
-live preview = if @gesture is some(gesture) { redrawn_by(gesture) } else { none }
+live part_in_hand = if @gesture?.trail is some(:line(part, _)) { some(part) } else { none }
 
-// The Folds tool shows the cloth in still air, so that each fold stays by its pin.
-pub live shown = if @tool == :folds {
-  Sketch { ..@sketch, draft: none }
-} else {
-  @preview else @sketch
+// The sketch with the line so far.
+live preview = match @gesture?.trail {
+  some(:line(part, spots)) => previewed(part, spots)
+  else => none
 }
 
-pub live is_shaping = @preview is not none and @gesture?.part != :draft
-pub live curtain = hang(@shown, is_hem_finished: not (@is_shaping and @gesture?.part == :hem))
+// The Folds tool shows the cloth in still air, so that each fold stays by its pin.
+live lined = if @tool == :folds { Sketch { ..@sketch, draft: none } } else { @preview else @sketch }
 
-fn redrawn_by(gesture: Gesture) -> Sketch? {
-  some(@sketch.redrawn(gesture.part, gesture.spots, is_finished: false)) catch _ { none }
+// The cloth isn't hung again at each step of a drag.
+pub live shown = if @gesture?.trail is some(:drag(from, to)) { dragged(to - from) } else { @lined }
+pub live is_shaping = @preview is not none and @part_in_hand != :draft
+pub live curtain = hang(@lined, is_hem_finished: not (@is_shaping and @part_in_hand == :hem))
+
+fn previewed(part: Part, spots: [Spot]) -> Sketch? {
+  some(@sketch.redrawn(part, spots, is_finished: false)) catch _ { none }
+}
+
+fn dragged(step: Point) -> Sketch {
+  Sketch { ..@sketch, panel: @sketch.panel.map(panel => panel.dragged(step)) }
 }
 
 // Drops a line that's half drawn, and whatever was said about the last one.
@@ -95,17 +108,29 @@ pub fn still_the_air() { change(Sketch { ..@sketch, draft: none }) }
 
 pub fn remove_panel() { change(Sketch { ..@sketch, panel: none }) }
 
+pub fn slide_zoom(zoom: Zoom) {
+  panel = @sketch.panel else return
+  library.keep(Sketch { ..@sketch, panel: panel.zoomed(zoom) }, is_slide: true)
+}
+
 pub fn press(pointer: Int, point: Point) {
   // If the same pointer comes down again, its release was lost, and its old line is dropped.
   if @gesture is some(gesture) and gesture.pointer != pointer { return }
-  part = @tool.part else return
+  trail = match @tool {
+    :panel => Trail.drag(point, point)
+    else => Trail.line(@tool.part else return, [spot_near(point)])
+  }
+
   interrupt()
-  @gesture = Gesture { pointer, part, spots: [spot_near(point)] }
+  @gesture = Gesture { pointer, trail }
 }
 
 pub fn move(pointer: Int, point: Point) {
   if edit @gesture is some(gesture) and gesture.pointer == pointer {
-    strokes.extend(edit gesture.spots, spot_near(point))
+    match edit gesture.trail {
+      :line(_, spots) => strokes.extend(edit spots, spot_near(point))
+      :drag(_, to) => to = point
+    }
   }
 }
 
@@ -116,8 +141,15 @@ pub fn cancel(pointer: Int) {
 pub fn release(pointer: Int) {
   if @gesture?.pointer != pointer { return }
   finished = @gesture.take() else return
+  match finished.trail {
+    :line(part, spots) => finish_line(part, spots)
+    :drag(from, to) => library.keep(dragged(to - from))
+  }
+}
+
+fn finish_line(part: Part, spots: [Spot]) {
   had_hem = @sketch.hem is not none
-  redrawn = @sketch.redrawn(finished.part, finished.spots) catch refusal {
+  redrawn = @sketch.redrawn(part, spots) catch refusal {
     @refusal = refusal
     return
   }
@@ -126,6 +158,6 @@ pub fn release(pointer: Int) {
   if had_hem and redrawn.hem is none { @bared = redrawn }
 
   // The tools lead through a first drawing. After that, one hem is usually followed by another.
-  if finished.part == :rail { @chosen_tool = :hem }
-  if finished.part == :hem and not had_hem { @chosen_tool = :draft }
+  if part == :rail { @chosen_tool = :hem }
+  if part == :hem and not had_hem { @chosen_tool = :draft }
 }

@@ -18,6 +18,7 @@ pub fn hint(tool: Tool, sketch: Sketch, hung: Curtain?) -> Text {
     :draft => "Sweep a new draft, to the left or the right. A longer stroke blows harder."
     :folds if folds == 0 => "This hem never doubles back, so it has no folds to turn."
     :folds => "Blue dots show what's hidden. Press a pin to bring the other side to the front."
+    :panel => "Drag the panel into place under the cloth. Zoom brings it closer."
   }
 }
 
