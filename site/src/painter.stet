@@ -27,12 +27,25 @@ fn paint_parts(pen: CanvasRenderingContext2D, picture: Picture, panel: ImageBitm
     }
   }
 
+  // Then each cutout is rubbed out of it, before there's anything else to rub out.
+  claim paint_shape.calls.size >= picture.cloth.size + picture.cutouts.size
+  claim before paint_shape(_, shape, blend) {
+    if picture.cutouts.get(paint_shape.calls.size - picture.cloth.size) is some(next) {
+      identical(shape, next) and blend == :destination_out
+    }
+  }
+
+  claim before slip_behind(_, _, _) {
+    paint_shape.calls.size == picture.cloth.size + picture.cutouts.size
+  }
+
   // The cloth goes on while the canvas is clear, so that its shadows can be kept to where there's
   // paint already. The backdrop is slipped in behind it afterward.
   for shape in picture.cloth {
     paint_shape(pen, shape, if shape.is_only_on_cloth { :source_atop } else { :source_over })
   }
 
+  for shape in picture.cutouts { paint_shape(pen, shape, :destination_out) }
   if picture.panel is some(area) and panel is some(pixels) { slip_behind(pen, pixels, area) }
   for shape in reverse picture.backdrop { paint_shape(pen, shape, :destination_over) }
   for shape in picture.hanging + picture.foreground + picture.pencil {

@@ -1,11 +1,13 @@
-// An artist's own panel, and where it lies under the cloth.
+// An artist's own panel, where it lies under the cloth, and the parts of it that are in front.
 import json { Json }
 import ./point { Point, at }
 import ./shapes { Area, picture_height, picture_width }
+import ./strokes { Stroke, points_of }
 
 pub const longest_side = 5000
 pub const least_zoom = 100
 pub const most_zoom = 800
+pub const most_outlines = 20
 
 pub type Side = Int where 1 <= it <= longest_side
 pub type Zoom = Int where least_zoom <= it <= most_zoom
@@ -15,6 +17,12 @@ type Share = F64 where 0.0 <= it <= 1.0
 pub data Place { zoom: Zoom = least_zoom, across: Share = 0.5, down: Share = 0.5 }
 pub Place is Json
 
+// It's kept as it was drawn in the picture, with the place that the panel had at the time.
+pub data Outline { stroke: Stroke, place: Place }
+pub Outline is Json
+
+pub type Outlines = List<Outline> where it.size <= most_outlines
+
 pub data Panel {
   // Names its pixels, which are too many to keep in the sketch. No two openings share an id.
   id: Text,
@@ -22,16 +30,32 @@ pub data Panel {
   width: Side,
   height: Side,
   place: Place = Place {},
+  outlines: Outlines = [],
 }
 
 pub Panel is Json
 
 // The part of the picture that it covers. At 100%, it's as large as fits.
-pub fn Panel.area(self) -> Area {
+pub fn Panel.area(self) -> Area { @area_at(@place) }
+
+fn Panel.area_at(self, place: Place) -> Area {
   fit = min(picture_width / F64(@width), picture_height / F64(@height))
-  size = at(F64(@width), F64(@height)) * (fit * F64(@place.zoom) / 100.0)
+  size = at(F64(@width), F64(@height)) * (fit * F64(place.zoom) / 100.0)
   center = at(picture_width, picture_height) * 0.5
-  Area { corner: center - at(@place.across * size.x, @place.down * size.y), size }
+  Area { corner: center - at(place.across * size.x, place.down * size.y), size }
+}
+
+// Where each outline is in the picture now. It ends where it began.
+pub fn Panel.loops(self) -> List<List<Point>> {
+  claim result.size == @outlines.size
+
+  now = @area()
+  @outlines.map(outline => {
+    then = @area_at(outline.place)
+    growth = now.size.x / then.size.x
+    points = points_of(outline.stroke).map(point => now.corner + (point - then.corner) * growth)
+    points + [points[0]]
+  })
 }
 
 pub fn Panel.zoomed(self, zoom: Zoom) -> Panel {

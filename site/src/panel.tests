@@ -1,4 +1,5 @@
 import ./helpers { tall_panel }
+import ./strokes { Spot }
 
 fn covers(panel: Panel, corner: Point, size: Point) -> Bool {
   area = panel.area()
@@ -38,5 +39,27 @@ test "any panel follows a drag as far as the picture's center stays on it" (
     left = (corner.x + step.x).clamp(500.0 - size.x, 500.0)
     top = (corner.y + step.y).clamp(375.0 - size.y, 375.0)
     expect covers(panel, at(left, top), size)
+  }
+}
+
+fn shares_of(panel: Panel, point: Point) -> Point {
+  Area { corner, size } = panel.area()
+  at((point.x - corner.x) / size.x, (point.y - corner.y) / size.y)
+}
+
+test "an outline is closed, and stays on the spots of the panel that it was drawn on" (
+  width: Side,
+  height: Side,
+  stroke: Stroke,
+  then: Place,
+  now: Place,
+) {
+  outlines: Outlines = [Outline { stroke, place: then }]
+  drawn_on = Panel { ..tall_panel, width, height, place: then, outlines }
+  moved = Panel { ..drawn_on, place: now }
+  [path] = moved.loops() else panic("it has one outline")
+  expect path.size == stroke.size + 1 and path.first() == path.last()
+  for i, spot in stroke {
+    expect shares_of(moved, path[i]).distance_to(shares_of(drawn_on, spot.point())) < 1e-9
   }
 }

@@ -4,6 +4,7 @@ import ./cloth { tidy_rail }
 import ./drape { Drape }
 import ./hidden { hidden_points }
 import ./line
+import ./panel { Panel }
 import ./point { Point, at, mix }
 import ./pose { Pose }
 import ./shapes { Shape, fill, oval, picture_height, stroke }
@@ -16,6 +17,8 @@ pub fn line_so_far(spots: [Spot]) -> List<Shape> {
   path = points_of(spots)
   line_along(path) + [fill(oval(path[path.size - 1], 5.5, 5.5), blue)]
 }
+
+pub fn outlines(panel: Panel) -> List<Shape> { panel.loops().flat_map(path => line_along(path)) }
 
 fn line_along(path: [Point]) -> List<Shape> {
   [stroke(path, "#ffffff", 7.0, opacity: 0.7), stroke(path, blue, 3.5)]

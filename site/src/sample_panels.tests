@@ -86,3 +86,15 @@ pub fn drag_panel(tab: BrowserTab, path: [(Int, Int)]) {
   draw(tab, path)
   wait(200ms)
 }
+
+// The ticket's fourth case, whose two outlines go round in opposite ways.
+pub fn open_with_outlines() -> BrowserTab {
+  tab = open_with_panel()
+  tab.click("In front")
+  draw(tab, [(450, 300), (550, 300), (550, 700), (450, 700)])
+  draw(tab, [(500, 450), (500, 550), (650, 550), (650, 450)])
+  wait(200ms)
+  tab
+}
+
+pub fn is_on_panel(color: TestColor) -> Bool { [green, blue, yellow, gray].has(color) }

@@ -8,7 +8,7 @@ import ./frame { Frame }
 import ./point { at, ease }
 import ./pose { Pose }
 import ./rod
-import ./shapes { Picture, box, fill, picture_height, picture_width }
+import ./shapes { Picture, box, fill, ink, picture_height, picture_width }
 import ./sketch { Sketch }
 import ./strokes { points_of }
 import ./sway { Sway }
@@ -27,10 +27,15 @@ pub fn picture(sketch: Sketch, hung: Curtain?, sway: Sway) -> Picture {
     result.backdrop.size == 1 and result.hanging.is_empty() and result.foreground.is_empty()
   }
 
+  claim result.cutouts.size == (sketch.panel?.outlines.size else 0)
+
   sheet = box(at(0.0, 0.0), at(picture_width, picture_height))
   var picture = Picture { backdrop: [fill(sheet, paper)] }
   if sketch.panel is some(panel) {
     picture.panel = panel.area()
+
+    // Each is a shape of its own, since two that go round in opposite ways would cancel out.
+    picture.cutouts = panel.loops().map(path => fill(path, ink))
     if hung is some(curtain) { picture.cloth = curtain.drapery.draw(curtain.pose(sway)) }
     return picture
   }

@@ -27,6 +27,8 @@ pub data Picture {
   // Where the artist's panel lies. The painter is given its pixels.
   panel: Area? = none,
   cloth: List<Shape> = [],
+  // The cloth is rubbed out wherever one of these would paint.
+  cutouts: List<Shape> = [],
   // The rod and its rings.
   hanging: List<Shape> = [],
   foreground: List<Shape> = [],

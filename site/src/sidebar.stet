@@ -73,6 +73,12 @@ view OwnPanel() {
         on.change={library.end_slide()}
       />
     </label>
+    <button
+      disabled={studio.sketch.panel?.outlines.is_empty() else true}
+      on.click={studio.clear_outlines()}
+    >
+      "Clear outlines"
+    </button>
   </fieldset>
 }
 

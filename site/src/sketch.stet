@@ -5,9 +5,9 @@ import ./drape { Drape, Viewpoint }
 import ./fabric { Palette, Pattern }
 import ./lighting { LightAngle }
 import ./line
-import ./panel { Panel }
+import ./panel { Outline, Outlines, Panel }
 import ./stripes { StripeCount }
-import ./strokes { Spot, Stroke, points_of }
+import ./strokes { Spot, Stroke, most_spots, points_of }
 
 const narrowest_line = 50.0
 const least_drop = 50.0
@@ -15,6 +15,7 @@ const least_drop = 50.0
 // The thousandth allows for rounding in a hem that's lowered by just 30.
 const most_lowering = 30.001
 const shortest_draft = 40.0
+const smallest_outline = 10
 
 pub type Part = rail | hem | draft
 
@@ -26,6 +27,9 @@ pub table Refusal | advice: Str {
   unreached_hem   | "Part of that hem is too high. Draw it lower or smoother, or the rail shorter."
   no_cloth        | "Draw a rail and a hem first, so the draft has something to blow."
   short_draft     | "That's hardly a breath. Draw a longer stroke for the draft."
+  no_panel        | "Open a panel first, so there's something to draw round."
+  small_outline   | "That outline is too small. Draw all the way round the part, or zoom in."
+  extra_outline   | "A panel can have 20 outlines. Undo one, or clear them and draw fewer."
 }
 
 pub data Sketch {
@@ -105,6 +109,45 @@ pub fn Sketch.with_fold_turned(self, fold: Int) -> Sketch {
 
   others = @turned.filter(other => other != fold)
   Sketch { ..self, turned: if @turned.has(fold) { others } else { others + [fold] } }
+}
+
+// The sketch with one more outline on its panel. It fails with a Refusal if that won't do.
+pub fn Sketch.outlined(self, spots: [Spot]) -> Sketch {
+  spec is_wide = any a in spots {
+    any b in spots { b.x - a.x >= 10 }
+  }
+
+  spec is_tall = any a in spots {
+    any b in spots { b.y - a.y >= 10 }
+  }
+
+  spec has_room = @panel is some(panel) and panel.outlines.size < 20
+  claim if spots.size <= most_spots { succeeds == (has_room and is_wide and is_tall) }
+
+  // It's kept as it was drawn, where the panel lies now, and nothing else changes.
+  claim if succeeds and @panel is some(before) {
+    result.panel is some(after)
+      and after.outlines.last() is some(added)
+      and added.stroke[..] == spots
+      and identical(added.place, before.place)
+      and identical(after.outlines[..after.outlines.size - 1], before.outlines[..])
+      and identical(result, Sketch { ..self, panel: Panel { ..before, outlines: after.outlines } })
+  }
+
+  panel = @panel else fail Refusal.no_panel
+  stroke = Stroke.of(spots) else fail Refusal.small_outline
+  if min(span(spots.map(it => it.x)), span(spots.map(it => it.y))) < smallest_outline {
+    fail Refusal.small_outline
+  }
+
+  outlines = Outlines.of(panel.outlines + [Outline { stroke, place: panel.place }])
+    else fail Refusal.extra_outline
+  Sketch { ..self, panel: Panel { ..panel, outlines } }
+}
+
+fn span(values: [Int]) -> Int {
+  (some(least), some(most)) = (values.min(), values.max()) else panic("a stroke has spots")
+  most - least
 }
 
 fn wide_stroke(spots: [Spot]) -> Stroke? {

@@ -1,4 +1,4 @@
-import ./helpers { Jot }
+import ./helpers { Jot, tall_panel }
 import ./point { Point, at }
 import ./strokes { spot_near }
 
@@ -125,4 +125,16 @@ test "a hem is refused for a single thread that would hang 36 pixels low, from a
 test "a sketch that was saved before there were panels has none" {
   saved = `{"rail":[{"x":200,"y":100},{"x":800,"y":100}],"hem":null,"pattern":"dots"}`
   expect json.decode<Sketch>(saved) == Sketch { rail: across(200, 800, 100), pattern: :dots }
+}
+
+test "an outline is at least 10 pixels wide and tall, and a panel takes twenty" {
+  var sketch = Sketch { panel: tall_panel }
+  expect sketch.outlined(through([(50, 50)])) fails Refusal.small_outline
+  expect sketch.outlined(through([(50, 50), (59, 50), (59, 300)])) fails Refusal.small_outline
+  expect sketch.outlined(through([(50, 50), (300, 50), (300, 59)])) fails Refusal.small_outline
+
+  smallest = through([(60, 60), (50, 60), (50, 50)])
+  expect hung().outlined(smallest) fails Refusal.no_panel
+  for _ in 0..20 { sketch = sketch.outlined(smallest) }
+  expect sketch.outlined(smallest) fails Refusal.extra_outline
 }

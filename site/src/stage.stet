@@ -54,6 +54,11 @@ fn paint(canvas: HTMLCanvasElement, showing: Showing) {
 
 fn pencil_marks(showing: Showing) -> List<Shape> {
   if showing.tool == :panel { return [] }
+  if showing.tool == :in_front and showing.sketch.panel is some(panel) {
+    some(:outline(spots)) = showing.gesture?.trail else return pencil.outlines(panel)
+    return pencil.outlines(panel) + pencil.line_so_far(spots)
+  }
+
   if showing.gesture?.trail is some(:line(_, spots)) { return pencil.line_so_far(spots) }
   curtain = studio.curtain else return pencil.suggestion(showing.sketch)
   if showing.tool != :folds { return [] }

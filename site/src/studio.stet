@@ -1,7 +1,7 @@
 // The tool in hand, the line that's being drawn, and the ways to change the sketch.
 import ./curtain { hang }
 import ./library
-import ./panel { Zoom }
+import ./panel { Panel, Zoom }
 import ./point { Point }
 import ./sketch { Part, Refusal, Sketch }
 import ./strokes { Spot, spot_near }
@@ -12,10 +12,14 @@ pub table Tool | label: Str | part: Part? {
   draft        | "Draft"    | :draft
   folds        | "Folds"    | none
   panel        | "Panel"    | none
+  in_front     | "In front" | none
 }
 
 // Unlike a line, a drag goes on outside the picture.
-pub type Trail = line(part: Part, spots: List<Spot>) | drag(from: Point, to: Point)
+pub type Trail =
+  | line(part: Part, spots: List<Spot>)
+  | outline(spots: List<Spot>)
+  | drag(from: Point, to: Point)
 
 // What a pointer has done since it came down. Any other pointer is ignored.
 pub data Gesture { pointer: Int, trail: Trail }
@@ -37,7 +41,7 @@ pub fn can_use(tool: Tool) -> Bool {
     :rail => true
     :hem => @sketch.rail is not none
     :draft | :folds => @sketch.rail is not none and @sketch.hem is not none
-    :panel => @sketch.panel is not none
+    :panel | :in_front => @sketch.panel is not none
   }
 }
 
@@ -108,6 +112,11 @@ pub fn still_the_air() { change(Sketch { ..@sketch, draft: none }) }
 
 pub fn remove_panel() { change(Sketch { ..@sketch, panel: none }) }
 
+pub fn clear_outlines() {
+  panel = @sketch.panel else return
+  change(Sketch { ..@sketch, panel: Panel { ..panel, outlines: [] } })
+}
+
 pub fn slide_zoom(zoom: Zoom) {
   panel = @sketch.panel else return
   library.keep(Sketch { ..@sketch, panel: panel.zoomed(zoom) }, is_slide: true)
@@ -118,6 +127,7 @@ pub fn press(pointer: Int, point: Point) {
   if @gesture is some(gesture) and gesture.pointer != pointer { return }
   trail = match @tool {
     :panel => Trail.drag(point, point)
+    :in_front => Trail.outline([spot_near(point)])
     else => Trail.line(@tool.part else return, [spot_near(point)])
   }
 
@@ -128,7 +138,7 @@ pub fn press(pointer: Int, point: Point) {
 pub fn move(pointer: Int, point: Point) {
   if edit @gesture is some(gesture) and gesture.pointer == pointer {
     match edit gesture.trail {
-      :line(_, spots) => strokes.extend(edit spots, spot_near(point))
+      :line(_, spots) | :outline(spots) => strokes.extend(edit spots, spot_near(point))
       :drag(_, to) => to = point
     }
   }
@@ -143,6 +153,7 @@ pub fn release(pointer: Int) {
   finished = @gesture.take() else return
   match finished.trail {
     :line(part, spots) => finish_line(part, spots)
+    :outline(spots) => library.keep(@sketch.outlined(spots)) catch refusal { @refusal = refusal }
     :drag(from, to) => library.keep(dragged(to - from))
   }
 }

@@ -13,6 +13,7 @@ const commands: List<Command<Order>> = [
   Command { id: :pick(:draft), label: "Draw a draft", keys: "3" },
   Command { id: :pick(:folds), label: "Turn the folds", keys: "4" },
   Command { id: :pick(:panel), label: "Move the panel", keys: "5" },
+  Command { id: :pick(:in_front), label: "Outline what's in front", keys: "6" },
   Command { id: :undo, label: "Undo", keys: "mod+z" },
   Command { id: :redo, label: "Redo", keys: "mod+shift+z" },
   Command { id: :pause, label: "Pause or play", keys: "p" },

@@ -19,6 +19,7 @@ pub fn hint(tool: Tool, sketch: Sketch, hung: Curtain?) -> Text {
     :folds if folds == 0 => "This hem never doubles back, so it has no folds to turn."
     :folds => "Blue dots show what's hidden. Press a pin to bring the other side to the front."
     :panel => "Drag the panel into place under the cloth. Zoom brings it closer."
+    :in_front => "Draw round a part of the panel, such as an arm, and the cloth goes behind it."
   }
 }
 
