@@ -12,6 +12,11 @@
   --easel: max(34rem, (100dvh - 8.5rem) * 4 / 3);
 }
 
+/* In a low window the easel is narrow, and the toolbar takes two rows of it. */
+@media (max-height: 49rem) {
+  :root { --easel: max(34rem, (100dvh - 11rem) * 4 / 3) }
+}
+
 html, body { background: light-dark(#efe7d6, #221d28) }
 
 main {
@@ -53,8 +58,8 @@ h1 span {
 }
 
 .toolbar .row { --gap: 0.125rem }
-.tools { display: flex; gap: 0.375rem }
-.tools button { font-weight: 650 }
+.tools { display: flex; flex-wrap: wrap; gap: 0.375rem }
+.tools button { padding-inline: 0.5rem; font-weight: 650 }
 .tools button[aria-pressed="true"] { background: var(--pencil); border-color: var(--pencil); color: white }
 
 .step {
@@ -164,4 +169,8 @@ aside input[type="range"] { width: 100% }
   .tools { flex: 1 1 20rem }
   .tools button { flex: auto; padding-inline: 0.375rem }
   .caption { flex-direction: column; align-items: start }
+}
+
+@media (max-width: 36rem) {
+  .tools { display: grid; grid-template-columns: repeat(3, 1fr) }
 }

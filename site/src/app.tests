@@ -162,6 +162,15 @@ test "the page fits a phone" {
   expect tab.bounding_box(css("canvas")).width > 320.0
 }
 
+test "the six tools leave room for the whole easel in the window" {
+  tab = open_page()
+  for (width, height) in [(1280, 800), (1280, 785), (1280, 720), (1366, 650), (1920, 1000)] {
+    tab.resize(width, height)
+    caption = tab.bounding_box(css(".caption"))
+    expect caption.y + caption.height <= F64(height)
+  }
+}
+
 test "pressing things at random breaks nothing" {
   set_time_limit(3m)
   tab = open_page()

@@ -1,5 +1,5 @@
 // These draw round parts of the panel, and look for the cloth there.
-import test_tabs { wait }
+import test_tabs { BrowserTab, css, open_blank_tab, wait }
 import ./gestures { colors_at, draw, hint, open_page, saved_sketch, summary, tool }
 import ./sample_panels {
   blue, drag_panel, flat_png, gray, green, is_on_panel, open_panel, open_with_outlines,
@@ -97,4 +97,35 @@ test "a drawing comes back on its own panel, in its place and with its outlines"
   for it in [tab, second] {
     expect saved_sketch(it) == theater and colors_at(it, [(20, 20)]) == [blue]
   }
+}
+
+fn swipe(tab: BrowserTab, target: Str, shares: [(F64, F64)]) {
+  box = tab.bounding_box(target)
+  tab.finger_down(target, shares[0].0 * box.width, shares[0].1 * box.height)
+  for (x, y) in shares[1..] { tab.finger_move(target, x * box.width, y * box.height) }
+  tab.finger_up()
+}
+
+test "on a phone the panel's controls fit, and work with a finger" {
+  set_time_limit(2m)
+  tab = open_blank_tab()
+  tab.add_touch_screen()
+  tab.resize(320, 900)
+  tab.visit("/")
+  tab.set_frame_rate(5)
+  tab.tap("Pause")
+  open_panel(tab, test_panel)
+  expect not tab.overflows_horizontally(css("html, .tools button, .choices"))
+
+  tab.tap("Panel")
+  swipe(tab, css("canvas"), [(0.5, 0.5), (0.4, 0.7)])
+  tab.tap("In front")
+  swipe(tab, css("canvas"), [(0.2, 0.3), (0.35, 0.3), (0.35, 0.6), (0.2, 0.6)])
+  wait(200ms)
+  expect colors_at(tab, [(275, 400), (640, 170)]) == [green, blue]
+  swipe(tab, "Zoom", [(0.03, 0.5), (0.5, 0.5), (1.0, 0.5)])
+  expect tab.value("Zoom") == "800"
+  tab.tap("Clear outlines")
+  for _ in 0..2 { tab.tap("Undo") }
+  expect tab.value("Zoom") == "100" and tab.is_enabled("Clear outlines")
 }
