@@ -4,8 +4,10 @@ import icons { Icon }
 import widgets/toasts
 import ./motion
 import ./painter
+import ./panel { Panel }
+import ./panel_files
 import ./scene
-import ./shapes { Picture }
+import ./shapes { Crop, Picture }
 import ./studio
 import ./svg
 
@@ -13,21 +15,44 @@ const saved_width = 2000
 
 fn current_picture() -> Picture { scene.picture(studio.shown, studio.curtain, motion.sway) }
 
-action save_png(picture: Picture, name: Text) {
+fn save_whole_picture() {
+  picture = current_picture()
+  panel = studio.shown.panel
+
+  // A panel is saved with no paper under it.
+  backdrop = if panel is none { picture.backdrop } else { [] }
+  save_png(Picture { ..picture, backdrop }, panel, "drapery.png")
+}
+
+fn save_cloth() {
+  Picture { cloth, cutouts, .. } = current_picture()
+  save_png(Picture { cloth, cutouts }, studio.shown.panel, "cloth.png")
+}
+
+action save_png(picture: Picture, panel: Panel?, name: Text) {
   queue if running
 
-  canvas = document.create_element("canvas")
-  painter.paint(canvas, picture, saved_width, none)
-  if await canvas.blob("image/png") is some(blob) {
+  if await png_of(picture, panel) is some(blob) {
     Files.download(File([blob], name, type: "image/png"))
   } else {
     toasts.show("The browser couldn't make the picture.", kind: :error)
   }
 }
 
+fn png_of(picture: Picture, panel: Panel?) -> Blob? {
+  // The page may have gone on to another panel by now, so this one's pixels are loaded afresh.
+  var pixels: ImageBitmap? = none
+  if picture.panel is not none { pixels = try await panel_files.pixels_of(try panel?.id) }
+
+  canvas = document.create_element("canvas")
+  painter.paint(canvas, picture, panel?.crop() else Crop.of_picture(saved_width), pixels)
+  if pixels is some(used) { used.close() }
+  await canvas.blob("image/png")
+}
+
 fn save_svg() {
   curtain = studio.curtain else return
-  text = svg.of_cloth(curtain.drapery, curtain.pose(motion.sway))
+  text = svg.of_cloth(curtain.drapery, curtain.pose(motion.sway), studio.shown.panel)
   Files.download(File([text], "cloth.svg", type: "image/svg+xml"))
 }
 
@@ -35,15 +60,13 @@ pub view Downloads() {
   <fieldset disabled={studio.curtain is none}>
     <legend>"Download"</legend>
     <div class="choices">
-      <button on.click={save_png(current_picture(), "drapery.png")}>
+      <button on.click={save_whole_picture()}>
         <Icon name={icons.image}/>
         "Whole picture"
       </button>
     </div>
     <div class="choices">
-      <button on.click={save_png(Picture { cloth: current_picture().cloth }, "cloth.png")}>
-        "Cloth as PNG"
-      </button>
+      <button on.click={save_cloth()}>"Cloth as PNG"</button>
       <button on.click={save_svg()}>"Cloth as SVG"</button>
     </div>
     <small class="muted">

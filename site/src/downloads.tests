@@ -1,19 +1,12 @@
 import test_tabs { BrowserTab, TestColor, becomes_true, wait }
 import ./gestures {
-  colors_at, draw, is_paper, is_red, one_pleat, open_page, open_with_hem, straight_hem,
+  colors_at, download, draw, is_paper, is_red, one_pleat, open_page, open_with_hem, straight_hem,
 }
 import ./saved_png { colors_in }
 
 with test_tabs
 
 const leftward = [(700, 500), (400, 500), (100, 500)]
-
-fn download(tab: BrowserTab, button: Str) -> List<u8> {
-  earlier = tab.downloads().size
-  tab.click(button)
-  expect becomes_true(10s, () => tab.downloads().size > earlier)
-  tab.downloads()[earlier].body
-}
 
 // A saved picture has more pixels than the page, so it samples the shading a little differently.
 fn is_alike(a: TestColor, b: TestColor) -> Bool {

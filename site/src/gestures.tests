@@ -1,6 +1,6 @@
 // Steps for the page tests, in the picture's own coordinates.
 import json
-import test_tabs { BrowserTab, TestColor, css, open_tab }
+import test_tabs { BrowserTab, TestColor, becomes_true, css, open_tab }
 import ./examples { Example }
 import ./sketch { Sketch }
 
@@ -69,4 +69,11 @@ pub fn saved_sketch(tab: BrowserTab) -> Sketch {
 pub fn saved_lines(tab: BrowserTab) -> List<List<(Int, Int)>> {
   Sketch { rail, hem, draft, .. } = saved_sketch(tab)
   [rail, hem, draft].filter_map(it => it.map(stroke => stroke.map(spot => (spot.x, spot.y))))
+}
+
+pub fn download(tab: BrowserTab, button: Str) -> List<u8> {
+  earlier = tab.downloads().size
+  tab.click(button)
+  expect becomes_true(10s, () => tab.downloads().size > earlier)
+  tab.downloads()[earlier].body
 }

@@ -1,24 +1,25 @@
 // Paints shapes on a canvas.
 import browser
-import ./shapes { Area, Picture, Shape, picture_height, picture_width }
+import ./point { Point, at }
+import ./shapes { Area, Crop, Picture, Shape }
 
-pub fn paint(canvas: HTMLCanvasElement, picture: Picture, width: Int, panel: ImageBitmap?) {
-  height = (F64(width) * picture_height / picture_width).floor().to_int_clamped()
+pub fn paint(canvas: HTMLCanvasElement, picture: Picture, crop: Crop, panel: ImageBitmap?) {
+  Crop { corner, scale, width, height } = crop
   if canvas.width != width or canvas.height != height {
     canvas.width = width
     canvas.height = height
   }
 
   pen = canvas.get_context("2d") else return
-  scale = F64(canvas.width) / picture_width
-  pen.set_transform(scale, 0, 0, scale, 0, 0)
-  pen.clear_rect(0, 0, picture_width, picture_height)
+  pen.reset_transform()
+  pen.clear_rect(0, 0, width, height)
+  pen.set_transform(scale, 0, 0, scale, -corner.x * scale, -corner.y * scale)
   pen.line_cap = :round
   pen.line_join = :round
-  paint_parts(pen, picture, panel)
+  paint_parts(pen, picture, crop, panel)
 }
 
-fn paint_parts(pen: CanvasRenderingContext2D, picture: Picture, panel: ImageBitmap?) {
+fn paint_parts(pen: CanvasRenderingContext2D, picture: Picture, crop: Crop, panel: ImageBitmap?) {
   // All of the cloth's shapes are painted, in their order, and none is slipped behind another.
   claim paint_shape.calls.size >= picture.cloth.size
   claim before paint_shape(_, shape, blend) {
@@ -35,7 +36,7 @@ fn paint_parts(pen: CanvasRenderingContext2D, picture: Picture, panel: ImageBitm
     }
   }
 
-  claim before slip_behind(_, _, _) {
+  claim before slip_behind(_, _, _, _) {
     paint_shape.calls.size == picture.cloth.size + picture.cutouts.size
   }
 
@@ -46,20 +47,30 @@ fn paint_parts(pen: CanvasRenderingContext2D, picture: Picture, panel: ImageBitm
   }
 
   for shape in picture.cutouts { paint_shape(pen, shape, :destination_out) }
-  if picture.panel is some(area) and panel is some(pixels) { slip_behind(pen, pixels, area) }
+  if picture.panel is some(area) and panel is some(pixels) { slip_behind(pen, pixels, area, crop) }
   for shape in reverse picture.backdrop { paint_shape(pen, shape, :destination_over) }
   for shape in picture.hanging + picture.foreground + picture.pencil {
     paint_shape(pen, shape, :source_over)
   }
 }
 
-fn slip_behind(pen: CanvasRenderingContext2D, pixels: ImageBitmap, area: Area) {
+// The panel's corners go on whole pixels, so that at its own size it's copied and not resampled.
+fn slip_behind(pen: CanvasRenderingContext2D, pixels: ImageBitmap, area: Area, crop: Crop) {
+  (from, to) = (pixel_near(area.corner, crop), pixel_near(area.corner + area.size, crop))
+  pen.save()
+  pen.reset_transform()
   pen.global_composite_operation = :destination_over
   pen.global_alpha = 1.0
 
   // Otherwise a large panel's thin lines break up as it's shrunk.
   pen.image_smoothing_quality = :high
-  pen.draw_image(pixels, area.corner.x, area.corner.y, area.size.x, area.size.y)
+  pen.draw_image(pixels, from.x, from.y, to.x - from.x, to.y - from.y)
+  pen.restore()
+}
+
+fn pixel_near(point: Point, crop: Crop) -> Point {
+  exact = (point - crop.corner) * crop.scale
+  at(exact.x.round(), exact.y.round())
 }
 
 fn paint_shape(pen: CanvasRenderingContext2D, shape: Shape, blend: GlobalCompositeOperation) {

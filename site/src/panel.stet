@@ -1,7 +1,7 @@
 // An artist's own panel, where it lies under the cloth, and the parts of it that are in front.
 import json { Json }
 import ./point { Point, at }
-import ./shapes { Area, picture_height, picture_width }
+import ./shapes { Area, Crop, picture_height, picture_width }
 import ./strokes { Stroke, points_of }
 
 pub const longest_side = 5000
@@ -43,6 +43,14 @@ fn Panel.area_at(self, place: Place) -> Area {
   size = at(F64(@width), F64(@height)) * (fit * F64(place.zoom) / 100.0)
   center = at(picture_width, picture_height) * 0.5
   Area { corner: center - at(place.across * size.x, place.down * size.y), size }
+}
+
+// The whole panel at its own size, wherever it lies.
+pub fn Panel.crop(self) -> Crop {
+  claim result.width == @width and result.height == @height
+
+  Area { corner, size } = @area()
+  Crop { corner, scale: F64(@width) / size.x, width: @width, height: @height }
 }
 
 // Where each outline is in the picture now. It ends where it began.

@@ -12,6 +12,9 @@ pub const gray = TestColor { r: 128, g: 128, b: 128, a: 255 }
 // The ticket's panel, 1,000 by 1,500, in four flat quarters of those colors.
 pub const test_panel: [u8] = embed "test_panel.png"
 
+// It's 5,000 by 5,000, and gray.
+pub const largest_panel: [u8] = embed "largest_panel.png"
+
 // It's stored as 1,500 by 1,000, and marked as turned by a quarter. Upright, it's the test panel.
 pub const turned_jpeg: [u8] = embed "turned_panel.jpg"
 

@@ -6,11 +6,21 @@ const signature_size = 8
 
 // The colors at some spots, which are in the picture's own coordinates.
 pub fn colors_in(png: [u8], spots: [(Int, Int)]) -> List<TestColor> {
-  width = Int(png.be32(16) else panic("a PNG begins with its size"))
+  width = size_of(png).0
+  pixels_in(png, spots.map(((x, y)) => (x * width / 1000, y * width / 1000)))
+}
+
+pub fn size_of(png: [u8]) -> (Int, Int) {
+  (some(width), some(height)) = (png.be32(16), png.be32(20)) else panic("a PNG gives its size")
+  (Int(width), Int(height))
+}
+
+// These spots are in the PNG's own pixels.
+pub fn pixels_in(png: [u8], spots: [(Int, Int)]) -> List<TestColor> {
   expect png[24..26] == [8, 6]
-  rows = rows_of(png, 4 * width)
+  rows = rows_of(png, 4 * size_of(png).0)
   spots.map(((x, y)) => {
-    pixel = rows[y * width / 1000][4 * (x * width / 1000)..]
+    pixel = rows[y][4 * x..]
     TestColor { r: pixel[0], g: pixel[1], b: pixel[2], a: pixel[3] }
   })
 }

@@ -21,6 +21,15 @@ pub data Shape {
 // An upright box of the picture, from its top left corner.
 pub data Area { corner: Point, size: Point }
 
+// What a canvas or a file shows of the picture, from `corner` on. Its size is in its own pixels,
+// and `scale` of those go to one of the picture's.
+pub data Crop { corner: Point = Point {}, scale: F64, width: Int, height: Int }
+
+pub fn Crop.of_picture(width: Int) -> Crop {
+  height = (F64(width) * picture_height / picture_width).floor().to_int_clamped()
+  Crop { scale: F64(width) / picture_width, width, height }
+}
+
 // Its parts, from back to front.
 pub data Picture {
   backdrop: List<Shape> = [],

@@ -7,7 +7,7 @@ import ./pencil
 import ./pins { Pins }
 import ./point { Point, at }
 import ./scene
-import ./shapes { Shape, picture_height, picture_width }
+import ./shapes { Crop, Shape, picture_height, picture_width }
 import ./sharpness { Sharpness }
 import ./sketch { Sketch }
 import ./studio { Gesture, Tool }
@@ -49,7 +49,7 @@ fn animate(canvas: HTMLCanvasElement) {
 fn paint(canvas: HTMLCanvasElement, showing: Showing) {
   var picture = scene.picture(showing.sketch, studio.curtain, showing.sway)
   picture.pencil = pencil_marks(showing)
-  painter.paint(canvas, picture, showing.width, artwork.pixels)
+  painter.paint(canvas, picture, Crop.of_picture(showing.width), artwork.pixels)
 }
 
 fn pencil_marks(showing: Showing) -> List<Shape> {

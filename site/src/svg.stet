@@ -2,27 +2,49 @@
 // work.
 import markup
 import ./drapery { Drapery }
+import ./panel { Panel }
 import ./point { Point }
 import ./pose { Pose }
-import ./shapes { Shape, picture_height, picture_width }
+import ./shapes { Crop, Shape, fill, picture_height, picture_width }
 
-pub fn of_cloth(drapery: Drapery, pose: Pose) -> Text {
+pub fn of_cloth(drapery: Drapery, pose: Pose, panel: Panel?) -> Text {
   claim document.calls.size == 1
-  claim before document(shapes, _) { drapery.is_shown_by(shapes, pose) }
+  claim before document(shapes, _, given) {
+    drapery.is_shown_by(shapes, pose) and identical(given, panel)
+  }
 
-  document(drapery.draw(pose), drapery.drape.layers.map(layer => pose.outline(layer.strip)))
+  outlines = drapery.drape.layers.map(layer => pose.outline(layer.strip))
+  document(drapery.draw(pose), outlines, panel: panel)
 }
 
 // `outlines` has each layer's, and together they keep the shadows on the cloth.
-fn document(shapes: [Shape], outlines: [List<Point>]) -> Text {
+fn document(shapes: [Shape], outlines: [List<Point>], panel: Panel? = none) -> Text {
   clips = outlines.map(outline => clip(outline))
   elements = shapes.map(shape => element(shape))
+  if panel is some(under) { return laid_on(under, clips, elements).text() }
+
   file: Html = """
     <svg xmlns="http://www.w3.org/2000/svg" viewBox="0 0 {picture_width} {picture_height}" stroke-linecap="round" stroke-linejoin="round">
     <clipPath id="cloth">{clips}</clipPath>
     {elements}</svg>
     """
   file.text()
+}
+
+// The file is the panel's size. Its mask hides what's off the panel, or inside an outline.
+fn laid_on(panel: Panel, clips: [Html], elements: [Html]) -> Html {
+  Crop { corner, scale, width, height } = panel.crop()
+  size = panel.area().size
+  cutouts = panel.loops().map(path => element(fill(path, "#000000")))
+  """
+    <svg xmlns="http://www.w3.org/2000/svg" width="{width}" height="{height}" viewBox="0 0 {width} {height}" stroke-linecap="round" stroke-linejoin="round">
+    <clipPath id="cloth">{clips}</clipPath>
+    <mask id="shown" maskUnits="userSpaceOnUse" x="{corner.x}" y="{corner.y}" width="{size.x}" height="{size.y}">
+    <rect x="{corner.x}" y="{corner.y}" width="{size.x}" height="{size.y}" fill="#ffffff"/>
+    {cutouts}</mask>
+    <g transform="scale({scale}) translate({-corner.x} {-corner.y})"><g mask="url(#shown)">
+    {elements}</g></g></svg>
+    """
 }
 
 fn clip(outline: [Point]) -> Html { "<path d=\"{path_data(outline)}\"/>" }

@@ -1,5 +1,5 @@
 import ./point { at }
-import ./shapes { fill, stroke }
+import ./shapes { stroke }
 
 test "a fill, a line and a shadow each become one path" {
   path: List<Point> = [at(1.0, 2.0), at(3.26, 4.0)]

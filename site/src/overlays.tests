@@ -1,0 +1,134 @@
+// These lay each download over the panel, and look for the cloth where the page showed it.
+import test_tabs { BrowserTab, TestColor }
+import ./gestures { colors_at, download, is_paper }
+import ./helpers { winding }
+import ./point { Point, at }
+import ./sample_panels {
+  drag_panel, gray, green, is_on_panel, largest_panel, open_with_outlines, open_with_panel, png_of,
+  turned_jpeg, zoom_to,
+}
+import ./saved_png { pixels_in, size_of }
+
+with test_tabs
+
+// The numbers from a marker up to the next quote or bracket.
+fn numbers_after(text: Str, marker: Str) -> List<F64> {
+  rest = text.cut_text(marker).1 else panic("it has no {marker}")
+  rest.cut('"').0.cut(')').0.replace(",", " ").words().list().filter_map(it => it.to_float())
+}
+
+fn paths_in(text: Str) -> List<List<Point>> {
+  text.split_text("<path")
+    .list()[1..]
+    .map(it => numbers_after(it, `d="M`).chunks(2).map(xy => at(xy[0], xy[1])))
+}
+
+fn between(text: Str, start: Str, end: Str) -> Text {
+  (text.cut_text(start).1 else panic("it has no {start}")).cut_text(end).0
+}
+
+// Whether an SVG has cloth at each of these spots of its own.
+fn cloth_in_svg(svg: Str, spots: [(Int, Int)]) -> List<Bool> {
+  (scale, shift) = (numbers_after(svg, "scale(")[0], numbers_after(svg, "translate("))
+  layers = paths_in(between(svg, "<clipPath", "</clipPath>"))
+  cutouts = paths_in(between(svg, "<mask", "</mask>"))
+  spots.map(((x, y)) => {
+    spot = at(F64(x) / scale - shift[0], F64(y) / scale - shift[1])
+    layers.any(it => winding(it, spot) != 0) and cutouts.all(it => winding(it, spot) == 0)
+  })
+}
+
+// All three downloads are the test panel's size, and have cloth at just the first of these spots.
+fn expect_cloth(tab: BrowserTab, on_cloth: [(Int, Int)], off_cloth: [(Int, Int)]) {
+  spots = on_cloth + off_cloth
+  wanted = List.filled_by(spots.size, i => i < on_cloth.size)
+  (whole, cloth) = (download(tab, "Whole picture"), download(tab, "Cloth as PNG"))
+  svg = download(tab, "Cloth as SVG").utf8_lossy()
+  expect size_of(whole) == (1000, 1500) and size_of(cloth) == (1000, 1500)
+  expect svg.contains(`width="1000" height="1500" viewBox="0 0 1000 1500"`)
+  expect pixels_in(whole, spots).map(color => not is_on_panel(color)) == wanted
+  expect pixels_in(cloth, spots).map(color => color.a) == wanted.map(it => if it { 255 } else { 0 })
+  expect cloth_in_svg(svg, spots) == wanted and not svg.contains("<image")
+}
+
+// Spots that are this far inside two opposite corners of a box, along each side.
+fn inside(from: (Int, Int), to: (Int, Int), depth: Int) -> List<(Int, Int)> {
+  [
+    (from.0 + depth, from.1 + 20),
+    (from.0 + 20, from.1 + depth),
+    (to.0 - depth, to.1 - 20),
+    (to.0 - 20, to.1 - depth),
+  ]
+}
+
+test "the downloads cover the whole panel, with the cloth where the page has it" {
+  set_time_limit(2m)
+  from = (100, 400)
+  to = (900, 1200)
+  expect_cloth(open_with_panel(), inside(from, to, 2), inside(from, to, -4) + [(50, 100)])
+}
+
+test "the downloads still cover the whole panel after a zoom and a drag" {
+  set_time_limit(2m)
+  tab = open_with_panel()
+  zoom_to(tab, 200)
+  drag_panel(tab, [(500, 400), (600, 300)])
+  from = (200, 675)
+  to = (600, 1075)
+  expect_cloth(tab, inside(from, to, 2), inside(from, to, -4))
+}
+
+test "the downloads have no cloth inside the outlines, and none of their lines" {
+  set_time_limit(2m)
+  on_cloth = [(300, 1000), (397, 700), (803, 1000)]
+  off_cloth = [(550, 1000), (700, 1000), (403, 700), (797, 1000), (400, 1300)]
+  expect_cloth(open_with_outlines(), on_cloth, off_cloth)
+}
+
+test "the downloads have the outlines where a zoom has taken them, and cut the cloth at the edge" {
+  set_time_limit(2m)
+  tab = open_with_outlines()
+  zoom_to(tab, 200)
+  drag_panel(tab, [(500, 400), (900, 400)])
+
+  // The panel now begins at (400, -375), and the cloth is left of the outlines.
+  expect_cloth(tab, [(0, 700), (297, 700)], [(304, 700), (999, 700), (0, 570)])
+  drag_panel(tab, [(900, 400), (500, 400)])
+  expect_cloth(tab, [(397, 700), (650, 897)], [(403, 700), (650, 903)])
+}
+
+test "away from the cloth, Whole picture has the panel's own pixels, and no paper" {
+  set_time_limit(2m)
+  colors = [green, TestColor { r: 255, a: 255 }, TestColor { a: 255 }, TestColor {}, gray]
+  (width, height) = each((301, 173), (97, 211))
+  speckled = png_of(colors, width, height, y => List.filled_by(width, x => u8((x * x + 2 * y) % 5)))
+  tab = open_with_panel(speckled)
+  zoom_to(tab, 737)
+  drag_panel(tab, [(500, 400), (463, 411)])
+  spots = List.filled_by(width * height, i => (i % width, i / width))
+  cloth = pixels_in(download(tab, "Cloth as PNG"), spots)
+  whole = pixels_in(download(tab, "Whole picture"), spots)
+  expect 100 < cloth.count(color => color.a > 0) < spots.size / 10
+  for i, (x, y) in spots {
+    if cloth[i].a == 0 { expect whole[i] == colors[(x * x + 2 * y) % 5] }
+  }
+}
+
+test "a turned photo's downloads are upright" {
+  set_time_limit(2m)
+  whole = download(open_with_panel(turned_jpeg), "Whole picture")
+  expect size_of(whole) == (1000, 1500)
+  expect pixels_in(whole, [(50, 100), (950, 100)]).map(color => color.g > color.b) == [true, false]
+}
+
+test "the largest panel is taken, and gives downloads of its size" {
+  set_time_limit(3m)
+  tab = open_with_panel(largest_panel)
+  expect colors_at(tab, [(122, 375), (128, 375), (872, 375), (878, 375)]).map(is_paper)
+    == [true, false, false, true]
+  for button in ["Whole picture", "Cloth as PNG"] {
+    expect size_of(download(tab, button)) == (5000, 5000)
+  }
+
+  expect download(tab, "Cloth as SVG").contains(`width="5000" height="5000"`)
+}
