@@ -2,9 +2,11 @@
 import browser
 import widgets/toasts
 import ./library
+import ./panel { Panel }
 import ./panel_files { Fault }
 import ./sketch { Sketch }
 import ./studio
+import ./upkeep
 
 // The pixels are none if the browser has lost the file.
 data Loaded { id: Text, pixels: ImageBitmap? }
@@ -33,14 +35,20 @@ task load {
 pub action open(file: File) {
   queue if running
 
-  await lay_down(file) catch fault { toasts.show(fault.advice, kind: :error) }
+  (panel, decoded) = await panel_files.read(file) catch fault { return refuse(fault) }
+  await upkeep.protect(panel.id, () => await lay_down(file, panel, decoded))
 }
 
 // The file is stored first, so that no saved sketch names a panel that isn't there.
-fn lay_down(file: File) {
-  (panel, decoded) = await panel_files.read(file)
-  if not await panel_files.store(panel.id, file) { fail Fault.no_room }
-  if not library.keep_if_saved(Sketch { ..library.sketch, panel }) { fail Fault.no_room }
-  studio.interrupt()
-  put_up(Loaded { id: panel.id, pixels: decoded })
+fn lay_down(file: File, panel: Panel, decoded: ImageBitmap) {
+  is_stored = await panel_files.store(panel.id, file)
+  if is_stored and library.keep_if_saved(Sketch { ..library.sketch, panel }) {
+    studio.interrupt()
+    put_up(Loaded { id: panel.id, pixels: decoded })
+  } else {
+    decoded.close()
+    refuse(:no_room)
+  }
 }
+
+fn refuse(fault: Fault) { toasts.show(fault.advice, kind: :error) }

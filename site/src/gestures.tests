@@ -51,7 +51,9 @@ pub fn colors_at(tab: BrowserTab, spots: [(Int, Int)]) -> List<TestColor> {
   spots.map(((x, y)) => tab.color_at(css("canvas"), F64(x) * size, F64(y) * size))
 }
 
-pub fn is_paper(color: TestColor) -> Bool { color == TestColor { r: 251, g: 245, b: 230, a: 255 } }
+pub const paper = TestColor { r: 251, g: 245, b: 230, a: 255 }
+
+pub fn is_paper(color: TestColor) -> Bool { color == paper }
 
 // Whether this is the tomato print, in any light.
 pub fn is_red(color: TestColor) -> Bool { color.r * 10 > color.g * 17 }

@@ -4,10 +4,13 @@ import extra/undo
 import ./examples { Example, is_own }
 import ./sketch { Sketch }
 
-// After another tab's change, Undo here would erase that tab's work.
-live saved = storage.slot("sketch", Example.shower.sketch(), on.outside_change: forget_history())
+const sketch_key = "sketch"
+const shelf_key = "put-by"
 
-live shelf = storage.slot<Sketch?>("put-by", none)
+// After another tab's change, Undo here would erase that tab's work.
+live saved = storage.slot(sketch_key, Example.shower.sketch(), on.outside_change: forget_history())
+
+live shelf = storage.slot<Sketch?>(shelf_key, none)
 
 // Each sketch that's opened is on a new sheet, and the changes to it stay on that sheet.
 data Version { sketch: Sketch, sheet: Int }
@@ -23,6 +26,26 @@ pub live sketch = @saved.value
 pub live put_by = @shelf.value
 pub live can_undo = @history.can_undo()
 pub live can_redo = @history.can_redo()
+
+// The panels that this tab shows, or that its Undo, Redo or My drawing can bring back.
+live remembered_ids = panels_in(@history)
+
+pub live panel_ids =
+  Set.of(@remembered_ids + [@sketch.panel?.id, @put_by?.panel?.id].filter_map(it => it))
+
+// A history shows its steps only by taking them, so a copy is taken to each of its ends.
+fn panels_in(steps: undo.History<Version>) -> List<Text> {
+  var walked = copy steps, version = Version { sketch: Sketch {}, sheet: 0 }, ids = List<Text?>()
+  while walked.undo(edit version) { ids.push(version.sketch.panel?.id) }
+  while walked.redo(edit version) { ids.push(version.sketch.panel?.id) }
+  ids.filter_map(it => it)
+}
+
+// A reload brings back what's in storage, which after a failed save isn't what this tab shows.
+pub fn can_bring_back(panel_id: Str) -> Bool {
+  @panel_ids.has(panel_id)
+    or [sketch_key, shelf_key].any(key => Storage.get(:local, key)?.contains(panel_id) else false)
+}
 
 fn forget_history() {
   @history.clear()

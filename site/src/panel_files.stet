@@ -37,3 +37,11 @@ pub fn pixels_of(id: Str) -> ImageBitmap? {
   :found(file) = await Storage.get_file(folder + id) else return none
   await decoded(file)
 }
+
+pub fn ids() -> List<Text> {
+  files = await Storage.files(folder) else return []
+  files.map(((key, _)) => key[folder.size..])
+}
+
+// One that can't be removed now is listed again.
+pub fn remove(id: Str) { _ = await Storage.set_file(folder + id, none) }
