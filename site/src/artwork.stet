@@ -41,6 +41,10 @@ pub action open(file: File) {
 
 // The file is stored first, so that no saved sketch names a panel that isn't there.
 fn lay_down(file: File, panel: Panel, decoded: ImageBitmap) {
+  claim before library.keep_if_saved(sketch) {
+    identical(sketch.panel, some(panel)) and panel_files.store(panel.id, _) returned true
+  }
+
   is_stored = await panel_files.store(panel.id, file)
   if is_stored and library.keep_if_saved(Sketch { ..library.sketch, panel }) {
     studio.interrupt()

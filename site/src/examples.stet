@@ -67,6 +67,12 @@ pub fn is_own(sketch: Sketch) -> Bool {
   })
 }
 
+pub proof fn owning_ignores_the_panel(sketch: Sketch, panel: Panel?) {
+  claim if is_own(sketch) returns before {
+    if is_own(Sketch { ..sketch, panel }) returns after { before == after }
+  }
+}
+
 fn traced(point_at: fn(F64) -> Point) -> Stroke? {
   Stroke.of(List.filled_by(241, i => spot_near(point_at(F64(i) / 240.0))))
 }
