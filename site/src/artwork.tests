@@ -78,6 +78,19 @@ test "a file that won't do gets a message, and leaves the sketch, Undo and Redo 
   expect summary(tab) == "A bare rail"
 }
 
+test "a panel is refused if there's room for its file, but not for the sketch that names it" {
+  tab = open_with_hem(straight_hem)
+  before = saved_sketch(tab)
+
+  // Chromium keeps 5 MiB of text for a site, of which the test tab takes about 100 bytes.
+  used = tab.stored_keys(:local).sum(key => key.size + (tab.stored(:local, key)?.size else 0))
+  tab.store(:local, "ballast", "x".repeat(5 * 1024 * 1024 - used - 170))
+  expect is_refused(tab, test_panel, "couldn't store")
+  expect saved_sketch(tab) == before and tab.is_disabled("Remove panel")
+  tab.click("Undo")
+  expect summary(tab) == "A bare rail"
+}
+
 test "a photo that's marked as turned lies upright" {
   tab = open_with_panel(turned_jpeg)
   shown = colors_at(tab, [(260, 100), (740, 100), (260, 700), (740, 700)])
