@@ -35,6 +35,8 @@ It's written in Stet, whose pages are experimental, and it has been tried only i
     stet test           # runs the tests, some of them in Chromium
     stet release        # writes the site to site/dist
 
+Serve it by https, or from localhost. Anywhere else a browser gives a page no locks, so it can't tell which panels another tab needs, and keeps them all.
+
 ## The rules that it keeps
 
 The cloth is a grid of threads, each of which runs from the rail to the hem. A stripe is a strip of whole threads, and so is a layer of a fold. A *plan* lists the layers from back to front, each with its share of the stripes. Movement only says where the threads are, and the plan is made without it.
@@ -49,11 +51,16 @@ The cloth is a grid of threads, each of which runs from the rail to the hem. A s
 | Each loop is a fold. | Given how far along the hem each thread is, the layers cover the cloth, go forward and back by turns, and meet just where the hem turns. None goes the wrong way by more than 5 pixels, and every fold goes back by more than 5. | Measuring that from the drawn line. |
 | A fold's edge stays on its turn as the cloth moves. | Nothing. | On fluted and ragged hems, a strong draft makes no layer lap over itself by 5 pixels more than it does at rest. On fluted hems, that's also tried under steep rails, and with a hand shaking the cloth. |
 | The draft draws the cloth toward the leg. | Its pull on each point of the frame is never away from the leg or past it. | That it pulls at all, and that the cloth follows. Ripples and the cloth's own swing come on top of that pull. |
+| On a panel, the draft blows the way that it was swept. | A draft has a leg just when there's no panel, and it heads from its stroke's start toward its end. | That all of the cloth below the rail goes that way. |
 | Cloth hangs down. | At rest, no thread's foot is higher than its top. | That the rail reaches as far as the pen did. |
 | A hem hangs no more than 30 pixels below where it was drawn. | That's checked on every call: no new hem or rail leaves a hem whose measured lowering is more, to a thousandth of a pixel. | The measuring itself, against the cloth as it's hung. That a hem within the limit is taken. |
 | A new line spoils nothing else. | A line that's accepted is kept as it was drawn, and changes no choice of fabric or view. A new rail keeps both the hem and the draft, or neither. | Which lines are accepted, and when a rail removes the other two. |
+| No panel, zoom or outline changes the folds, their fronts or the stripes. | A sketch has the same plan and print with any panel as with none. | That the page hangs the right sketch. |
+| Inside an outline, the panel shows and the cloth doesn't. | An outline is taken just when there's a panel with fewer than 20, and it's at least 10 pixels wide and tall. It's kept as drawn, with the panel's place, and changes nothing else. The picture has a cutout for each. The painter rubs every cutout out after all of the cloth, and before it paints the panel. | Where each cutout is after a drag or a zoom. The pixels, and the SVG's mask. |
+| Each download lies over the panel as the page showed it. | The box that they're cropped to has the panel's own width and height. | That they use it, where the cloth and the outlines land in it, and that Whole picture has the panel's own pixels. |
+| A drawing comes back on its own panel. | A panel that's opened goes into the sketch only after its file has been stored. An example is given the panel that's passed to it, and no panel changes whether a sketch is your own. | Runs of panels, examples, Undos and reloads in two tabs, against a plain model. That a panel's file is removed just when no tab can bring it back. |
 
-Light, shadows, the springs, saving and the controls are only tested. So is the rule that trying an example or a blank page never costs you your latest drawing. The tests read the downloads back, and compare the PNGs' pixels with the page's.
+Light, shadows, the springs, saving and the controls are only tested. So is the rule that trying an example or a blank page never costs you your latest drawing. The tests read the downloads back, and compare the PNGs' pixels with the page's. They read an SVG's shapes, but don't paint it.
 
 The proofs are about calls that return, so they don't rule out a panic. The painter's claims also rest on Stet's model of a page.
 
@@ -75,8 +82,19 @@ The proofs are about calls that return, so they don't rule out a panic. The pain
 - A gust may wrap the hem past the leg, by about a quarter of the way to it.
 - The bather stands where the draft ends, or just past the cloth. If there's no room there, they stand in front of it.
 - A sketch is your own if it has a hem, and its rail and hem aren't both those of one example. If My drawing replaces one of your own, the two change places, and Undo changes them back. Undoing an example leaves the drawing put by, and redoing it puts the drawing by again.
-- A paused pose comes back whenever its three lines do, as after an Undo or a look at the folds. It isn't saved, and nor is what Undo remembers, so a reload loses both. A browser that's killed can lose the last minute's changes.
+- A paused pose comes back whenever its three lines do, as after an Undo or a look at the folds, with a panel or without. It isn't saved, and nor is what Undo remembers, so a reload loses both. A browser that's killed can lose the last minute's changes.
+- An outline's 10 pixels are the picture's, so zoom in to draw round something smaller. One that crosses itself, or goes round twice, hides all that it encloses. A pen that leaves the picture draws along its edge, but a drag of the panel follows it outside.
+- On the page, cloth that's off the panel still shows. With no rod, a rail that has no hem yet shows in blue pencil.
+- A file is judged by its bytes, and not by its name. The same file opened again is a new panel.
+- A panel's file is removed once no open tab's Undo or Redo has it, and nor has the sketch or the drawing that's put by. If the browser itself loses the file, the page says so, shows the cloth on bare paper, and can't make Whole picture.
+- Paper shows through a clear panel on the page, and Whole picture leaves it clear. A canvas rounds the color of a pixel that's partly clear, by too little to see.
 - The page starts paused for someone who has asked for less motion. On a slow machine with a sharp screen, moving cloth is painted with fewer pixels.
+
+## Open questions
+
+The ticket is silent on this, so it's for the owner.
+
+- **Should Whole picture keep a panel's color profile?** The browser converts a panel that has one to sRGB, as the cloth is. It looks the same, apart from colors that sRGB lacks, but its pixels' numbers differ from the file's.
 
 ## The code
 
@@ -86,11 +104,12 @@ It's all in site/src.
 |-|-|
 | The weave and the plan | weave, stripes, runs, overlaps, sweeps, layers, plan |
 | From lines to cloth | strokes, sketch, examples, cloth, drape, curtain, with point and line |
+| The artist's panel | panel, headers, panel_files |
 | Movement | frame, draft, sway, pose |
 | From cloth to shapes | drapery, laps, fabric, motifs, lighting, shading, inking, hidden, with patches for their claims |
 | The rest of the picture | scene, rod, bathroom, bather, wind, pencil, with shapes and cartoon |
 | From shapes to pixels or a file | painter, sharpness, svg |
-| State | library, studio, motion |
+| State | library, studio, motion, artwork, upkeep |
 | Views | app, toolbar, stage, pins, sidebar, downloads, words |
 
-Of Stet's parts, it uses the look, icons, shortcuts, tooltips, toasts and extra/undo. It leaves out extra/zoomable and extra/gestures, which turn a drag into a pan where this page needs a line, and tabs, since the four tools share one picture and have no panels.
+Of Stet's parts, it uses the look, icons, shortcuts, tooltips, toasts, uploads' file button and extra/undo. It leaves out extra/zoomable and extra/gestures, which turn a drag into a pan where this page needs a line. They don't suit the Panel tool either: zoomable keeps its picture covering the frame, and gestures adds pinches and taps to what's one plain drag. It leaves out tabs, since the six tools share one picture.
