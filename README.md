@@ -15,6 +15,12 @@ When an example or Blank page replaces a drawing of your own, the drawing is put
 
 The keys 1 to 6 pick a tool, P pauses, Escape drops a line that's half drawn, and Ctrl+Z and Ctrl+Shift+Z undo and redo.
 
+## Cloth that you can see through
+
+**Opacity** goes from 20% to 100% in steps of 5. Below 100% the setting shows through the cloth, whose print, shading and ink all fade with it. Nothing else fades. All three downloads have the opacity that the page shows, so the cloth's PNG and SVG are then partly clear.
+
+The opacity belongs to the sketch. New lines, a new panel and Blank page keep it, and a drawing is put by with it. Each example opens at 100%, and so does a sketch that was saved before there was a slider.
+
 ## On your own panel
 
 **Open panel** lays a PNG or a JPEG of up to 5,000 pixels a side behind the cloth. There's then no rod, bathroom, bather or shadow on the wall, and a draft blows all of the cloth the way that you swept it.
@@ -78,23 +84,19 @@ The proofs are about calls that return, so they don't rule out a panic. The pain
 - Those 30 pixels are measured from the smooth curve through the pen's points, and they include what smoothing takes off a peak. So a jagged scribble that's over 35,000 pixels long can be refused wherever it is.
 - A new rail removes the hem and the draft if it would have refused that hem. The page says so, and Undo brings them back.
 - Folds are read at the hem alone. Higher up, a layer can lap over itself, even at rest: by a dozen pixels over a steep and ragged hem, and by far more where threads sweep past a steep rail, or the hem is off to one side. Such a lap stays a lap, and is neither a fold nor refused. It's painted solid, but it has no ink line, and the print of its two sides runs together.
+- The cloth fades as one sheet. The setting shows through a stack of folds as much as through a single layer, and what a fold hides stays hidden.
 - Where short cloth hangs beside long cloth, the short gives way in a draft.
 - A gust may wrap the hem past the leg, by about a quarter of the way to it.
 - The bather stands where the draft ends, or just past the cloth. If there's no room there, they stand in front of it.
-- A sketch is your own if it has a hem, and its rail and hem aren't both those of one example. If My drawing replaces one of your own, the two change places, and Undo changes them back. Undoing an example leaves the drawing put by, and redoing it puts the drawing by again.
+- A sketch is your own if it has a hem, and its rail and hem aren't both those of one example, so fading an example doesn't make it yours. If My drawing replaces one of your own, the two change places, and Undo changes them back. Undoing an example leaves the drawing put by, and redoing it puts the drawing by again.
 - A paused pose comes back whenever its three lines do, as after an Undo or a look at the folds, with a panel or without. It isn't saved, and nor is what Undo remembers, so a reload loses both. A browser that's killed can lose the last minute's changes.
 - An outline's 10 pixels are the picture's, so zoom in to draw round something smaller. One that crosses itself, or goes round twice, hides all that it encloses. A pen that leaves the picture draws along its edge, but a drag of the panel follows it outside.
 - On the page, cloth that's off the panel still shows. With no rod, a rail that has no hem yet shows in blue pencil.
+- A panel with a color profile is converted to sRGB, as the cloth is. It looks the same, apart from colors that sRGB lacks, but its pixels' numbers in Whole picture differ from the file's.
 - A file is judged by its bytes, and not by its name. The same file opened again is a new panel.
 - A panel's file is removed once no open tab's Undo or Redo has it, and nor has the sketch or the drawing that's put by. If the browser itself loses the file, the page says so, shows the cloth on bare paper, and can't make Whole picture.
 - Paper shows through a clear panel on the page, and Whole picture leaves it clear. A canvas rounds the color of a pixel that's partly clear, by too little to see.
 - The page starts paused for someone who has asked for less motion. On a slow machine with a sharp screen, moving cloth is painted with fewer pixels.
-
-## Open questions
-
-The ticket is silent on this, so it's for the owner.
-
-- **Should Whole picture keep a panel's color profile?** The browser converts a panel that has one to sRGB, as the cloth is. It looks the same, apart from colors that sRGB lacks, but its pixels' numbers differ from the file's.
 
 ## The code
 
