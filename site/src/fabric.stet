@@ -1,4 +1,14 @@
-// What the cloth is printed with.
+// What the cloth is printed with, and how much it hides.
+
+pub const least_opacity = 20
+pub const full_opacity = 100
+pub const opacity_step = 5
+
+// In percent.
+pub type Opacity = Int where least_opacity <= it <= full_opacity and it % opacity_step == 0
+
+// From 0 to 1, as a canvas and an SVG take it.
+pub fn alpha_of(opacity: Opacity) -> F64 { F64(opacity) / 100.0 }
 
 pub table Pattern | label: Str | counted: Str {
   stripes         | "Stripes"  | "stripes"

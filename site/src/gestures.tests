@@ -1,6 +1,6 @@
 // Steps for the page tests, in the picture's own coordinates.
 import json
-import test_tabs { BrowserTab, TestColor, becomes_true, css, open_tab }
+import test_tabs { BrowserTab, TestColor, becomes_true, css, open_tab, wait }
 import ./examples { Example }
 import ./sketch { Sketch }
 
@@ -57,6 +57,23 @@ pub fn is_paper(color: TestColor) -> Bool { color == paper }
 
 // Whether this is the tomato print, in any light.
 pub fn is_red(color: TestColor) -> Bool { color.r * 10 > color.g * 17 }
+
+// Each number of each color is right to within 3.
+pub fn expect_near(found: [TestColor], wanted: [TestColor]) {
+  expect found.size == wanted.size
+  for i, a in found {
+    b = wanted[i]
+    expect [a.r - b.r, a.g - b.g, a.b - b.b, a.a - b.a].all(difference => difference.abs() <= 3)
+  }
+}
+
+pub fn rgb(r: Int, g: Int, b: Int, a: Int = 255) -> TestColor { TestColor { r, g, b, a } }
+
+pub fn fade_to(tab: BrowserTab, percent: Int) {
+  tab.type("Opacity", "{percent}")
+  tab.focus("Undo")
+  wait(200ms)
+}
 
 pub fn summary(tab: BrowserTab) -> Text { tab.texts(css(".summary")).join("") }
 pub fn hint(tab: BrowserTab) -> Text { tab.texts(css(".caption [role=status]")).join("") }

@@ -1,7 +1,8 @@
 // Paints shapes on a canvas.
 import browser
+import ./fabric { Opacity, alpha_of, full_opacity }
 import ./point { Point, at }
-import ./shapes { Area, Crop, Picture, Shape }
+import ./shapes { Area, Crop, Picture, Shape, ink }
 
 pub fn paint(canvas: HTMLCanvasElement, picture: Picture, crop: Crop, panel: ImageBitmap?) {
   Crop { corner, scale, width, height } = crop
@@ -41,17 +42,29 @@ fn paint_parts(pen: CanvasRenderingContext2D, picture: Picture, crop: Crop, pane
   }
 
   // The cloth goes on while the canvas is clear, so that its shadows can be kept to where there's
-  // paint already. The backdrop is slipped in behind it afterward.
+  // paint already, and so that it fades alone. The backdrop is slipped in behind it afterward.
   for shape in picture.cloth {
     paint_shape(pen, shape, if shape.is_only_on_cloth { :source_atop } else { :source_over })
   }
 
   for shape in picture.cutouts { paint_shape(pen, shape, :destination_out) }
+  if picture.cloth_opacity < full_opacity { fade(pen, picture.cloth_opacity, crop) }
   if picture.panel is some(area) and panel is some(pixels) { slip_behind(pen, pixels, area, crop) }
   for shape in reverse picture.backdrop { paint_shape(pen, shape, :destination_over) }
   for shape in picture.hanging + picture.foreground + picture.pencil {
     paint_shape(pen, shape, :source_over)
   }
+}
+
+// Fades all that has been painted so far.
+fn fade(pen: CanvasRenderingContext2D, opacity: Opacity, crop: Crop) {
+  pen.save()
+  pen.reset_transform()
+  pen.global_composite_operation = :destination_out
+  pen.global_alpha = 1.0 - alpha_of(opacity)
+  pen.fill_style = ink
+  pen.fill_rect(0, 0, crop.width, crop.height)
+  pen.restore()
 }
 
 // The panel's corners go on whole pixels, so that at its own size it's copied and not resampled.

@@ -30,7 +30,7 @@ pub fn picture(sketch: Sketch, hung: Curtain?, sway: Sway) -> Picture {
   claim result.cutouts.size == (sketch.panel?.outlines.size else 0)
 
   sheet = box(at(0.0, 0.0), at(picture_width, picture_height))
-  var picture = Picture { backdrop: [fill(sheet, paper)] }
+  var picture = Picture { backdrop: [fill(sheet, paper)], cloth_opacity: sketch.opacity }
   if sketch.panel is some(panel) {
     picture.panel = panel.area()
 

@@ -1,5 +1,6 @@
 // What a picture is made of. It's plain data, so it can be painted on a canvas or tested.
 import math { tau }
+import ./fabric { Opacity, full_opacity }
 import ./point { Point, at }
 
 pub const picture_width = 1000.0
@@ -36,6 +37,8 @@ pub data Picture {
   // Where the artist's panel lies. The painter is given its pixels.
   panel: Area? = none,
   cloth: List<Shape> = [],
+  // The cloth fades as a whole, so that one layer still hides another.
+  cloth_opacity: Opacity = full_opacity,
   // The cloth is rubbed out wherever one of these would paint.
   cutouts: List<Shape> = [],
   // The rod and its rings.

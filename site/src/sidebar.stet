@@ -5,7 +5,7 @@ import ./artwork
 import ./downloads { Downloads }
 import ./drape { Viewpoint }
 import ./examples { Example }
-import ./fabric { Palette, Pattern }
+import ./fabric { Palette, Pattern, full_opacity, least_opacity, opacity_step }
 import ./library
 import ./panel { least_zoom, most_zoom }
 import ./sketch { Sketch }
@@ -109,6 +109,19 @@ view Fabric() {
         max={most_stripes}
         value={studio.sketch.stripe_count}
         on.input={library.keep(Sketch { ..studio.sketch, stripe_count: value }, is_slide: true)}
+        on.change={library.end_slide()}
+      />
+    </label>
+    <label>
+      <span>"Opacity" <small>"{studio.sketch.opacity}%"</small></span>
+      <input
+        type="range"
+        aria-label="Opacity"
+        min={least_opacity}
+        max={full_opacity}
+        step={opacity_step}
+        value={studio.sketch.opacity}
+        on.input={library.keep(Sketch { ..studio.sketch, opacity: value }, is_slide: true)}
         on.change={library.end_slide()}
       />
     </label>

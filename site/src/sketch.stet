@@ -2,7 +2,7 @@
 import json { Json }
 import ./cloth { Cloth, lowering, rail_height, tidy_rail }
 import ./drape { Drape, Viewpoint }
-import ./fabric { Palette, Pattern }
+import ./fabric { Opacity, Palette, Pattern, full_opacity }
 import ./lighting { LightAngle }
 import ./line
 import ./panel { Outline, Outlines, Panel }
@@ -42,6 +42,7 @@ pub data Sketch {
   pattern: Pattern = :stripes,
   palette: Palette = :tomato,
   stripe_count: StripeCount = 20,
+  opacity: Opacity = full_opacity,
   light: LightAngle = -35,
   panel: Panel? = none,
 }
