@@ -25,8 +25,8 @@ fn save_whole_picture() {
 }
 
 fn save_cloth() {
-  Picture { cloth, cutouts, .. } = current_picture()
-  save_png(Picture { cloth, cutouts }, studio.shown.panel, "cloth.png")
+  Picture { cloth, cloth_opacity, cutouts, .. } = current_picture()
+  save_png(Picture { cloth, cloth_opacity, cutouts }, studio.shown.panel, "cloth.png")
 }
 
 action save_png(picture: Picture, panel: Panel?, name: Text) {
@@ -52,7 +52,8 @@ fn png_of(picture: Picture, panel: Panel?) -> Blob? {
 
 fn save_svg() {
   curtain = studio.curtain else return
-  text = svg.of_cloth(curtain.drapery, curtain.pose(motion.sway), studio.shown.panel)
+  pose = curtain.pose(motion.sway)
+  text = svg.of_cloth(curtain.drapery, pose, studio.shown.opacity, studio.shown.panel)
   Files.download(File([text], "cloth.svg", type: "image/svg+xml"))
 }
 

@@ -1,8 +1,10 @@
 import test_tabs { BrowserTab, TestColor, becomes_true, wait }
 import ./gestures {
-  colors_at, download, draw, is_paper, is_red, one_pleat, open_page, open_with_hem, straight_hem,
+  colors_at, download, draw, fade_to, is_paper, is_red, one_pleat, open_page, open_with_hem,
+  straight_hem,
 }
-import ./saved_png { colors_in }
+import ./sample_panels { open_with_panel }
+import ./saved_png { colors_in, pixels_in, size_of }
 
 with test_tabs
 
@@ -117,12 +119,26 @@ test "cloth that laps over itself beside a steep rail has no hole in it" {
   expect colors_in(download(tab, "Cloth as PNG"), spots).all(color => color.a == 255)
 }
 
+test "with no panel, faded cloth downloads partly clear, and with nothing of the setting" {
+  set_time_limit(2m)
+  tab = open_with_panel()
+  fade_to(tab, 50)
+  tab.click("Remove panel")
+  png = download(tab, "Cloth as PNG")
+  expect size_of(png) == (2000, 1500)
+
+  // The others are on the rod and on the wall's shadow.
+  [cloth, rod, shadow] = pixels_in(png, [(820, 600), (820, 366), (1000, 1220)]) else panic("three")
+  expect (cloth.a - 128).abs() <= 3 and is_red(cloth) and rod.a == 0 and shadow.a == 0
+  expect download(tab, "Cloth as SVG").contains(`<g opacity="0.5">`)
+}
+
 test "the whole picture's PNG has all that's on the page" {
   set_time_limit(2m)
   tab = open_page()
   tab.click("Pause")
   tab.type("Repeats", "4")
-  wait(200ms)
+  fade_to(tab, each(100, 35))
 
   // These are the wall, the tub, the rod, the bather's shin and the cloth.
   spots = [(30, 330), (500, 735), (80, 62), (722, 655), (160, 200), (330, 200)]

@@ -1,6 +1,6 @@
 // These lay each download over the panel, and look for the cloth where the page showed it.
 import test_tabs { BrowserTab, TestColor }
-import ./gestures { colors_at, download, is_paper }
+import ./gestures { colors_at, download, draw, expect_near, fade_to, is_paper, rgb }
 import ./helpers { winding }
 import ./point { Point, at }
 import ./sample_panels {
@@ -112,6 +112,36 @@ test "away from the cloth, Whole picture has the panel's own pixels, and no pape
   for i, (x, y) in spots {
     if cloth[i].a == 0 { expect whole[i] == colors[(x * x + 2 * y) % 5] }
   }
+}
+
+test "all three downloads have the page's opacity, and are clear inside an outline" {
+  set_time_limit(2m)
+  tab = open_with_panel()
+  fade_to(tab, 50)
+  tab.click("In front")
+  draw(tab, [(450, 300), (550, 300), (550, 700), (450, 700)])
+  spots = [(320, 600), (340, 600), (50, 100), (550, 1000)]
+  whole = pixels_in(download(tab, "Whole picture"), spots)
+  expect_near(whole[..2], [rgb(132, 123, 69), rgb(143, 202, 149)])
+  expect whole[2..] == [green, gray]
+  cloth = pixels_in(download(tab, "Cloth as PNG"), spots)
+  expect_near(cloth[..2], [rgb(224, 76, 57, a: 128), rgb(246, 234, 217, a: 128)])
+  expect cloth[2..].all(color => color.a == 0)
+  svg = download(tab, "Cloth as SVG").utf8_lossy()
+  expect numbers_after(svg, `<g opacity="`) == [0.5] and not svg.contains("<image")
+  expect cloth_in_svg(svg, spots) == [true, true, false, false]
+}
+
+test "cloth fades all over a download, however far the page is zoomed in" {
+  set_time_limit(2m)
+  tab = open_with_panel()
+  zoom_to(tab, 200)
+  drag_panel(tab, [(500, 700), (500, 100)])
+  fade_to(tab, 20)
+
+  // The panel now begins at (0, -975), so the cloth's hem is past its foot.
+  cloth = pixels_in(download(tab, "Cloth as PNG"), [(310, 1185), (690, 1499), (500, 1100)])
+  expect cloth.map(color => color.a) == [51, 51, 0]
 }
 
 test "a turned photo's downloads are upright" {

@@ -2,25 +2,31 @@
 // work.
 import markup
 import ./drapery { Drapery }
+import ./fabric { Opacity, alpha_of, full_opacity }
 import ./panel { Panel }
 import ./point { Point }
 import ./pose { Pose }
 import ./shapes { Crop, Shape, fill, picture_height, picture_width }
 
-pub fn of_cloth(drapery: Drapery, pose: Pose, panel: Panel?) -> Text {
+pub fn of_cloth(drapery: Drapery, pose: Pose, opacity: Opacity, panel: Panel?) -> Text {
   claim document.calls.size == 1
-  claim before document(shapes, _, given) {
-    drapery.is_shown_by(shapes, pose) and identical(given, panel)
+  claim before document(shapes, _, faded_to, given) {
+    drapery.is_shown_by(shapes, pose) and faded_to == opacity and identical(given, panel)
   }
 
   outlines = drapery.drape.layers.map(layer => pose.outline(layer.strip))
-  document(drapery.draw(pose), outlines, panel: panel)
+  document(drapery.draw(pose), outlines, opacity: opacity, panel: panel)
 }
 
 // `outlines` has each layer's, and together they keep the shadows on the cloth.
-fn document(shapes: [Shape], outlines: [List<Point>], panel: Panel? = none) -> Text {
+fn document(
+  shapes: [Shape],
+  outlines: [List<Point>],
+  opacity: Opacity = full_opacity,
+  panel: Panel? = none,
+) -> Text {
   clips = outlines.map(outline => clip(outline))
-  elements = shapes.map(shape => element(shape))
+  elements = faded(shapes.map(shape => element(shape)), opacity)
   if panel is some(under) { return laid_on(under, clips, elements).text() }
 
   file: Html = """
@@ -45,6 +51,16 @@ fn laid_on(panel: Panel, clips: [Html], elements: [Html]) -> Html {
     <g transform="scale({scale}) translate({-corner.x} {-corner.y})"><g mask="url(#shown)">
     {elements}</g></g></svg>
     """
+}
+
+// A group fades as a whole, so one layer still hides another. Solid cloth needs none.
+fn faded(take elements: List<Html>, opacity: Opacity) -> List<Html> {
+  if opacity == full_opacity { return elements }
+  group: Html = """
+    <g opacity="{alpha_of(opacity)}">
+    {elements}</g>
+    """
+  [group]
 }
 
 fn clip(outline: [Point]) -> Html { "<path d=\"{path_data(outline)}\"/>" }

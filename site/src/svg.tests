@@ -14,6 +14,17 @@ test "a fill, a line and a shadow each become one path" {
   ]
 }
 
+test "faded shapes are written as they were, in one group" {
+  path: List<Point> = [at(1.0, 2.0), at(3.0, 4.0)]
+  shapes = [fill(path, "#ff0000"), fill(path, "#111111", opacity: 0.5)]
+  expect document(shapes, [], opacity: 35).lines()[2..] == [
+    `<g opacity="0.35">`,
+    `<path d="M1.0,2.0 3.0,4.0" opacity="1" fill="#ff0000"/>`,
+    `<path d="M1.0,2.0 3.0,4.0" opacity="0.5" fill="#111111"/>`,
+    `</g></svg>`,
+  ]
+}
+
 test "every path of a shape is written" (count: u8) {
   paths = List.filled_by(Int(count) + 1, i => List.filled(2, at(F64(i), 0.0)))
   text = document([Shape { paths, color: "#ff0000" }], [])
