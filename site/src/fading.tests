@@ -1,7 +1,8 @@
 // These pull Opacity, and look at what shows through the cloth on the page.
-import test_tabs { BrowserTab, TestColor, css, wait }
+import test_tabs { TestColor, wait }
 import ./gestures {
-  colors_at, draw, expect_near, fade_to, one_pleat, open_page, open_with_hem, rgb, summary,
+  colors_at, draw, expect_near, fade_to, one_pleat, open_page, open_with_hem, rgb, shows_opacity,
+  summary,
 }
 import ./sample_panels { flat_png, gray, green, open_panel, open_with_panel }
 
@@ -13,11 +14,6 @@ fn over(front: TestColor, back: TestColor, percent: Int) -> TestColor {
     (front.g * percent + back.g * (100 - percent)) / 100,
     (front.b * percent + back.b * (100 - percent)) / 100,
   )
-}
-
-fn shows_opacity(tab: BrowserTab, percent: Int) -> Bool {
-  tab.value("Opacity") == "{percent}"
-    and tab.texts(css("label:has([aria-label=Opacity]) small")) == ["{percent}%"]
 }
 
 test "the panel shows through the print and the ground, and is untouched beside them" {

@@ -38,6 +38,14 @@ pub fn draw(tab: BrowserTab, path: [(Int, Int)]) {
   tab.pointer_up()
 }
 
+// Slides a finger through points that are given as shares of the target's width and height.
+pub fn swipe(tab: BrowserTab, target: Str, shares: [(F64, F64)]) {
+  box = tab.bounding_box(target)
+  tab.finger_down(target, shares[0].0 * box.width, shares[0].1 * box.height)
+  for (x, y) in shares[1..] { tab.finger_move(target, x * box.width, y * box.height) }
+  tab.finger_up()
+}
+
 pub fn open_with_hem(hem: [(Int, Int)]) -> BrowserTab {
   tab = open_page()
   tab.click("Blank page")
@@ -73,6 +81,11 @@ pub fn fade_to(tab: BrowserTab, percent: Int) {
   tab.type("Opacity", "{percent}")
   tab.focus("Undo")
   wait(200ms)
+}
+
+pub fn shows_opacity(tab: BrowserTab, percent: Int) -> Bool {
+  tab.value("Opacity") == "{percent}"
+    and tab.texts(css("label:has([aria-label=Opacity]) small")) == ["{percent}%"]
 }
 
 pub fn summary(tab: BrowserTab) -> Text { tab.texts(css(".summary")).join("") }

@@ -126,6 +126,7 @@ fn Work.sketch(self) -> Sketch {
     draft: if @has_draft and @hem is not none { Example.shower.sketch().draft } else { none },
     viewpoint: :above,
     turned: [@pin],
+    opacity: 35,
     light: 60,
   }
 }

@@ -1,6 +1,7 @@
 import test_tabs { BrowserTab, TestColor, open_blank_tab, wait }
 import ./gestures {
-  begin_line, colors_at, draw, hint, is_paper, is_red, open_page, open_with_hem, straight_hem, tool,
+  begin_line, colors_at, download, draw, fade_to, hint, is_paper, is_red, open_page, open_with_hem,
+  straight_hem, tool,
 }
 
 with test_tabs
@@ -58,6 +59,18 @@ test "a paused pose is still there after a look at the folds" {
   }
 
   expect row_of(tab, 560) == chosen
+}
+
+test "pulling Opacity leaves a paused pose as it is" {
+  set_time_limit(2m)
+  tab = open_page()
+  wait(1200ms)
+  tab.click("Pause")
+
+  // An SVG's second line has the outline of each layer.
+  pose = download(tab, "Cloth as SVG").utf8_lossy().lines()[1]
+  fade_to(tab, 40)
+  expect download(tab, "Cloth as SVG").utf8_lossy().lines()[1] == pose and tab.is_visible("Play")
 }
 
 // Ways to change what's shown, and end with the sketch as it was.

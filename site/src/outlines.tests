@@ -1,6 +1,6 @@
 // These draw round parts of the panel, and look for the cloth there.
-import test_tabs { BrowserTab, css, open_blank_tab, wait }
-import ./gestures { colors_at, draw, hint, open_page, saved_sketch, summary, tool }
+import test_tabs { css, open_blank_tab, wait }
+import ./gestures { colors_at, draw, hint, open_page, saved_sketch, summary, swipe, tool }
 import ./sample_panels {
   blue, drag_panel, flat_png, gray, green, is_on_panel, open_panel, open_with_outlines,
   open_with_panel, test_panel, yellow, zoom_to,
@@ -97,13 +97,6 @@ test "a drawing comes back on its own panel, in its place and with its outlines"
   for it in [tab, second] {
     expect saved_sketch(it) == theater and colors_at(it, [(20, 20)]) == [blue]
   }
-}
-
-fn swipe(tab: BrowserTab, target: Str, shares: [(F64, F64)]) {
-  box = tab.bounding_box(target)
-  tab.finger_down(target, shares[0].0 * box.width, shares[0].1 * box.height)
-  for (x, y) in shares[1..] { tab.finger_move(target, x * box.width, y * box.height) }
-  tab.finger_up()
 }
 
 test "on a phone the panel's controls fit, and work with a finger" {
