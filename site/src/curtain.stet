@@ -3,6 +3,7 @@ import ./cloth { Cloth, tidy_rail }
 import ./draft { Draft }
 import ./drape { Drape }
 import ./drapery { Drapery }
+import ./fabric { Opacity }
 import ./frame { Frame }
 import ./line
 import ./panel { Panel }
@@ -52,6 +53,15 @@ pub proof fn drapery_ignores_the_panel(sketch: Sketch, panel: Panel?, is_hem_fin
   claim if hang(sketch, is_hem_finished: is_hem_finished) returns some(before) {
     if hang(Sketch { ..sketch, panel }, is_hem_finished: is_hem_finished) returns some(after) {
       identical(before.drapery, after.drapery)
+    }
+  }
+}
+
+// The opacity changes nothing about how the cloth hangs, or how it's blown.
+pub proof fn hanging_ignores_the_opacity(sketch: Sketch, opacity: Opacity, is_hem_finished: Bool) {
+  claim if hang(sketch, is_hem_finished: is_hem_finished) returns before {
+    if hang(Sketch { ..sketch, opacity }, is_hem_finished: is_hem_finished) returns after {
+      identical(before, after)
     }
   }
 }

@@ -1,5 +1,6 @@
 // Sketches to start from. Their hems come from a formula for the way that a hand draws loops.
 import math { pi, tau }
+import ./fabric { Opacity }
 import ./panel { Panel }
 import ./point { Point, at, mix }
 import ./sketch { Sketch }
@@ -55,6 +56,7 @@ pub fn Example.sketch(self) -> Sketch {
 // The example as it's opened, on the panel that's there.
 pub fn Example.sketch_on(self, panel: Panel?) -> Sketch {
   claim identical(result.panel, panel)
+  claim result.opacity == 100
 
   Sketch { ..@sketch(), panel }
 }
@@ -70,6 +72,12 @@ pub fn is_own(sketch: Sketch) -> Bool {
 pub proof fn owning_ignores_the_panel(sketch: Sketch, panel: Panel?) {
   claim if is_own(sketch) returns before {
     if is_own(Sketch { ..sketch, panel }) returns after { before == after }
+  }
+}
+
+pub proof fn owning_ignores_the_opacity(sketch: Sketch, opacity: Opacity) {
+  claim if is_own(sketch) returns before {
+    if is_own(Sketch { ..sketch, opacity }) returns after { before == after }
   }
 }
 

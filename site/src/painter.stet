@@ -41,6 +41,14 @@ fn paint_parts(pen: CanvasRenderingContext2D, picture: Picture, crop: Crop, pane
     paint_shape.calls.size == picture.cloth.size + picture.cutouts.size
   }
 
+  // What's left is faded once, unless it's solid. Nothing else is on the canvas by then.
+  claim fade.calls.size == (if picture.cloth_opacity == 100 { 0 } else { 1 })
+  claim before fade(_, opacity, _) {
+    opacity == picture.cloth_opacity
+      and paint_shape.calls.size == picture.cloth.size + picture.cutouts.size
+      and slip_behind never called
+  }
+
   // The cloth goes on while the canvas is clear, so that its shadows can be kept to where there's
   // paint already, and so that it fades alone. The backdrop is slipped in behind it afterward.
   for shape in picture.cloth {

@@ -4,6 +4,7 @@ import ./bathroom
 import ./cloth { tidy_rail }
 import ./curtain { Curtain }
 import ./draft { Draft }
+import ./fabric { Opacity }
 import ./frame { Frame }
 import ./point { at, ease }
 import ./pose { Pose }
@@ -28,6 +29,7 @@ pub fn picture(sketch: Sketch, hung: Curtain?, sway: Sway) -> Picture {
   }
 
   claim result.cutouts.size == (sketch.panel?.outlines.size else 0)
+  claim result.cloth_opacity == sketch.opacity
 
   sheet = box(at(0.0, 0.0), at(picture_width, picture_height))
   var picture = Picture { backdrop: [fill(sheet, paper)], cloth_opacity: sketch.opacity }
@@ -54,6 +56,20 @@ pub fn picture(sketch: Sketch, hung: Curtain?, sway: Sway) -> Picture {
   }
 
   picture
+}
+
+// The opacity changes no shape of the picture, whether of the cloth or of its setting.
+pub proof fn shapes_ignore_the_opacity(
+  sketch: Sketch,
+  opacity: Opacity,
+  hung: Curtain?,
+  sway: Sway,
+) {
+  claim if picture(sketch, hung, sway) returns before {
+    if picture(Sketch { ..sketch, opacity }, hung, sway) returns after {
+      identical(after, Picture { ..before, cloth_opacity: opacity })
+    }
+  }
 }
 
 fn add_bather(edit picture: Picture, draft: Draft, frame: Frame, pose: Pose, seconds: F64) {
