@@ -17,7 +17,7 @@ The keys 1 to 6 pick a tool, P pauses, Escape drops a line that's half drawn, an
 
 ## Cloth that you can see through
 
-**Opacity** goes from 20% to 100% in steps of 5. Below 100% the setting shows through the cloth, whose print, shading and ink all fade with it. Nothing else fades. All three downloads have the opacity that the page shows, so the cloth's PNG and SVG are then partly clear.
+**Opacity** goes from 20% to 100% in steps of 5. Below 100% the setting shows through the cloth, whose print, shading and ink all fade with it. Nothing else fades. Use it for a veil, or to see an arm that you want to draw round with In front. All three downloads have the opacity that the page shows, so the cloth's PNG and SVG are then partly clear.
 
 The opacity belongs to the sketch. New lines, a new panel and Blank page keep it, and a drawing is put by with it. Each example opens at 100%, and so does a sketch that was saved before there was a slider.
 
@@ -39,6 +39,7 @@ It's written in Stet, whose pages are experimental, and it has been tried only i
     stet run --watch    # serves it at http://127.0.0.1:8080
     stet prove          # proves the claims
     stet test           # runs the tests, some of them in Chromium
+    stet test --scripts # also runs test/overlays.mjs, which paints the downloads in Chromium
     stet release        # writes the site to site/dist
 
 Serve it by https, or from localhost. Anywhere else a browser gives a page no locks, so it can't tell which panels another tab needs, and keeps them all.
@@ -64,9 +65,13 @@ The cloth is a grid of threads, each of which runs from the rail to the hem. A s
 | No panel, zoom or outline changes the folds, their fronts or the stripes. | A sketch has the same plan and print with any panel as with none. | That the page hangs the right sketch. |
 | Inside an outline, the panel shows and the cloth doesn't. | An outline is taken just when there's a panel with fewer than 20, and it's at least 10 pixels wide and tall. It's kept as drawn, with the panel's place, and changes nothing else. The picture has a cutout for each. The painter rubs every cutout out after all of the cloth, and before it paints the panel. | Where each cutout is after a drag or a zoom. The pixels, and the SVG's mask. |
 | Each download lies over the panel as the page showed it. | The box that they're cropped to has the panel's own width and height. | That they use it, where the cloth and the outlines land in it, and that Whole picture has the panel's own pixels. |
+| The cloth fades, and nothing else does. | The opacity changes no fold, front, stripe or draft, and no shape of the picture. Below 100%, the painter fades once, by the sketch's opacity, after all of the cloth and its cutouts and before anything else. The SVG's writer gets the opacity that's passed for it. | The faded pixels, and the SVG's group. That each download is given the page's opacity. |
+| At 100%, nothing is faded. | The painter then leaves that step out. | That the SVG then has no group for it. |
+| Laid over the panel, the cloth's PNG and SVG look as the page did, at any opacity. | Nothing. | Every pixel of the four examples, at four opacities. The PNG is within 3 in 255. A solid SVG is within 12 apart from a few pixels at edges, since its shadows are rounded differently, and that difference fades with the cloth. |
+| The opacity belongs to the sketch. | New lines, pins and outlines keep it. An example is made at 100%, and no opacity changes whether a sketch is your own. | Undo, reloads, tabs, a new panel, Blank page, My drawing, a paused pose, and sketches that were saved before it. |
 | A drawing comes back on its own panel. | A panel that's opened goes into the sketch only after its file has been stored. An example is given the panel that's passed to it, and no panel changes whether a sketch is your own. | Runs of panels, examples, Undos and reloads in two tabs, against a plain model. That a panel's file is removed just when no tab can bring it back. |
 
-Light, shadows, the springs, saving and the controls are only tested. So is the rule that trying an example or a blank page never costs you your latest drawing. The tests read the downloads back, and compare the PNGs' pixels with the page's. They read an SVG's shapes, but don't paint it.
+Light, shadows, the springs, saving and the controls are only tested. So is the rule that trying an example or a blank page never costs you your latest drawing. The tests read the downloads back, and compare the PNGs' pixels with the page's. They read an SVG's shapes, and a script paints it on a panel.
 
 The proofs are about calls that return, so they don't rule out a panic. The painter's claims also rest on Stet's model of a page.
 
@@ -100,7 +105,7 @@ The proofs are about calls that return, so they don't rule out a panic. The pain
 
 ## The code
 
-It's all in site/src.
+It's all in site/src, apart from the script in test/.
 
 | For | Files |
 |-|-|
