@@ -46,34 +46,41 @@ Serve it by https, or from localhost. Anywhere else a browser gives a page no lo
 
 ## The rules that it keeps
 
-The cloth is a grid of threads, each of which runs from the rail to the hem. A stripe is a strip of whole threads, and so is a layer of a fold. A *plan* lists the layers from back to front, each with its share of the stripes. Movement only says where the threads are, and the plan is made without it.
+The cloth is a grid of *threads*, each of which runs from the rail to the hem. A stripe is a strip of whole threads. So is a *layer*, which is the cloth between one turn of the hem and the next. A *plan* lists the layers from back to front, each with its share of the stripes. The plan is turned into shapes, and the *painter* puts those on the canvas. Movement changes where the threads are, and never the plan.
+
+The proofs are about the sketch, the plan, the list of shapes and the order of painting. For every rule below, these are only tested:
+
+- Where the threads are in the picture: that they start on the rail, rest on the hem, and can be followed from one to the other.
+- Turning shapes into pixels or SVG.
+- That the controls change and save the sketch as they should, and that the page and each download are given the right sketch, pose and opacity.
 
 | Rule | Proved | Only tested |
 |-|-|-|
-| Each stripe runs unbroken from rail to hem. | However the cloth is folded, the plan has every thread of every stripe, and stripes no other thread. Each layer has just the parts that lie on it, one for each stripe that it meets. A part's outline is one closed loop, and both of its sides pass through every row from the rail to the hem. | Where the threads are: that they start on the rail, rest on the hem, and can be followed from one to the other. Finding where a layer laps over itself, so that every spot of the cloth and of each stripe is painted. |
-| The number of stripes never changes as the cloth moves. | The plan has as many stripes as the sketch asks for, and in the weave no two touch. No draft changes the plan or the print. | That a line across moving cloth with no folds crosses that many. That there are that many columns of dots, which reach the hem. |
-| Where the hem doubles back, one layer is in front along the whole fold. | Each sliver of cloth is in just one layer, and the plan has each layer once, and whole. At every turn, the front comes after the other layer. That's the natural front, except at both ends of a turned fold, with a draft or without. A pin turns only its own fold, and a new rail or hem turns them all back. | Which front is the natural one, and that it's the one seen at each height of a moving pleat. The order of layers that share no turn: from below, all of a hem that doesn't cross itself is in view. That a pin is under its fold, or moved aside so that it covers no other while there's room. |
+| Each stripe runs unbroken from rail to hem. | However the cloth is folded, the plan has all of every stripe, and nothing else is striped. A stripe is only ever split lengthwise, where it goes round a turn. Each piece has one closed outline, from the rail to the hem. | That no hole is left where a layer laps over itself. |
+| The number of stripes never changes as the cloth moves. | The plan has as many stripes as the sketch asks for, and on the flat cloth no two touch. No draft changes the plan or the print. | That a line across moving cloth with no folds crosses that many. That there are that many columns of dots, which reach the hem. |
+| Where the hem doubles back, one layer is in front along the whole fold. | Every bit of cloth is in just one layer, and the plan has each layer once, and whole. At every turn, the layer that was picked as the front comes after the other. A pin swaps the front at both turns of its own fold, and at no other. No draft changes a front, and a new rail or hem resets the pins. | That the right layer is picked, and is the one seen at each height of a moving pleat. The order of layers that share no turn: from below, all of a hem that doesn't cross itself is in view. That a pin is under its fold, or moved aside so that it covers no other while there's room. |
 | From above, the far half of a round skirt doesn't show through the near half. | Only that each fold keeps its one front, as above. | That it's hidden, at rest and in a draft, for many sizes of flute, and for hems that begin anywhere, go either way, tilt, or run on. From below, too. For those other hems, the flutes at the skirt's sides count as neither half. |
-| The picture follows the plan. | In any pose, the cloth's shapes are the plan's layers in order: each one's solid ground, and then its stripes, its dots, or its stripes and bands. A ground or a stripe is its outline, with any laps, which keep to its own threads. Every other shape among them is a thin wash or in the color of ink. No dot or band goes past the sides of its layer. The painter takes all of a picture's cloth in order, and the SVG's writer is given the same shapes. | That the washes and the ink are where they belong, and leave a pleat's fabric showing. Turning a shape into pixels or SVG. That the page and each download are given the right sketch and pose. |
-| Each loop is a fold. | Given how far along the hem each thread is, the layers cover the cloth, go forward and back by turns, and meet just where the hem turns. None goes the wrong way by more than 5 pixels, and every fold goes back by more than 5. | Measuring that from the drawn line. |
+| The picture follows the plan. | In any pose, the shapes are the plan's layers in order: each one's solid ground, and then its print. No dot or band of checks goes past its layer's sides. Any other shape is faint or in the color of ink. The painter paints them all in that order, and the SVG is written from the same list. | That there are any dots or bands. That the shading and the ink are where they belong, and leave a pleat's fabric showing. |
+| Each loop is a fold. | Given how far along the hem each thread is, the layers go forward and back by turns, and meet just where the hem turns. A step back of more than 5 pixels is always a fold, and one of 5 or less never is. | Measuring that from the drawn line. |
 | A fold's edge stays on its turn as the cloth moves. | Nothing. | On fluted and ragged hems, a strong draft makes no layer lap over itself by 5 pixels more than it does at rest. On fluted hems, that's also tried under steep rails, and with a hand shaking the cloth. |
-| The draft draws the cloth toward the leg. | Its pull on each point of the frame is never away from the leg or past it. | That it pulls at all, and that the cloth follows. Ripples and the cloth's own swing come on top of that pull. |
-| On a panel, the draft blows the way that it was swept. | A draft has a leg just when there's no panel, and it heads from its stroke's start toward its end. | That all of the cloth below the rail goes that way. |
+| The draft draws the cloth toward the leg. | Its pull is never away from the leg or past it. | That it pulls at all, and that the cloth follows. Ripples and the cloth's own swing come on top of that pull. |
+| On a panel, the draft blows the way that it was swept. | Only that there's then no leg to go to, and that left or right is read from the two ends of the stroke. | That the draft pulls that way, and that all of the cloth below the rail follows. |
 | Cloth hangs down. | At rest, no thread's foot is higher than its top. | That the rail reaches as far as the pen did. |
-| A hem hangs no more than 30 pixels below where it was drawn. | That's checked on every call: no new hem or rail leaves a hem whose measured lowering is more, to a thousandth of a pixel. | The measuring itself, against the cloth as it's hung. That a hem within the limit is taken. |
+| A hem hangs no more than 30 pixels below where it was drawn. | That's checked on every call: each new hem or rail is measured, and no hem that measures more is kept, to a thousandth of a pixel. | The measuring itself, against the cloth as it's hung. That a hem within the limit is taken. |
 | A new line spoils nothing else. | A line that's accepted is kept as it was drawn, and changes no choice of fabric or view. A new rail keeps both the hem and the draft, or neither. | Which lines are accepted, and when a rail removes the other two. |
-| No panel, zoom or outline changes the folds, their fronts or the stripes. | A sketch has the same plan and print with any panel as with none. | That the page hangs the right sketch. |
-| Inside an outline, the panel shows and the cloth doesn't. | An outline is taken just when there's a panel with fewer than 20, and it's at least 10 pixels wide and tall. It's kept as drawn, with the panel's place, and changes nothing else. The picture has a cutout for each. The painter rubs every cutout out after all of the cloth, and before it paints the panel. | Where each cutout is after a drag or a zoom. The pixels, and the SVG's mask. |
-| Each download lies over the panel as the page showed it. | The box that they're cropped to has the panel's own width and height. | That they use it, where the cloth and the outlines land in it, and that Whole picture has the panel's own pixels. |
-| The cloth fades, and nothing else does. | The opacity changes no fold, front, stripe or draft, and no shape of the picture. Below 100%, the painter fades once, by the sketch's opacity, after all of the cloth and its cutouts and before anything else. The SVG's writer gets the opacity that's passed for it. | The faded pixels, and the SVG's group. That each download is given the page's opacity. |
-| At 100%, nothing is faded. | The painter then leaves that step out. | That the SVG then has no group for it. |
+| No panel, zoom or outline changes the folds, their fronts or the stripes. | A sketch has the same plan and print with any panel as with none. | Nothing more. |
+| Inside an outline, the panel shows and the cloth doesn't. | An outline is taken just when there's a panel with fewer than 20, and it's at least 10 pixels wide and tall. It's kept as drawn, and changes nothing else. The painter rubs out one shape for each outline, after all of the cloth and before the panel. | That what's rubbed out is the inside of that outline, both where it was drawn and after a drag or a zoom. |
+| Each download lies over the panel as the page showed it. | Only that the box for cropping them has the panel's own width and height. | That they use it, where the cloth and the outlines land in it, and that Whole picture has the panel's own pixels. |
+| The cloth fades, and nothing else does. | The opacity changes no fold, front, stripe or draft, and no shape of the picture. Below 100%, the painter has one fading step, which is given the sketch's opacity. It comes after all of the cloth, and before anything else is painted. | That this step fades by the right amount, and that the SVG is faded. |
+| At 100%, nothing is faded. | The painter then leaves that step out. | That the SVG isn't faded either. |
 | Laid over the panel, the cloth's PNG and SVG look as the page did, at any opacity. | Nothing. | Every pixel of the four examples, at four opacities. The PNG is within 3 in 255. A solid SVG is within 12 apart from a few pixels at edges, since its shadows are rounded differently, and that difference fades with the cloth. |
 | The opacity belongs to the sketch. | New lines, pins and outlines keep it. An example is made at 100%, and no opacity changes whether a sketch is your own. | Undo, reloads, tabs, a new panel, Blank page, My drawing, a paused pose, and sketches that were saved before it. |
-| A drawing comes back on its own panel. | A panel that's opened goes into the sketch only after its file has been stored. An example is given the panel that's passed to it, and no panel changes whether a sketch is your own. | Runs of panels, examples, Undos and reloads in two tabs, against a plain model. That a panel's file is removed just when no tab can bring it back. |
+| A drawing comes back on its own panel. | Only that the step which saves a new panel in the sketch waits until its file is reported stored, that an example keeps the panel it's given, and that no panel changes whether a sketch is your own. | That the file is really stored, and the drawing comes back on it, through runs of panels, examples, Undos and reloads in two tabs. That a panel's file is removed just when no tab can bring it back. |
+| Trying an example or a blank page never costs you your latest drawing. | Nothing. | Runs of examples, blank pages and reloads in two tabs. Full storage is only simulated. |
 
-Light, shadows, the springs, saving and the controls are only tested. So is the rule that trying an example or a blank page never costs you your latest drawing. The tests read the downloads back, and compare the PNGs' pixels with the page's. They read an SVG's shapes, and a script paints it on a panel.
+Light, shadows and the cloth's swing are only tested too. The tests read the downloads back, and compare the PNGs' pixels with the page's. They read an SVG's shapes, and a script paints it on a panel.
 
-The proofs are about calls that return, so they don't rule out a panic. The painter's claims also rest on Stet's model of a page.
+The proofs don't rule out a panic, which is an error that stops a step partway. Those about the painter and about storing a panel also rest on Stet's model of a page, which is experimental.
 
 ## What it decides
 
