@@ -1,7 +1,9 @@
 // Presses buttons and draws lines in a page that `withPage` has opened.
+import { readFileSync } from "node:fs";
 import { setTimeout as sleep } from "node:timers/promises";
 
 const mouseEvents = { down: "mousePressed", move: "mouseMoved", up: "mouseReleased" };
+const touchEvents = { down: "touchStart", move: "touchMove", up: "touchEnd" };
 
 export function pointerOn({ send, run }) {
   const settle = () => run(async () => {
@@ -14,28 +16,49 @@ export function pointerOn({ send, run }) {
     await settle();
   }
 
-  // The path is in the picture's pixels. Given a `gap` in milliseconds, the moves are sent at that
-  // pace, as a hand's would be. Otherwise each waits until the page has dealt with the last.
-  async function draw(path, { gap } = {}) {
-    const box = await run(() => document.querySelector("canvas").getBoundingClientRect().toJSON());
-    const point = (kind, [x, y]) => send("Input.dispatchMouseEvent", {
-      type: mouseEvents[kind], button: "left", clickCount: 1,
-      x: box.left + x * box.width / 1000, y: box.top + y * box.height / 750,
-    });
+  async function openPanel(path) {
+    await run((bytes) => {
+      const chosen = new DataTransfer();
+      chosen.items.add(new File([new Uint8Array(bytes)], "panel.png", { type: "image/png" }));
+      const field = Object.assign(document.querySelector("[type=file]"), { files: chosen.files });
+      field.dispatchEvent(new Event("change", { bubbles: true }));
+    }, [...readFileSync(path)]);
+    while (await run(() => document.querySelector("[aria-label=Zoom]").disabled)) await settle();
+  }
 
-    await point("down", path[0]);
-    const start = performance.now(), moves = [];
-    for (const spot of path.slice(1)) {
-      moves.push(point("move", spot));
-      await (gap ? sleep(Math.max(start + gap * moves.length - performance.now(), 0)) : moves.at(-1));
+  function point(pointerType, kind, x, y) {
+    if (pointerType === "touch") {
+      const touchPoints = kind === "up" ? [] : [{ x, y }];
+      return send("Input.dispatchTouchEvent", { type: touchEvents[kind], touchPoints });
     }
 
-    await Promise.all([...moves, point("up", path.at(-1))]);
+    return send("Input.dispatchMouseEvent", {
+      type: mouseEvents[kind], pointerType, x, y, button: "left", clickCount: 1,
+    });
+  }
+
+  // The path is in the picture's pixels. Given a `gap` in milliseconds, the moves are sent at that
+  // pace, as a hand's would be. Otherwise each waits until the page has dealt with the last.
+  async function draw(path, { gap, pointerType = "mouse" } = {}) {
+    const box = await run(() => document.querySelector("canvas").getBoundingClientRect().toJSON());
+    const goTo = (kind, [x, y]) =>
+      point(pointerType, kind, box.left + x * box.width / 1000, box.top + y * box.height / 750);
+
+    await goTo("down", path[0]);
+    const start = performance.now(), moves = [];
+    for (const spot of path.slice(1)) {
+      moves.push(goTo("move", spot));
+      if (gap) await sleep(Math.max(start + gap * moves.length - performance.now(), 0));
+      else await moves.at(-1);
+    }
+
+    await Promise.all([...moves, goTo("up", path.at(-1))]);
     await settle();
   }
 
   return {
     click,
+    openPanel,
     draw,
     summary: () => run(() => document.querySelector(".summary").textContent),
     savedSketch: () => run(() => JSON.parse(localStorage.sketch)),
