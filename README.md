@@ -39,10 +39,10 @@ It's written in Stet, whose pages are experimental, and it has been tried only i
     stet run --watch    # serves it at http://127.0.0.1:8080
     stet prove          # proves the claims
     stet test           # runs the tests, some of them in Chromium
-    stet test --scripts # also runs test/overlays.mjs, which paints the downloads in Chromium
+    stet test --scripts # also runs the scripts in test/, which drive the built site in Chromium
     stet release        # writes the site to site/dist
 
-Serve it by https, or from localhost. Anywhere else a browser gives a page no locks, so it can't tell which panels another tab needs, and keeps them all.
+Serve it by https, or from localhost. Anywhere else a browser gives a page no locks, so it can't tell which panels another tab needs, and keeps them all. Nor does it tell a busy page of every move of the pen, so there a slow machine can lose loops.
 
 ## The rules that it keeps
 
@@ -61,7 +61,8 @@ The proofs are about the sketch, the plan, the list of shapes and the order of p
 | Where the hem doubles back, one layer is in front along the whole fold. | Every bit of cloth is in just one layer, and the plan has each layer once, and whole. At every turn, the layer that was picked as the front comes after the other. A pin swaps the front at both turns of its own fold, and at no other. No draft changes a front, and a new rail or hem resets the pins. | That the right layer is picked, and is the one seen at each height of a moving pleat. The order of layers that share no turn: from below, all of a hem that doesn't cross itself is in view. That a pin is under its fold, or moved aside so that it covers no other while there's room. |
 | From above, the far half of a round skirt doesn't show through the near half. | Only that each fold keeps its one front, as above. | That it's hidden, at rest and in a draft, for many sizes of flute, and for hems that begin anywhere, go either way, tilt, or run on. From below, too. For those other hems, the flutes at the skirt's sides count as neither half. |
 | The picture follows the plan. | In any pose, the shapes are the plan's layers in order: each one's solid ground, and then its print. No dot or band of checks goes past its layer's sides. Any other shape is faint or in the color of ink. The painter paints them all in that order, and the SVG is written from the same list. | That there are any dots or bands. That the shading and the ink are where they belong, and leave a pleat's fabric showing. |
-| Each loop is a fold. | Given how far along the hem each thread is, the layers go forward and back by turns, and meet just where the hem turns. A step back of more than 5 pixels is always a fold, and one of 5 or less never is. | Measuring that from the drawn line. |
+| Each loop is a fold. | Given how far along the hem each thread is, the layers go forward and back by turns, and meet just where the hem turns. A step back of more than 5 pixels is always a fold, and one of 5 or less never is. | Measuring that from the drawn line, for hems of up to 100 loops. |
+| A stroke gives the same line however slow the machine is. | Nothing. | Rails, hems, drafts and outlines by mouse, pen and finger, on a page that stalls at random. A hem of 12 loops in 4 seconds, with the processor slowed four times. |
 | A fold's edge stays on its turn as the cloth moves. | Nothing. | On fluted and ragged hems, a strong draft makes no layer lap over itself by 5 pixels more than it does at rest. On fluted hems, that's also tried under steep rails, and with a hand shaking the cloth. |
 | The draft draws the cloth toward the leg. | Its pull is never away from the leg or past it. | That it pulls at all, and that the cloth follows. Ripples and the cloth's own swing come on top of that pull. |
 | On a panel, the draft blows the way that it was swept. | Only that there's then no leg to go to, and that left or right is read from the two ends of the stroke. | That the draft pulls that way, and that all of the cloth below the rail follows. |
@@ -85,6 +86,7 @@ The proofs don't rule out a panic, which is an error that stops a step partway. 
 ## What it decides
 
 - Drawing and ruffling take a mouse, a pen or a finger. A keyboard works every other control, and the pins.
+- A line keeps up to 1,500 of the pen's points, at least 3 pixels apart. A longer one is thinned evenly.
 - The number of stripes includes those that a fold hides, so you'll usually see fewer.
 - From below, the layer with the higher hem is in front. From above, it's the one with the lower. A pin reverses that for one fold, until the rail or the hem is drawn again. A pin is always obeyed, even if it makes cloth pass through itself.
 - That goes for layers that overlap without sharing a turn, too. If the hem crosses itself, or a pin has turned a fold in a stack, they still keep one order, but it may not be one that real cloth could take.
@@ -112,7 +114,7 @@ The proofs don't rule out a panic, which is an error that stops a step partway. 
 
 ## The code
 
-It's all in site/src, apart from the script in test/.
+It's all in site/src, apart from the scripts in test/.
 
 | For | Files |
 |-|-|

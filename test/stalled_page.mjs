@@ -41,4 +41,11 @@ await withPage(process.env.SITE, async (page) => {
       assert.deepEqual(kept, path, `${name} by ${pointerType}: ${kept.length} of ${path.length}`);
     }
   }
+
+  // Without https a browser doesn't list those moves, and the page draws with the ones it gets.
+  await page.run(() => delete PointerEvent.prototype.getCoalescedEvents);
+  const path = shakyLine(600);
+  await click("Hem");
+  await draw(path);
+  assert.deepEqual((await savedSketch()).hem.map(({ x, y }) => [x, y]), path);
 });

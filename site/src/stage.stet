@@ -66,15 +66,30 @@ fn pencil_marks(showing: Showing) -> List<Shape> {
 }
 
 fn follow(event: PointerEvent) {
-  studio.move(event.id, point_of(event))
+  if studio.gesture is not none { studio.move(event.id, path_of(event)) }
   is_pressed = event.touch or event.pressure > 0.0
   if studio.tool == :folds and is_pressed {
     motion.ruffle(point_of(event), event.dx * picture_width / event.width)
   }
 }
 
-fn point_of(event: PointerEvent) -> Point {
-  at(event.x * picture_width / event.width, event.y * picture_height / event.height)
+// A browser sends one event a frame, for all of the moves since the last. It lists them only on
+// https or localhost.
+fn path_of(event: PointerEvent) -> List<Point> {
+  moves = match browser.event_of(event.handle)?.as<browser.PointerEvent>() {
+    some(sent) if sent.supports("getCoalescedEvents") => sent.get_coalesced_events()
+    else => []
+  }
+
+  if moves.is_empty() { return [point_of(event)] }
+  corner = at(event.client_x - event.x, event.client_y - event.y)
+  moves.map(move => in_picture(at(move.client_x, move.client_y) - corner, event))
+}
+
+fn point_of(event: PointerEvent) -> Point { in_picture(at(event.x, event.y), event) }
+
+fn in_picture(on_canvas: Point, event: PointerEvent) -> Point {
+  at(on_canvas.x * picture_width / event.width, on_canvas.y * picture_height / event.height)
 }
 
 // A pen that's lifted in another window is never reported.

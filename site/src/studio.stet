@@ -135,11 +135,13 @@ pub fn press(pointer: Int, point: Point) {
   @gesture = Gesture { pointer, trail }
 }
 
-pub fn move(pointer: Int, point: Point) {
+pub fn move(pointer: Int, path: [Point]) {
   if edit @gesture is some(gesture) and gesture.pointer == pointer {
-    match edit gesture.trail {
-      :line(_, spots) | :outline(spots) => strokes.extend(edit spots, spot_near(point))
-      :drag(_, to) => to = point
+    for point in path {
+      match edit gesture.trail {
+        :line(_, spots) | :outline(spots) => strokes.extend(edit spots, spot_near(point))
+        :drag(_, to) => to = point
+      }
     }
   }
 }
