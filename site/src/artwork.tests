@@ -1,6 +1,6 @@
 import test_tabs { BrowserTab, TestColor, becomes_true, css, wait }
 import ./gestures {
-  colors_at, draw, hint, is_paper, open_page, open_with_hem, straight_hem, saved_lines,
+  colors_at, draw, fill_storage, hint, is_paper, open_page, open_with_hem, straight_hem, saved_lines,
   saved_sketch, summary,
 }
 import ./sample_panels {
@@ -81,10 +81,7 @@ test "a file that won't do gets a message, and leaves the sketch, Undo and Redo 
 test "a panel is refused if there's room for its file, but not for the sketch that names it" {
   tab = open_with_hem(straight_hem)
   before = saved_sketch(tab)
-
-  // Chromium keeps 5 MiB of text for a site, of which the test tab takes about 100 bytes.
-  used = tab.stored_keys(:local).sum(key => key.size + (tab.stored(:local, key)?.size else 0))
-  tab.store(:local, "ballast", "x".repeat(5 * 1024 * 1024 - used - 170))
+  fill_storage(tab)
   expect is_refused(tab, test_panel, "couldn't store")
   expect saved_sketch(tab) == before and tab.is_disabled("Remove panel")
   tab.click("Undo")

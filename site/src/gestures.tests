@@ -103,6 +103,12 @@ pub fn saved_lines(tab: BrowserTab) -> List<List<(Int, Int)>> {
   [rail, hem, draft].filter_map(it => it.map(stroke => stroke.map(spot => (spot.x, spot.y))))
 }
 
+// Chromium keeps 5 MiB of text for a site, of which the test tab takes about 100 bytes.
+pub fn fill_storage(tab: BrowserTab) {
+  used = tab.stored_keys(:local).sum(key => key.size + (tab.stored(:local, key)?.size else 0))
+  tab.store(:local, "ballast", "x".repeat(5 * 1024 * 1024 - used - 170))
+}
+
 pub fn download(tab: BrowserTab, button: Str) -> List<u8> {
   earlier = tab.downloads().size
   tab.click(button)
