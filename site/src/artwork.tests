@@ -1,7 +1,7 @@
 import test_tabs { BrowserTab, TestColor, becomes_true, css, wait }
 import ./gestures {
-  colors_at, draw, fill_storage, hint, is_paper, open_page, open_with_hem, straight_hem, saved_lines,
-  saved_sketch, summary,
+  colors_at, draw, fill_storage, hint, is_paper, open_page, open_with_hem, straight_hem,
+  saved_lines, saved_sketch, summary,
 }
 import ./sample_panels {
   blue, choose, flat_png, gray, green, open_panel, open_with_panel, test_panel, turned_jpeg, yellow,
