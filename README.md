@@ -13,6 +13,8 @@ Choose stripes, dots or checks, move the light, and pause on a pose that you lik
 
 When an example or Blank page replaces a drawing of your own, the drawing is put by, and **My drawing** brings it back, after a reload or in another tab too. Only one is kept: the last that was replaced.
 
+If storage has no room to put a saved drawing by, nothing is saved over it. What replaced it still opens, the page says that changes can't be saved, and a reload brings the drawing back. Once there's room, the next change saves both. My drawing never pushes the drawing that it opens out of storage either.
+
 The keys 1 to 6 pick a tool, P pauses, Escape drops a line that's half drawn, and Ctrl+Z and Ctrl+Shift+Z undo and redo.
 
 ## Cloth that you can see through
@@ -77,7 +79,7 @@ The proofs are about the sketch, the plan, the list of shapes and the order of p
 | Laid over the panel, the cloth's PNG and SVG look as the page did, at any opacity. | Nothing. | Every pixel of the four examples, at four opacities. The PNG is within 3 in 255. A solid SVG is within 12 apart from a few pixels at edges, since its shadows are rounded differently, and that difference fades with the cloth. |
 | The opacity belongs to the sketch. | New lines, pins and outlines keep it. An example is made at 100%, and no opacity changes whether a sketch is your own. | Undo, reloads, tabs, a new panel, Blank page, My drawing, a paused pose, and sketches that were saved before it. |
 | A drawing comes back on its own panel. | Only that the step which saves a new panel in the sketch waits until its file is reported stored, that an example keeps the panel it's given, and that no panel changes whether a sketch is your own. | That the file is really stored, and the drawing comes back on it, through runs of panels, examples, Undos and reloads in two tabs. That a panel's file is removed just when no tab can bring it back. |
-| Trying an example or a blank page never costs you your latest drawing. | Nothing. | Runs of examples, blank pages and reloads in two tabs. Full storage is only simulated. |
+| An example or a blank page never costs you your latest drawing, if that was saved. | Nothing. | Runs of examples, blank pages and reloads in two tabs. Random runs of those, with lines, Undos and My drawing, in one tab whose storage is full or nearly so. |
 
 Light, shadows and the cloth's swing are only tested too. The tests read the downloads back, and compare the PNGs' pixels with the page's. They read an SVG's shapes, and a script paints it on a panel.
 

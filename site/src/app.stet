@@ -1,6 +1,7 @@
 import widgets/toasts
 import widgets/tooltips
 import ./artwork
+import ./library
 import ./sidebar { Sidebar }
 import ./stage { Stage }
 import ./studio
@@ -8,7 +9,7 @@ import ./toolbar { Toolbar }
 import ./words
 
 live hint = words.hint(studio.tool, studio.sketch, studio.curtain)
-live warning = words.warning(studio.refusal, studio.has_lost_hem, artwork.is_lost)
+live warning = words.warning(studio.refusal, studio.has_lost_hem, artwork.is_lost, library.is_held_back)
 live summary = words.summary(studio.shown, studio.curtain)
 
 view Page() {

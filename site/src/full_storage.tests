@@ -1,12 +1,13 @@
 // These fill Chromium's real storage, which still takes a text that's no longer than the last.
 import json
 import math { tau }
-import test_tabs { BrowserTab, css }
+import test_tabs { BrowserTab, becomes_true, css, wait }
 import ./gestures {
-  draw, fill_storage, open_with_hem, saved_lines, saved_sketch, straight_hem, straight_rail,
-  summary,
+  draw, fill_storage, hint, open_page, open_with_hem, saved_lines, saved_sketch, straight_hem,
+  straight_rail, summary,
 }
 import ./point { at }
+import ./sample_panels { choose, test_panel }
 import ./sketch { Sketch }
 import ./strokes { Stroke, spot_near }
 
@@ -27,7 +28,7 @@ test "with storage full, Blank page and a new rail leave my drawing saved" {
   if each(false, true) {
     tab.click("Dismiss")
     draw(tab, [(300, 200), (700, 200)])
-    expect summary(tab) == "A bare rail" and says_it_cannot_save(tab)
+    expect summary(tab) == "A bare rail" and hint(tab).contains("your changes can't be saved")
   }
 
   tab.reload()
@@ -55,4 +56,53 @@ test "with storage full, Theater leaves a longer drawing saved" {
   expect summary(tab) == "9 folds, 36 stripes" and says_it_cannot_save(tab)
   tab.reload()
   expect summary(tab) == "12 folds, 20 stripes"
+}
+
+fn open_blank_page_with_storage_full() -> BrowserTab {
+  tab = open_with_hem(straight_hem)
+  fill_storage(tab)
+  tab.click("Blank page")
+  tab
+}
+
+test "back on the drawing that couldn't be put by, a change that fits is saved" {
+  set_time_limit(2m)
+  tab = open_blank_page_with_storage_full()
+  tab.click(each("Undo", "My drawing"))
+  tab.click("Dots")
+  expect hint(tab).starts_with("Drag across")
+  tab.reload()
+  expect summary(tab) == "0 folds, 20 columns of dots"
+}
+
+test "once there's room, the next change saves both the sketch and the drawing that it replaced" {
+  set_time_limit(2m)
+  tab = open_blank_page_with_storage_full()
+  tab.store(:local, "ballast", none)
+  draw(tab, straight_rail)
+  expect not says_it_cannot_save(tab)
+  tab.reload()
+  expect summary(tab) == "A bare rail"
+  tab.click("My drawing")
+  expect saved_lines(tab) == [straight_rail, straight_hem]
+}
+
+test "a sketch that can't be saved gives way to another tab's change" {
+  set_time_limit(2m)
+  (tab, other) = (open_blank_page_with_storage_full(), open_page())
+  other.click("Dots")
+  wait(200ms)
+  expect summary(tab) == "0 folds, 20 columns of dots" and tab.is_disabled("Undo")
+  tab.click("Blank page")
+  tab.reload()
+  expect [tab, other].all(it => summary(it) == "0 folds, 20 columns of dots")
+}
+
+test "a sketch that can't be saved takes no panel, which would be saved over the drawing" {
+  set_time_limit(2m)
+  tab = open_blank_page_with_storage_full()
+  choose(tab, test_panel)
+  expect becomes_true(2s, () => tab.has_text(css(".toasts"), "couldn't store"))
+  expect summary(tab) == "A blank page" and tab.is_disabled("Remove panel")
+  expect saved_lines(tab) == [straight_rail, straight_hem]
 }

@@ -1,4 +1,5 @@
 // The sketch as it's kept in the browser, its earlier versions, and the drawing that's put by.
+import json
 import storage
 import extra/undo
 import ./examples { Example, is_own }
@@ -7,23 +8,28 @@ import ./sketch { Sketch }
 const sketch_key = "sketch"
 const shelf_key = "put-by"
 
-// After another tab's change, Undo here would erase that tab's work.
-live saved = storage.slot(sketch_key, Example.shower.sketch(), on.outside_change: forget_history())
-
+live saved = storage.slot(sketch_key, Example.shower.sketch(), on.outside_change: give_way())
 live shelf = storage.slot<Sketch?>(shelf_key, none)
+
+// A drawing that's put by in this tab alone, since storage has had no room for it.
+var unshelved: Sketch? = none
+
+// The sketch on the page, while saving it would erase a drawing that couldn't be put by.
+var held_back: Sketch? = none
 
 // Each sketch that's opened is on a new sheet, and the changes to it stay on that sheet.
 data Version { sketch: Sketch, sheet: Int }
 
 var sheet = 0
 var history = undo.History<Version>.new(max_steps: 200)
-live current = Version { sketch: @saved.value, sheet: @sheet }
+live current = Version { sketch: @sketch, sheet: @sheet }
 
 // Whether the latest step is a slider's, and that slider is still held.
 var is_sliding = false
 
-pub live sketch = @saved.value
-pub live put_by = @shelf.value
+pub live sketch = @held_back else @saved.value
+pub live put_by = if @unshelved is none { @shelf.value } else { @unshelved }
+pub live is_held_back = @held_back is not none
 pub live can_undo = @history.can_undo()
 pub live can_redo = @history.can_redo()
 
@@ -47,25 +53,28 @@ pub fn can_bring_back(panel_id: Str) -> Bool {
     or [sketch_key, shelf_key].any(key => Storage.get(:local, key)?.contains(panel_id) else false)
 }
 
-fn forget_history() {
+// After another tab's change, Undo here would erase that tab's work, and so would a late save.
+fn give_way() {
   @history.clear()
   @is_sliding = false
+  @unshelved = none
+  @held_back = none
 }
 
 // One pull of a slider makes many changes, which are undone together.
 pub fn keep(sketch: Sketch, is_slide: Bool = false) {
-  if sketch == @saved.value { return }
+  if sketch == @sketch { return }
   if not (is_slide and @is_sliding) { @history.record(@current) }
   @is_sliding = is_slide
-  @saved.set(sketch)
+  save(sketch)
 }
 
 // The same, except that a sketch which the browser can't save is no step at all.
 pub fn keep_if_saved(sketch: Sketch) -> Bool {
   before = copy @current
-  @saved.set(sketch)
-  if @saved.has_failed {
-    @saved.set(before.sketch)
+  save(sketch)
+  if @is_held_back or @saved.has_failed {
+    save(before.sketch)
     return false
   }
 
@@ -78,7 +87,7 @@ pub fn end_slide() { @is_sliding = false }
 
 // Replaces the whole sketch, as one step.
 pub fn open(sketch: Sketch) {
-  if sketch == @saved.value { return }
+  if sketch == @sketch { return }
   @history.record(@current)
   turn_to(Version { sketch, sheet: @sheet + 1 })
 }
@@ -95,8 +104,45 @@ pub fn go_forward() {
 
 // A drawing is put by whenever its sheet is left. So an Undo of My drawing swaps the two back.
 fn turn_to(version: Version) {
-  if version.sheet != @sheet and is_own(@saved.value) { @shelf.set(@saved.value) }
   @is_sliding = false
+  if version.sheet == @sheet { return save(version.sketch) }
+  if is_own(@sketch) { @unshelved = @sketch }
   @sheet = version.sheet
-  @saved.set(version.sketch)
+  save_other(version.sketch)
 }
+
+// Saves a change to the sketch that's on the page.
+fn save(sketch: Sketch) {
+  if @is_held_back { save_other(sketch) } else { @saved.set(sketch) }
+}
+
+// Saves a sketch in place of one from another sheet. Full storage still takes a shorter text, so a
+// drawing that's saved there has to reach the shelf first.
+fn save_other(sketch: Sketch) {
+  @held_back = none
+  if @unshelved is none { return @saved.set(sketch) }
+  if shelve_and_save(sketch) {
+    @unshelved = none
+  } else if stored_sketch() is some(stored) and stored != sketch and is_own(stored) {
+    @held_back = sketch
+  } else {
+    @saved.set(sketch)
+  }
+}
+
+// Returns whether the unshelved drawing is now on the shelf.
+fn shelve_and_save(sketch: Sketch) -> Bool {
+  earlier = Storage.get(:local, shelf_key)
+  @shelf.set(@unshelved)
+  if @shelf.has_failed { return false }
+  @saved.set(sketch)
+
+  // A drawing that can't be saved may have come off the shelf, which was then its only copy.
+  if @saved.has_failed and is_own(sketch) and earlier is some(text) {
+    return not Storage.set(:local, shelf_key, text)
+  }
+
+  true
+}
+
+fn stored_sketch() -> Sketch? { json.try_decode<Sketch>(try Storage.get(:local, sketch_key)) }

@@ -23,12 +23,14 @@ pub fn hint(tool: Tool, sketch: Sketch, hung: Curtain?) -> Text {
   }
 }
 
-// What went wrong with the last line, or else with the panel, if anything did.
-pub fn warning(refusal: Refusal?, has_lost_hem: Bool, has_lost_panel: Bool) -> Text? {
+// What went wrong with the last line, or else with the panel or with saving, if anything did.
+pub fn warning(refusal: Refusal?, has_lost_hem: Bool, has_lost_panel: Bool, is_held_back: Bool) -> Text? {
   if has_lost_hem {
     "That rail is too low, so the hem was removed, along with any draft. Undo brings them back."
   } else if has_lost_panel and refusal is none {
     "The browser couldn't find this sketch's panel. Reload, or open the panel again."
+  } else if is_held_back and refusal is none {
+    "Storage is full, so your changes can't be saved without erasing an earlier drawing."
   } else {
     refusal?.advice
   }
