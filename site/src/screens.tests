@@ -1,0 +1,46 @@
+// These measure the picture on screens of many sizes.
+import test_tabs { BrowserTab, css, open_blank_tab, wait }
+import ./gestures { summary, swipe }
+
+with test_tabs
+
+fn open_on_phone(width: Int, height: Int) -> BrowserTab {
+  tab = open_blank_tab()
+  tab.add_touch_screen()
+  tab.resize(width, height)
+  tab.set_reduced_motion(true)
+  tab.visit("/")
+  tab.set_frame_rate(5)
+  tab
+}
+
+test "a sideways phone shows the whole picture, and a swipe beside it only scrolls" {
+  set_time_limit(3m)
+  (width, height) = each((844, 390), (667, 375), (568, 320), (900, 360))
+  tab = open_on_phone(width, height)
+  start = tab.bounding_box(css("canvas"))
+  tab.scroll_by(css("h1"), 0.0, start.y - (F64(height) - start.height) / 2.0)
+  wait(1s)
+  box = tab.bounding_box(css("canvas"))
+  expect box.y >= 0.0 and box.y + box.height <= F64(height)
+  expect (box.width * 3.0 - box.height * 4.0).abs() < 0.1
+
+  // The swipe goes up on the left, and back down on the right.
+  for (x, from, to) in [(-25.0, 0.7, 0.4), (box.width + 25.0, 0.4, 0.7)] {
+    before = tab.bounding_box(css("canvas")).y
+    swipe(tab, css("canvas"), [(x / box.width, from), (x / box.width, to)])
+    wait(1s)
+    expect (tab.bounding_box(css("canvas")).y - before) / (to - from) > 100.0
+    expect summary(tab) == "8 folds, 20 stripes" and tab.is_disabled("Undo")
+  }
+
+  swipe(tab, css("canvas"), [(0.2, 0.6), (0.8, 0.6)])
+  expect summary(tab) == "0 folds, 20 stripes"
+  for button in ["Undo", "Checks", "From above", "Cloth as SVG", "Blank page"] { tab.tap(button) }
+  expect summary(tab) == "A blank page"
+}
+
+test "an upright phone's picture takes the screen's width" {
+  box = open_on_phone(390, 844).bounding_box(css("canvas"))
+  expect (box.width, box.height) == (356.0, 267.0)
+}
