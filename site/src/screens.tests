@@ -1,6 +1,6 @@
 // These measure the picture on screens of many sizes.
-import test_tabs { BrowserTab, css, open_blank_tab, wait }
-import ./gestures { summary, swipe }
+import test_tabs { BoundingBox, BrowserTab, css, open_blank_tab, wait }
+import ./gestures { open_page, summary, swipe }
 
 with test_tabs
 
@@ -43,4 +43,36 @@ test "a sideways phone shows the whole picture, and a swipe beside it only scrol
 test "an upright phone's picture takes the screen's width" {
   box = open_on_phone(390, 844).bounding_box(css("canvas"))
   expect (box.width, box.height) == (356.0, 267.0)
+}
+
+// These have both sides of each width at which the layout changes.
+const widths = [568, 576, 577, 640, 740, 844, 896, 897, 932, 1100, 1400]
+const heights = [320, 360, 412, 440, 496, 497, 560, 700, 1000]
+
+test "on any screen from 568 by 320 up, the whole picture fits, and isn't tiny" {
+  set_time_limit(3m)
+  tab = if each(true, false) { open_on_phone(568, 320) } else { open_page() }
+  for width in widths {
+    for height in heights {
+      tab.resize(width, height)
+      box = tab.bounding_box(css("canvas"))
+      expect box.height <= F64(height) and box.width >= 380.0
+      expect (box.width * 3.0 - box.height * 4.0).abs() < 0.1
+      expect not tab.overflows_horizontally(css("html"))
+    }
+  }
+}
+
+test "on any sideways phone, there's an empty strip of 44 pixels on each side of the picture" {
+  set_time_limit(3m)
+  tab = open_on_phone(568, 320)
+  for width in widths {
+    for height in heights.filter(it => it < width and (it <= 496 or width <= 896)) {
+      tab.resize(width, height)
+      box = tab.bounding_box(css("canvas"))
+      with_strips = BoundingBox { ..box, x: box.x - 44.0, width: box.width + 88.0 }
+      expect with_strips.x >= 0.0 and with_strips.x + with_strips.width <= F64(width)
+      expect not tab.bounding_boxes(css("button, input")).any(it => it.overlaps(with_strips))
+    }
+  }
 }
