@@ -15,6 +15,8 @@ When an example or Blank page replaces a drawing of your own, the drawing is put
 
 If storage has no room to put a saved drawing by, nothing is saved over it. What replaced it still opens, the page says that changes can't be saved, and a reload brings the drawing back. Once there's room, the next change saves both. My drawing never pushes the drawing that it opens out of storage either.
 
+On a phone that's turned sideways, scroll by the strip on either side of the picture.
+
 The keys 1 to 6 pick a tool, P pauses, Escape drops a line that's half drawn, and Ctrl+Z and Ctrl+Shift+Z undo and redo.
 
 ## Cloth that you can see through
@@ -77,6 +79,7 @@ The proofs are about the sketch, the plan, the list of shapes and the order of p
 | The cloth fades, and nothing else does. | The opacity changes no fold, front, stripe or draft, and no shape of the picture. Below 100%, the painter has one fading step, which is given the sketch's opacity. It comes after all of the cloth, and before anything else is painted. | That this step fades by the right amount, and that the SVG is faded. |
 | At 100%, nothing is faded. | The painter then leaves that step out. | That the SVG isn't faded either. |
 | Laid over the panel, the cloth's PNG and SVG look as the page did, at any opacity. | Nothing. | Every pixel of the four examples, at four opacities. The PNG is within 3 in 255. A solid SVG is within 12 apart from a few pixels at edges, since its shadows are rounded differently, and that difference fades with the cloth. |
+| The whole picture fits any screen from 568 by 320 up, and a sideways phone has a strip on each side to scroll by. | Nothing. | About 100 sizes of screen, and swipes on four. The phones are emulated. |
 | The opacity belongs to the sketch. | New lines, pins and outlines keep it. An example is made at 100%, and no opacity changes whether a sketch is your own. | Undo, reloads, tabs, a new panel, Blank page, My drawing, a paused pose, and sketches that were saved before it. |
 | A drawing comes back on its own panel. | Only that the step which saves a new panel in the sketch waits until its file is reported stored, that an example keeps the panel it's given, and that no panel changes whether a sketch is your own. | That the file is really stored, and the drawing comes back on it, through runs of panels, examples, Undos and reloads in two tabs. That a panel's file is removed just when no tab can bring it back. |
 | An example or a blank page never costs you your latest drawing, if that was saved. | Nothing. | Runs of examples, blank pages and reloads in two tabs. Random runs of those, with lines, Undos and My drawing, in one tab whose storage is full or nearly so. |

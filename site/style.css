@@ -10,11 +10,19 @@
   --sidebar: 17.5rem;
   /* The picture is as large as it can be while the whole easel fits in the window. */
   --easel: max(34rem, (100dvh - 8.5rem) * 4 / 3);
+  /* However low the window is, the picture and its border fit in it. */
+  --widest-picture: calc((100svh - 6px) * 4 / 3 + 6px);
 }
 
 /* In a low window the easel is narrow, and the toolbar takes two rows of it. */
 @media (max-height: 49rem) {
   :root { --easel: max(34rem, (100dvh - 11rem) * 4 / 3) }
+}
+
+/* A finger draws on the picture, so a sideways phone needs strips beside it to scroll by. With the
+   page's own margins, each is over 44 pixels. */
+@media (pointer: coarse) and (orientation: landscape) and ((max-width: 56rem) or (max-height: 31rem)) {
+  :root { --widest-picture: min((100svh - 1.5rem) * 4 / 3, 100% - 64px) }
 }
 
 html, body { background: light-dark(#efe7d6, #221d28) }
@@ -72,6 +80,7 @@ h1 span {
   font-size: 0.72rem;
 }
 
+.panel, .caption { justify-self: center; width: min(100%, var(--widest-picture)) }
 .panel { position: relative; border: 3px solid var(--ink); box-shadow: 5px 5px 0 #261f2e30 }
 
 canvas {

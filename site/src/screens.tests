@@ -26,11 +26,13 @@ test "a sideways phone shows the whole picture, and a swipe beside it only scrol
   expect (box.width * 3.0 - box.height * 4.0).abs() < 0.1
 
   // The swipe goes up on the left, and back down on the right.
-  for (x, from, to) in [(-25.0, 0.7, 0.4), (box.width + 25.0, 0.4, 0.7)] {
-    before = tab.bounding_box(css("canvas")).y
-    swipe(tab, css("canvas"), [(x / box.width, from), (x / box.width, to)])
+  for (x, distance) in [(box.x - 25.0, -100.0), (box.x + box.width + 25.0, 100.0)] {
+    before = tab.bounding_box(css("main")).y
+    tab.finger_down(css("main"), x, F64(height) / 2.0 - before)
+    tab.finger_move(css("main"), x, F64(height) / 2.0 - before + distance)
+    tab.finger_up()
     wait(1s)
-    expect (tab.bounding_box(css("canvas")).y - before) / (to - from) > 100.0
+    expect (tab.bounding_box(css("main")).y - before) / distance > 0.5
     expect summary(tab) == "8 folds, 20 stripes" and tab.is_disabled("Undo")
   }
 
