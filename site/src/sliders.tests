@@ -1,7 +1,9 @@
 // These pull the sliders with a real pointer, and follow Undo and Redo.
+import random
 import test_tabs { BrowserTab }
 import ./gestures { saved_sketch, summary }
 import ./sample_panels { open_with_panel }
+import ./sketch { Sketch }
 
 with test_tabs
 
@@ -35,4 +37,57 @@ test "a peek with any slider leaves Undo and Redo as they were" {
   expect tab.is_disabled("Redo") and saved_sketch(tab) != bare
   tab.click("Undo")
   expect saved_sketch(tab) == bare
+}
+
+type Move = pull(slider: Text, shares: List<F64>) | key(slider: Text) | press(Text)
+
+// Each pull stops at one end of its slider, so about half of them stop where they began.
+fn shuffled_moves(seed: Int) -> List<Move> {
+  var rng = random.new(seed), moves = List<Move>()
+  for slider in ["Opacity", "Zoom", "Repeats", "Light"] {
+    for _ in 0..4 {
+      on_the_way = List.filled_by(1 + rng.below(3), _ => [0.01, 0.3, 0.6, 0.99][rng.below(4)])
+      moves.push(:pull(slider, on_the_way + [if rng.chance(0.5) { 0.01 } else { 0.99 }]))
+    }
+
+    moves.push(:key(slider))
+    for label in ["Undo", "Undo", "Undo", "Redo"] { moves.push(:press(label)) }
+  }
+
+  for label in ["Dots", "Harbor", "Skirt"] { moves.push(:press(label)) }
+  rng.shuffle(edit moves)
+  moves
+}
+
+test "in any run of pulls and presses, Undo and Redo go through just the sketches that were left" {
+  set_time_limit(3m)
+  tab = open_with_panel()
+  tab.reload()
+  tab.click("Pause")
+  var sketches: List<Sketch> = [saved_sketch(tab)], shown = 0
+  for move in shuffled_moves(each(0..2)) {
+    match move {
+      :pull(slider, shares) => pull(tab, slider, shares)
+      :key(slider) => tab.press_in(slider, "home")
+      :press(label) => if tab.is_enabled(label) { tab.click(label) } else { continue }
+    }
+
+    if move == :press("Undo") {
+      shown -= 1
+    } else if move == :press("Redo") {
+      shown += 1
+    } else if saved_sketch(tab) != sketches[shown] {
+      sketches = sketches[..shown + 1] + [saved_sketch(tab)]
+      shown += 1
+    }
+
+    expect saved_sketch(tab) == sketches[shown]
+    expect tab.is_enabled("Undo") == (shown > 0)
+    expect tab.is_enabled("Redo") == (shown < sketches.size - 1)
+  }
+
+  for earlier in reverse sketches[..shown] {
+    tab.click("Undo")
+    expect saved_sketch(tab) == earlier
+  }
 }
