@@ -80,6 +80,7 @@ The proofs are about the sketch, the plan, the list of shapes and the order of p
 | At 100%, nothing is faded. | The painter then leaves that step out. | That the SVG isn't faded either. |
 | Laid over the panel, the cloth's PNG and SVG look as the page did, at any opacity. | Nothing. | Every pixel of the four examples, at four opacities. The PNG is within 3 in 255. A solid SVG is within 12 apart from a few pixels at edges, since its shadows are rounded differently, and that difference fades with the cloth. |
 | The whole picture fits any screen from 568 by 320 up, and a sideways phone has a strip on each side to scroll by. | Nothing. | About 100 sizes of screen, and swipes on four. The phones are emulated. |
+| A slider's pull that ends where it began leaves Undo and Redo as they were. | Nothing. | Runs of pulls, keys, Undos and Redos on all four sliders. Any other pull is one step. |
 | The opacity belongs to the sketch. | New lines, pins and outlines keep it. An example is made at 100%, and no opacity changes whether a sketch is your own. | Undo, reloads, tabs, a new panel, Blank page, My drawing, a paused pose, and sketches that were saved before it. |
 | A drawing comes back on its own panel. | Only that the step which saves a new panel in the sketch waits until its file is reported stored, that an example keeps the panel it's given, and that no panel changes whether a sketch is your own. | That the file is really stored, and the drawing comes back on it, through runs of panels, examples, Undos and reloads in two tabs. That a panel's file is removed just when no tab can bring it back. |
 | An example or a blank page never costs you your latest drawing, if that was saved. | Nothing. | Runs of examples, blank pages and reloads in two tabs. Random runs of those, with lines, Undos and My drawing, in one tab whose storage is full or nearly so. |

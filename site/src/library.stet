@@ -24,14 +24,16 @@ var sheet = 0
 var history = undo.History<Version>.new(max_steps: 200)
 live current = Version { sketch: @sketch, sheet: @sheet }
 
-// Whether the latest step is a slider's, and that slider is still held.
-var is_sliding = false
+// Where a slider's pull began. The pull joins the history only when it ends, and only if it ends
+// somewhere else. Until then, Undo and Redo show what it would leave.
+var slid_from: Version? = none
+live has_slid = @slid_from is some(start) and start != @current
 
 pub live sketch = @held_back else @saved.value
 pub live put_by = if @unshelved is none { @shelf.value } else { @unshelved }
 pub live is_held_back = @held_back is not none
-pub live can_undo = @history.can_undo()
-pub live can_redo = @history.can_redo()
+pub live can_undo = @history.can_undo() or @has_slid
+pub live can_redo = @history.can_redo() and not @has_slid
 
 // The panels that this tab shows, or that its Undo, Redo or My drawing can bring back.
 live remembered_ids = panels_in(@history)
@@ -56,21 +58,21 @@ pub fn can_bring_back(panel_id: Str) -> Bool {
 // After another tab's change, Undo here would erase that tab's work, and so would a late save.
 fn give_way() {
   @history.clear()
-  @is_sliding = false
+  @slid_from = none
   @unshelved = none
   @held_back = none
 }
 
-// One pull of a slider makes many changes, which are undone together.
-pub fn keep(sketch: Sketch, is_slide: Bool = false) {
+pub fn keep(sketch: Sketch) {
   if sketch == @sketch { return }
-  if not (is_slide and @is_sliding) { @history.record(@current) }
-  @is_sliding = is_slide
+  end_slide()
+  @history.record(@current)
   save(sketch)
 }
 
 // The same, except that a sketch which the browser can't save is no step at all.
 pub fn keep_if_saved(sketch: Sketch) -> Bool {
+  end_slide()
   before = copy @current
   save(sketch)
   if @is_held_back or @saved.has_failed {
@@ -79,32 +81,43 @@ pub fn keep_if_saved(sketch: Sketch) -> Bool {
   }
 
   @history.record(before)
-  @is_sliding = false
   true
 }
 
-pub fn end_slide() { @is_sliding = false }
+// One pull of a slider makes many changes, which are undone together.
+pub fn slide(sketch: Sketch) {
+  if @slid_from is none { @slid_from = @current }
+  save(sketch)
+}
+
+// A browser doesn't report the end of a pull that changed nothing, so every other step calls this.
+pub fn end_slide() {
+  if @has_slid and @slid_from is some(start) { @history.record(start) }
+  @slid_from = none
+}
 
 // Replaces the whole sketch, as one step.
 pub fn open(sketch: Sketch) {
   if sketch == @sketch { return }
+  end_slide()
   @history.record(@current)
   turn_to(Version { sketch, sheet: @sheet + 1 })
 }
 
 pub fn go_back() {
+  end_slide()
   var earlier = copy @current
   if @history.undo(edit earlier) { turn_to(earlier) }
 }
 
 pub fn go_forward() {
+  end_slide()
   var later = copy @current
   if @history.redo(edit later) { turn_to(later) }
 }
 
 // A drawing is put by whenever its sheet is left. So an Undo of My drawing swaps the two back.
 fn turn_to(version: Version) {
-  @is_sliding = false
   if version.sheet == @sheet { return save(version.sketch) }
   if is_own(@sketch) { @unshelved = @sketch }
   @sheet = version.sheet

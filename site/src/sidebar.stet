@@ -108,7 +108,7 @@ view Fabric() {
         min={fewest_stripes}
         max={most_stripes}
         value={studio.sketch.stripe_count}
-        on.input={library.keep(Sketch { ..studio.sketch, stripe_count: value }, is_slide: true)}
+        on.input={library.slide(Sketch { ..studio.sketch, stripe_count: value })}
         on.change={library.end_slide()}
       />
     </label>
@@ -121,7 +121,7 @@ view Fabric() {
         max={full_opacity}
         step={opacity_step}
         value={studio.sketch.opacity}
-        on.input={library.keep(Sketch { ..studio.sketch, opacity: value }, is_slide: true)}
+        on.input={library.slide(Sketch { ..studio.sketch, opacity: value })}
         on.change={library.end_slide()}
       />
     </label>
@@ -162,7 +162,7 @@ view Staging() {
         max="70"
         step="5"
         value={studio.sketch.light}
-        on.input={library.keep(Sketch { ..studio.sketch, light: value }, is_slide: true)}
+        on.input={library.slide(Sketch { ..studio.sketch, light: value })}
         on.change={library.end_slide()}
       />
     </label>

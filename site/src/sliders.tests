@@ -1,8 +1,8 @@
 // These pull the sliders with a real pointer, and follow Undo and Redo.
 import random
-import test_tabs { BrowserTab }
-import ./gestures { saved_sketch, summary }
-import ./sample_panels { open_with_panel }
+import test_tabs { BrowserTab, wait }
+import ./gestures { colors_at, open_page, saved_sketch, shows_opacity, summary }
+import ./sample_panels { green, open_panel, open_with_panel, test_panel }
 import ./sketch { Sketch }
 
 with test_tabs
@@ -37,6 +37,48 @@ test "a peek with any slider leaves Undo and Redo as they were" {
   expect tab.is_disabled("Redo") and saved_sketch(tab) != bare
   tab.click("Undo")
   expect saved_sketch(tab) == bare
+}
+
+test "after a peek and an Undo, each pull is still a step of its own" {
+  set_time_limit(2m)
+  tab = open_page()
+  for shares in [[0.99, 0.7, 0.38], [0.38, 0.7, 0.38]] { pull(tab, "Opacity", shares) }
+  tab.click("Undo")
+  for shares in [[0.99, 0.38], [0.38, 0.01]] { pull(tab, "Opacity", shares) }
+  for percent in [50, 100] {
+    tab.click("Undo")
+    expect shows_opacity(tab, percent)
+  }
+
+  expect tab.is_disabled("Undo")
+}
+
+test "a peek keeps the panel that only Redo can bring back" {
+  set_time_limit(2m)
+  tab = open_page()
+  open_panel(tab, test_panel)
+  tab.click("Undo")
+  box = tab.bounding_box("Opacity")
+  tab.point_at("Opacity", box.width / 2.0, box.height / 2.0)
+  tab.pointer_down()
+  wait(6s)
+  tab.point_at("Opacity", box.width, box.height / 2.0)
+  tab.pointer_up()
+  tab.click("Redo")
+  wait(400ms)
+  expect colors_at(tab, [(400, 20)]) == [green]
+}
+
+test "each repeat of a held arrow key is a step" {
+  tab = open_page()
+  tab.focus("Opacity")
+  tab.key_down("left")
+  tab.key_repeat("left")
+  tab.key_up("left")
+  for percent in [95, 100] {
+    tab.click("Undo")
+    expect shows_opacity(tab, percent)
+  }
 }
 
 type Move = pull(slider: Text, shares: List<F64>) | key(slider: Text) | press(Text)

@@ -119,7 +119,7 @@ pub fn clear_outlines() {
 
 pub fn slide_zoom(zoom: Zoom) {
   panel = @sketch.panel else return
-  library.keep(Sketch { ..@sketch, panel: panel.zoomed(zoom) }, is_slide: true)
+  library.slide(Sketch { ..@sketch, panel: panel.zoomed(zoom) })
 }
 
 pub fn press(pointer: Int, point: Point) {
