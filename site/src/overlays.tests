@@ -1,5 +1,5 @@
 // These lay each download over the panel, and look for the cloth where the page showed it.
-import test_tabs { BrowserTab, TestColor }
+import test_tabs { BrowserTab, TestColor, wait }
 import ./gestures { colors_at, download, draw, expect_near, fade_to, is_paper, rgb }
 import ./helpers { winding }
 import ./point { Point, at }
@@ -95,6 +95,37 @@ test "the downloads have the outlines where a zoom has taken them, and cut the c
   expect_cloth(tab, [(0, 700), (297, 700)], [(304, 700), (999, 700), (0, 570)])
   drag_panel(tab, [(900, 400), (500, 400)])
   expect_cloth(tab, [(397, 700), (650, 897)], [(403, 700), (650, 903)])
+}
+
+const square: List<(Int, Int)> = [(350, 250), (650, 250), (650, 550), (350, 550)]
+
+fn open_with_outline(outline: [(Int, Int)]) -> BrowserTab {
+  tab = open_with_panel()
+  expect_near(colors_at(tab, [(490, 340)]), [rgb(224, 76, 57)])
+  tab.click("In front")
+  draw(tab, outline)
+  wait(200ms)
+  tab
+}
+
+test "a second lap the other way round leaves no cloth inside an outline" {
+  set_time_limit(2m)
+  second_lap: List<(Int, Int)> = each(
+    [(350, 550), (650, 550), (650, 250), (350, 250)],
+    [(410, 300), (410, 500), (590, 500), (590, 300), (410, 300)],
+  )
+  tab = open_with_outline(square + [(350, 250)] + second_lap)
+  expect colors_at(tab, [(490, 340)]) == [green]
+  expect pixels_in(download(tab, "Whole picture"), [(480, 680)]) == [green]
+  expect_cloth(tab, [(197, 680), (803, 680)], [(480, 680), (203, 680), (797, 680)])
+}
+
+test "a bay that's open to the outside keeps its cloth" {
+  set_time_limit(2m)
+  tab = open_with_outline(square + [(350, 500), (550, 500), (550, 290), (350, 290)])
+  expect colors_at(tab, [(490, 270)]) == [green]
+  expect_near(colors_at(tab, [(490, 340)]), [rgb(224, 76, 57)])
+  expect_cloth(tab, [(480, 680)], [(480, 540)])
 }
 
 test "away from the cloth, Whole picture has the panel's own pixels, and no paper" {
