@@ -9,7 +9,10 @@ import ./toolbar { Toolbar }
 import ./words
 
 live hint = words.hint(studio.tool, studio.sketch, studio.curtain)
-live warning = words.warning(studio.refusal, studio.has_lost_hem, artwork.is_lost, library.is_held_back)
+
+live warning =
+  words.warning(studio.refusal, studio.has_lost_hem, artwork.is_lost, library.is_held_back)
+
 live summary = words.summary(studio.shown, studio.curtain)
 
 view Page() {

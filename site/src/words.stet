@@ -24,7 +24,12 @@ pub fn hint(tool: Tool, sketch: Sketch, hung: Curtain?) -> Text {
 }
 
 // What went wrong with the last line, or else with the panel or with saving, if anything did.
-pub fn warning(refusal: Refusal?, has_lost_hem: Bool, has_lost_panel: Bool, is_held_back: Bool) -> Text? {
+pub fn warning(
+  refusal: Refusal?,
+  has_lost_hem: Bool,
+  has_lost_panel: Bool,
+  is_held_back: Bool,
+) -> Text? {
   if has_lost_hem {
     "That rail is too low, so the hem was removed, along with any draft. Undo brings them back."
   } else if has_lost_panel and refusal is none {
