@@ -74,7 +74,7 @@ The proofs are about the sketch, the plan, the list of shapes and the order of p
 | A hem hangs no more than 30 pixels below where it was drawn. | That's checked on every call: each new hem or rail is measured, and no hem that measures more is kept, to a thousandth of a pixel. | The measuring itself, against the cloth as it's hung. That a hem within the limit is taken. |
 | A new line spoils nothing else. | A line that's accepted is kept as it was drawn, and changes no choice of fabric or view. A new rail keeps both the hem and the draft, or neither. | Which lines are accepted, and when a rail removes the other two. |
 | No panel, zoom or outline changes the folds, their fronts or the stripes. | A sketch has the same plan and print with any panel as with none. | Nothing more. |
-| Inside an outline, the panel shows and the cloth doesn't. | An outline is taken just when there's a panel with fewer than 20, and it's at least 10 pixels wide and tall. It's kept as drawn, and changes nothing else. The painter rubs out one shape for each outline, after all of the cloth and before the panel. | That what's rubbed out is the inside of that outline, both where it was drawn and after a drag or a zoom. |
+| Inside an outline, the panel shows and the cloth doesn't. | An outline is taken just when there's a panel with fewer than 20, and it's at least 10 pixels wide and tall. It's kept as drawn, and changes nothing else. The painter rubs out one shape for each outline, after all of the cloth and before the panel. | That what's rubbed out is just what can't be reached from outside without crossing that outline, both where it was drawn and after a drag or a zoom. |
 | Each download lies over the panel as the page showed it. | Only that the box for cropping them has the panel's own width and height. | That they use it, where the cloth and the outlines land in it, and that Whole picture has the panel's own pixels. |
 | The cloth fades, and nothing else does. | The opacity changes no fold, front, stripe or draft, and no shape of the picture. Below 100%, the painter has one fading step, which is given the sketch's opacity. It comes after all of the cloth, and before anything else is painted. | That this step fades by the right amount, and that the SVG is faded. |
 | At 100%, nothing is faded. | The painter then leaves that step out. | That the SVG isn't faded either. |
@@ -110,7 +110,7 @@ The proofs don't rule out a panic, which is an error that stops a step partway. 
 - The bather stands where the draft ends, or just past the cloth. If there's no room there, they stand in front of it.
 - A sketch is your own if it has a hem, and its rail and hem aren't both those of one example, so fading an example doesn't make it yours. If My drawing replaces one of your own, the two change places, and Undo changes them back. Undoing an example leaves the drawing put by, and redoing it puts the drawing by again.
 - A paused pose comes back whenever its three lines do, as after an Undo or a look at the folds, with a panel or without. It isn't saved, and nor is what Undo remembers, so a reload loses both. A browser that's killed can lose the last minute's changes.
-- An outline's 10 pixels are the picture's, so zoom in to draw round something smaller. One that crosses itself, or goes round twice, hides all that it encloses. A pen that leaves the picture draws along its edge, but a drag of the panel follows it outside.
+- An outline's 10 pixels are the picture's, so zoom in to draw round something smaller. A straight line closes it. Whichever way it goes round, and however often, it hides every part that can't be reached from outside without crossing it, so an open bay keeps its cloth. Each outline counts by itself, and a gap that only several surround keeps its cloth too. A pen that leaves the picture draws along its edge, but a drag of the panel follows it outside.
 - On the page, cloth that's off the panel still shows. With no rod, a rail that has no hem yet shows in blue pencil.
 - A panel with a color profile is converted to sRGB, as the cloth is. It looks the same, apart from colors that sRGB lacks, but its pixels' numbers in Whole picture differ from the file's.
 - A file is judged by its bytes, and not by its name. The same file opened again is a new panel.
@@ -126,7 +126,7 @@ It's all in site/src, apart from the scripts in test/.
 |-|-|
 | The weave and the plan | weave, stripes, runs, overlaps, sweeps, layers, plan |
 | From lines to cloth | strokes, sketch, examples, cloth, drape, curtain, with point and line |
-| The artist's panel | panel, headers, panel_files |
+| The artist's panel | panel, rims, headers, panel_files |
 | Movement | frame, draft, sway, pose |
 | From cloth to shapes | drapery, laps, fabric, motifs, lighting, shading, inking, hidden, with patches for their claims |
 | The rest of the picture | scene, rod, bathroom, bather, wind, pencil, with shapes and cartoon |

@@ -1,16 +1,17 @@
 // These scribble outlines, and compare what's rubbed out with what can be reached from outside.
 import ./helpers { Jot, tall_panel, winding }
-import ./panel { Outline, Panel, Place }
+import ./panel { Outline, Panel, Place, rims_of }
 import ./point { Point, at }
 import ./scene
 import ./sketch { Sketch }
-import ./strokes { Spot, Stroke, points_of }
+import ./strokes { Spot, Stroke, points_of, spot_near }
 import ./sway { Sway }
 
 fn cutouts_for(spots: [Spot]) -> List<List<Point>> {
   stroke = Stroke.of(spots) else panic("it has two spots")
   panel = Panel { ..tall_panel, outlines: [Outline { stroke, place: Place {} }] }
-  scene.picture(Sketch { panel }, none, Sway {}).cutouts.map(shape => shape.paths[0])
+  picture = scene.picture(Sketch { panel }, none, rims_of(panel.outlines), Sway {})
+  picture.cutouts.map(shape => shape.paths[0])
 }
 
 fn hide(cutouts: [List<Point>], point: Point) -> Bool {
@@ -55,9 +56,15 @@ fn flooded(outline: [Point]) -> Set<(Int, Int)> {
   wet
 }
 
-fn expect_flood(pegs: Pegs) {
-  spots = pegs.map(((x, y)) => Spot { x: 100 + 100 * x, y: 100 + 100 * y })
-  (outline, cutouts) = (points_of(spots), cutouts_for(spots))
+// The pen goes from each peg to the next in this many moves, which has to divide 100.
+fn expect_flood(pegs: Pegs, moves: Int) {
+  corners = pegs.map(((x, y)) => Spot { x: 100 + 100 * x, y: 100 + 100 * y })
+  spots = List.filled_by((pegs.size - 1) * moves + 1, i => {
+    (from, to) = (corners[i / moves], corners[i.ceil_div(moves)])
+    spot_near(from.point().toward(to.point(), F64(i % moves) / F64(moves)))
+  })
+
+  (outline, cutouts) = (points_of(corners), cutouts_for(spots))
   wet = flooded(outline)
   for x in 1..probes_across - 1 {
     for y in 1..probes_across - 1 {
@@ -73,10 +80,10 @@ fn expect_flood(pegs: Pegs) {
 
 test "an outline hides just what can't be reached from outside" (pegs: Pegs) {
   set_time_limit(2m)
-  expect_flood(pegs)
+  for moves in [1, 20] { expect_flood(pegs, moves) }
 }
 
-test "any scribble hides the inside of each of its loops, and nothing that's in plain sight" (
+test "any scribble hides all that it goes round, and nothing that's in plain sight" (
   start: Jot,
   next: Jot,
   rest: [Jot],

@@ -13,7 +13,9 @@ import ./svg
 
 const saved_width = 2000
 
-fn current_picture() -> Picture { scene.picture(studio.shown, studio.curtain, motion.sway) }
+fn current_picture() -> Picture {
+  scene.picture(studio.shown, studio.curtain, studio.rims, motion.sway)
+}
 
 fn save_whole_picture() {
   picture = current_picture()

@@ -6,7 +6,7 @@ import ./curtain { Curtain }
 import ./draft { Draft }
 import ./fabric { Opacity }
 import ./frame { Frame }
-import ./point { at, ease }
+import ./point { Point, at, ease }
 import ./pose { Pose }
 import ./rod
 import ./shapes { Picture, box, fill, ink, picture_height, picture_width }
@@ -18,7 +18,8 @@ import ./wind
 
 const paper = "#fbf5e6"
 
-pub fn picture(sketch: Sketch, hung: Curtain?, sway: Sway) -> Picture {
+// `rims` are those of the sketch's outlines.
+pub fn picture(sketch: Sketch, hung: Curtain?, rims: [List<Point>], sway: Sway) -> Picture {
   claim if sketch.rail is not none and hung is some(curtain) {
     curtain.drapery.is_shown_by(result.cloth, curtain.pose(sway))
   }
@@ -35,9 +36,7 @@ pub fn picture(sketch: Sketch, hung: Curtain?, sway: Sway) -> Picture {
   var picture = Picture { backdrop: [fill(sheet, paper)], cloth_opacity: sketch.opacity }
   if sketch.panel is some(panel) {
     picture.panel = panel.area()
-
-    // Each is a shape of its own, since two that go round in opposite ways would cancel out.
-    picture.cutouts = panel.loops().map(path => fill(path, ink))
+    picture.cutouts = panel.cutouts(rims).map(path => fill(path, ink))
     if hung is some(curtain) { picture.cloth = curtain.drapery.draw(curtain.pose(sway)) }
     return picture
   }
@@ -63,10 +62,11 @@ pub proof fn shapes_ignore_the_opacity(
   sketch: Sketch,
   opacity: Opacity,
   hung: Curtain?,
+  rims: [List<Point>],
   sway: Sway,
 ) {
-  claim if picture(sketch, hung, sway) returns before {
-    if picture(Sketch { ..sketch, opacity }, hung, sway) returns after {
+  claim if picture(sketch, hung, rims, sway) returns before {
+    if picture(Sketch { ..sketch, opacity }, hung, rims, sway) returns after {
       identical(after, Picture { ..before, cloth_opacity: opacity })
     }
   }

@@ -1,7 +1,7 @@
 // The tool in hand, the line that's being drawn, and the ways to change the sketch.
 import ./curtain { hang }
 import ./library
-import ./panel { Panel, Zoom }
+import ./panel { Panel, Zoom, rims_of }
 import ./point { Point }
 import ./sketch { Part, Refusal, Sketch }
 import ./strokes { Spot, spot_near }
@@ -62,6 +62,10 @@ live lined = if @tool == :folds { Sketch { ..@sketch, draft: none } } else { @pr
 pub live shown = if @gesture?.trail is some(:drag(from, to)) { dragged(to - from) } else { @lined }
 pub live is_shaping = @preview is not none and @part_in_hand != :draft
 pub live curtain = hang(@lined, is_hem_finished: not (@is_shaping and @part_in_hand == :hem))
+
+// The rims are found again only when the outlines change.
+live outlines = @sketch.panel?.outlines else []
+pub live rims = rims_of(@outlines)
 
 fn previewed(part: Part, spots: [Spot]) -> Sketch? {
   some(@sketch.redrawn(part, spots, is_finished: false)) catch _ { none }

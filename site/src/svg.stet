@@ -3,7 +3,7 @@
 import markup
 import ./drapery { Drapery }
 import ./fabric { Opacity, alpha_of, full_opacity }
-import ./panel { Panel }
+import ./panel { Panel, rims_of }
 import ./point { Point }
 import ./pose { Pose }
 import ./shapes { Crop, Shape, fill, picture_height, picture_width }
@@ -41,7 +41,7 @@ fn document(
 fn laid_on(panel: Panel, clips: [Html], elements: [Html]) -> Html {
   Crop { corner, scale, width, height } = panel.crop()
   size = panel.area().size
-  cutouts = panel.loops().map(path => element(fill(path, "#000000")))
+  cutouts = panel.cutouts(rims_of(panel.outlines)).map(path => element(fill(path, "#000000")))
   """
     <svg xmlns="http://www.w3.org/2000/svg" width="{width}" height="{height}" viewBox="0 0 {width} {height}" stroke-linecap="round" stroke-linejoin="round">
     <clipPath id="cloth">{clips}</clipPath>
