@@ -11,7 +11,7 @@ For a round skirt, leave a small gap at the back of the hem, which gives the nea
 
 Choose stripes, dots or checks, move the light, and pause on a pose that you like. Then download the whole picture, or just the cloth as a PNG or an SVG. The sketch is kept in your browser.
 
-When an example or Blank page replaces a drawing of your own, the drawing is put by, and **My drawing** brings it back, after a reload or in another tab too. Only one is kept: the last that was replaced.
+When an example or Blank page replaces a drawing of your own, the drawing is put by, and **My drawing** brings it back, after a reload or in another tab too. Only one is put by: the last that was replaced. Your *latest* drawing is the last sketch of your own that was on the page, even if that's an example with a stray hem.
 
 If storage has no room to put a saved drawing by, nothing is saved over it. What replaced it still opens, the page says that changes can't be saved, and a reload brings the drawing back. Once there's room, the next change saves both. My drawing never pushes the drawing that it opens out of storage either.
 
@@ -46,7 +46,7 @@ It's written in Stet, whose pages are experimental, and it has been tried only i
     stet test --scripts # also runs the scripts in test/, which drive the built site in Chromium
     stet release        # writes the site to site/dist
 
-Serve it by https, or from localhost. Anywhere else a browser gives a page no locks, so it can't tell which panels another tab needs, and keeps them all. Nor does it tell a busy page of every move of the pen, so there a slow machine can lose loops.
+Serve it by https, or from localhost. Anywhere else a browser gives a page no locks, so it can't tell which panels another tab needs, and keeps them all. It also tells the page of only one move of the pen in each frame, so there a slow machine can still lose loops.
 
 ## The rules that it keeps
 
@@ -93,6 +93,8 @@ The proofs don't rule out a panic, which is an error that stops a step partway. 
 
 - Drawing and ruffling take a mouse, a pen or a finger. A keyboard works every other control, and the pins.
 - A line keeps up to 1,500 of the pen's points, at least 3 pixels apart. A longer one is thinned evenly.
+- Undo keeps 200 steps. One pull of a slider is one step, and so is each repeat of a held arrow key.
+- On a phone, a scroll that begins on a slider may move it.
 - The number of stripes includes those that a fold hides, so you'll usually see fewer.
 - From below, the layer with the higher hem is in front. From above, it's the one with the lower. A pin reverses that for one fold, until the rail or the hem is drawn again. A pin is always obeyed, even if it makes cloth pass through itself.
 - That goes for layers that overlap without sharing a turn, too. If the hem crosses itself, or a pin has turned a fold in a stack, they still keep one order, but it may not be one that real cloth could take.
@@ -108,7 +110,7 @@ The proofs don't rule out a panic, which is an error that stops a step partway. 
 - Where short cloth hangs beside long cloth, the short gives way in a draft.
 - A gust may wrap the hem past the leg, by about a quarter of the way to it.
 - The bather stands where the draft ends, or just past the cloth. If there's no room there, they stand in front of it.
-- A sketch is your own if it has a hem, and its rail and hem aren't both those of one example, so fading an example doesn't make it yours. If My drawing replaces one of your own, the two change places, and Undo changes them back. Undoing an example leaves the drawing put by, and redoing it puts the drawing by again.
+- A sketch is your own if it has a hem, and its rail and hem aren't both those of one example, so fading an example doesn't make it yours, and nor do outlines alone. If My drawing replaces one of your own, the two change places, and Undo changes them back. Undoing an example leaves the drawing put by, and redoing it puts the drawing by again.
 - A paused pose comes back whenever its three lines do, as after an Undo or a look at the folds, with a panel or without. It isn't saved, and nor is what Undo remembers, so a reload loses both. A browser that's killed can lose the last minute's changes.
 - An outline's 10 pixels are the picture's, so zoom in to draw round something smaller. A straight line closes it. Whichever way it goes round, and however often, it hides every part that can't be reached from outside without crossing it, so an open bay keeps its cloth. Each outline counts by itself, and a gap that only several surround keeps its cloth too. A pen that leaves the picture draws along its edge, but a drag of the panel follows it outside.
 - On the page, cloth that's off the panel still shows. With no rod, a rail that has no hem yet shows in blue pencil.
@@ -117,6 +119,12 @@ The proofs don't rule out a panic, which is an error that stops a step partway. 
 - A panel's file is removed once no open tab's Undo or Redo has it, and nor has the sketch or the drawing that's put by. If the browser itself loses the file, the page says so, shows the cloth on bare paper, and can't make Whole picture.
 - Paper shows through a clear panel on the page, and Whole picture leaves it clear. A canvas rounds the color of a pixel that's partly clear, by too little to see.
 - The page starts paused for someone who has asked for less motion. On a slow machine with a sharp screen, moving cloth is painted with fewer pixels.
+
+## Limits
+
+- An SVG of over 20 folds can be slow to paint.
+- A browser that's killed just after a panel was replaced can lose both panels.
+- After the browser's graphics restart, a still picture is blank until something changes.
 
 ## The code
 

@@ -1,5 +1,7 @@
 # Reviews
 
+These record what was seen at the time. The three bugs that remain are under Limits in README.md, which also has the owner's answers to the questions.
+
 ## 2027-01-09, at f138368
 
 I drove the release build in Chromium, with no GPU, by mouse, keys and touch. Positions are in the picture's pixels. "The plain drawing" is Blank page, then the rail (300,200) to (700,200) and the hem (300,600) to (700,600).
