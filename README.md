@@ -93,7 +93,7 @@ The proofs don't rule out a panic, which is an error that stops a step partway. 
 
 - Drawing and ruffling take a mouse, a pen or a finger. A keyboard works every other control, and the pins.
 - A line keeps up to 1,500 of the pen's points, at least 3 pixels apart. A longer one is thinned evenly.
-- Undo keeps 200 steps. One pull of a slider is one step, and so is each repeat of a held arrow key.
+- Undo keeps 200 steps. One pull of a slider is one step, and so is each repeat of a held arrow key. Any change from another tab, even a slider that's pulled away and back, empties this tab's Undo and Redo.
 - On a phone, a scroll that begins on a slider may move it.
 - The number of stripes includes those that a fold hides, so you'll usually see fewer.
 - From below, the layer with the higher hem is in front. From above, it's the one with the lower. A pin reverses that for one fold, until the rail or the hem is drawn again. A pin is always obeyed, even if it makes cloth pass through itself.
@@ -125,6 +125,8 @@ The proofs don't rule out a panic, which is an error that stops a step partway. 
 - An SVG of over 20 folds can be slow to paint.
 - A browser that's killed just after a panel was replaced can lose both panels.
 - After the browser's graphics restart, a still picture is blank until something changes.
+- Many long, tangled outlines can hold the page up when they change or load.
+- Phones and slow processors were only emulated.
 
 ## The code
 
