@@ -1,8 +1,10 @@
 import test_tabs { css, open_blank_tab, wait }
+import ./captions { hint, summary, tool }
+import ./colors { colors_at, is_paper, is_red }
 import ./gestures {
-  begin_line, colors_at, draw, hint, is_paper, is_red, one_pleat, open_page, open_with_hem,
-  saved_lines, straight_hem, straight_rail, summary, tool,
+  begin_line, draw, one_pleat, open_page, open_with_hem, straight_hem, straight_rail,
 }
+import ./stored { saved_lines }
 
 with test_tabs
 

@@ -1,11 +1,11 @@
 import test_tabs { BrowserTab, TestColor, becomes_true, css, wait }
-import ./gestures {
-  colors_at, draw, fill_storage, hint, is_paper, open_page, open_with_hem, straight_hem,
-  saved_lines, saved_sketch, summary,
-}
+import ./captions { hint, summary }
+import ./colors { colors_at, is_paper }
+import ./gestures { open_page, open_with_hem, straight_hem }
 import ./sample_panels {
   blue, choose, flat_png, gray, green, open_panel, open_with_panel, test_panel, turned_jpeg, yellow,
 }
+import ./stored { fill_storage, saved_lines, saved_sketch }
 
 with test_tabs
 

@@ -1,19 +1,16 @@
-import test_tabs { BrowserTab, TestColor, becomes_true, wait }
+import test_tabs { BrowserTab, becomes_true, wait }
+import ./colors { colors_at, expect_near, is_red }
+import ./downloaded { download }
 import ./gestures {
-  colors_at, download, draw, fade_to, is_paper, is_red, one_pleat, open_page, open_with_hem,
-  straight_hem,
+  draft_to_the_left, draw, fade_to, one_pleat, open_page, open_with_hem, straight_hem,
 }
 import ./sample_panels { open_with_panel }
 import ./saved_png { colors_in, pixels_in, size_of }
 
 with test_tabs
 
-const leftward = [(700, 500), (400, 500), (100, 500)]
-
 // A saved picture has more pixels than the page, so it samples the shading a little differently.
-fn is_alike(a: TestColor, b: TestColor) -> Bool {
-  [a.r - b.r, a.g - b.g, a.b - b.b, a.a - b.a].all(difference => difference.abs() <= 12)
-}
+const sampling_error = 12
 
 // The layers of `one_pleat` in an SVG, from back to front. They're numbered along the hem, which is
 // the order in which they begin on the rail.
@@ -78,7 +75,7 @@ test "the SVG has its layers from back to front, and a turned fold stays so in a
   tab.click("Turn fold 1")
   expect layers_in_svg(tab) == [2, 1, 0]
   tab.click("Draft")
-  draw(tab, leftward)
+  draw(tab, draft_to_the_left)
   wait(1s)
   expect tab.is_enabled("Still the air") and layers_in_svg(tab) == [2, 1, 0]
   tab.click("Still the air")
@@ -92,7 +89,7 @@ test "the cloth's PNG has the cloth that's on the page, in its pose, and nothing
   tab = open_with_hem(one_pleat)
   tab.click("Pause")
   tab.type("Repeats", "4")
-  draw(tab, leftward)
+  draw(tab, draft_to_the_left)
   wait(200ms)
 
   // The gust has carried the cloth's left side out past where it was drawn.
@@ -101,7 +98,7 @@ test "the cloth's PNG has the cloth that's on the page, in its pose, and nothing
   saved = colors_in(download(tab, "Cloth as PNG"), on_cloth[..] + off_cloth)
   shown = colors_at(tab, on_cloth)
   expect shown.any(is_red) and not shown.all(is_red)
-  for i, color in shown { expect is_alike(saved[i], color) }
+  expect_near(saved[..on_cloth.size], shown, tolerance: sampling_error)
   expect saved[on_cloth.size..].all(color => color.a == 0)
 }
 
@@ -143,5 +140,5 @@ test "the whole picture's PNG has all that's on the page" {
   // These are the wall, the tub, the rod, the bather's shin and the cloth.
   spots = [(30, 330), (500, 735), (80, 62), (722, 655), (160, 200), (330, 200)]
   saved = colors_in(download(tab, "Whole picture"), spots)
-  for i, color in colors_at(tab, spots) { expect is_alike(saved[i], color) }
+  expect_near(saved, colors_at(tab, spots), tolerance: sampling_error)
 }

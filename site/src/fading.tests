@@ -1,9 +1,8 @@
 // These pull Opacity, and look at what shows through the cloth on the page.
 import test_tabs { TestColor, wait }
-import ./gestures {
-  colors_at, draw, expect_near, fade_to, one_pleat, open_page, open_with_hem, rgb, shows_opacity,
-  summary,
-}
+import ./captions { shows_opacity, summary }
+import ./colors { colors_at, expect_near, rgb }
+import ./gestures { draw, fade_to, one_pleat, open_page, open_with_hem }
 import ./sample_panels { flat_png, gray, green, open_panel, open_with_panel }
 
 with test_tabs

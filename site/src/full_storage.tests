@@ -2,13 +2,12 @@
 import json
 import math { tau }
 import test_tabs { BrowserTab, becomes_true, css, wait }
-import ./gestures {
-  draw, fill_storage, hint, open_page, open_with_hem, saved_lines, saved_sketch, straight_hem,
-  straight_rail, summary,
-}
+import ./captions { hint, summary }
+import ./gestures { draw, open_page, open_with_hem, straight_hem, straight_rail }
 import ./point { at }
 import ./sample_panels { choose, test_panel }
 import ./sketch { Sketch }
+import ./stored { fill_storage, saved_lines, saved_sketch }
 import ./strokes { Stroke, spot_near }
 
 with test_tabs

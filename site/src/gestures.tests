@@ -1,11 +1,9 @@
-// Steps for the page tests, in the picture's own coordinates.
-import json
-import test_tabs { BrowserTab, TestColor, becomes_true, css, open_tab, wait }
-import ./examples { Example }
-import ./sketch { Sketch }
+// Opens the page and works its controls. Lines are in the picture's own coordinates.
+import test_tabs { BrowserTab, css, open_tab, wait }
 
 pub const straight_rail = [(200, 100), (800, 100)]
 pub const straight_hem = [(200, 600), (800, 600)]
+pub const draft_to_the_left = [(700, 500), (400, 500), (100, 500)]
 
 // Right to 600, back and up to 400, and right again.
 pub const one_pleat = [
@@ -19,10 +17,11 @@ pub fn open_page() -> BrowserTab {
   tab
 }
 
-fn scale(tab: BrowserTab) -> F64 { tab.bounding_box(css("canvas")).width / 1000.0 }
+// How many of the screen's pixels go to one of the picture's.
+pub fn picture_scale(tab: BrowserTab) -> F64 { tab.bounding_box(css("canvas")).width / 1000.0 }
 
 pub fn move_through(tab: BrowserTab, path: [(Int, Int)]) {
-  size = scale(tab)
+  size = picture_scale(tab)
   for (x, y) in path { tab.point_at(css("canvas"), F64(x) * size, F64(y) * size) }
 }
 
@@ -54,64 +53,8 @@ pub fn open_with_hem(hem: [(Int, Int)]) -> BrowserTab {
   tab
 }
 
-pub fn colors_at(tab: BrowserTab, spots: [(Int, Int)]) -> List<TestColor> {
-  size = scale(tab)
-  spots.map(((x, y)) => tab.color_at(css("canvas"), F64(x) * size, F64(y) * size))
-}
-
-pub const paper = TestColor { r: 251, g: 245, b: 230, a: 255 }
-
-pub fn is_paper(color: TestColor) -> Bool { color == paper }
-
-// Whether this is the tomato print, in any light.
-pub fn is_red(color: TestColor) -> Bool { color.r * 10 > color.g * 17 }
-
-// Each number of each color is right to within 3.
-pub fn expect_near(found: [TestColor], wanted: [TestColor]) {
-  expect found.size == wanted.size
-  for i, a in found {
-    b = wanted[i]
-    expect [a.r - b.r, a.g - b.g, a.b - b.b, a.a - b.a].all(difference => difference.abs() <= 3)
-  }
-}
-
-pub fn rgb(r: Int, g: Int, b: Int, a: Int = 255) -> TestColor { TestColor { r, g, b, a } }
-
 pub fn fade_to(tab: BrowserTab, percent: Int) {
   tab.type("Opacity", "{percent}")
   tab.focus("Undo")
   wait(200ms)
-}
-
-pub fn shows_opacity(tab: BrowserTab, percent: Int) -> Bool {
-  tab.value("Opacity") == "{percent}"
-    and tab.texts(css("label:has([aria-label=Opacity]) small")) == ["{percent}%"]
-}
-
-pub fn summary(tab: BrowserTab) -> Text { tab.texts(css(".summary")).join("") }
-pub fn hint(tab: BrowserTab) -> Text { tab.texts(css(".caption [role=status]")).join("") }
-pub fn tool(tab: BrowserTab) -> Text { tab.name_of(css(".tools [aria-pressed=true]")) }
-
-pub fn saved_sketch(tab: BrowserTab) -> Sketch {
-  text = tab.stored(:local, "sketch") else return Example.shower.sketch()
-  json.try_decode<Sketch>(text) else panic("the page saves a sketch that can be read")
-}
-
-// Those of the rail, the hem and the draft that are there.
-pub fn saved_lines(tab: BrowserTab) -> List<List<(Int, Int)>> {
-  Sketch { rail, hem, draft, .. } = saved_sketch(tab)
-  [rail, hem, draft].filter_map(it => it.map(stroke => stroke.map(spot => (spot.x, spot.y))))
-}
-
-// Chromium keeps 5 MiB of text for a site, of which the test tab takes about 100 bytes.
-pub fn fill_storage(tab: BrowserTab) {
-  used = tab.stored_keys(:local).sum(key => key.size + (tab.stored(:local, key)?.size else 0))
-  tab.store(:local, "ballast", "x".repeat(5 * 1024 * 1024 - used - 170))
-}
-
-pub fn download(tab: BrowserTab, button: Str) -> List<u8> {
-  earlier = tab.downloads().size
-  tab.click(button)
-  expect becomes_true(10s, () => tab.downloads().size > earlier)
-  tab.downloads()[earlier].body
 }

@@ -1,10 +1,11 @@
 import json
 import random
 import test_tabs { BrowserTab, wait }
+import ./captions { summary, tool }
 import ./gestures {
-  begin_line, draw, one_pleat, open_page, open_with_hem, saved_lines, saved_sketch, straight_hem,
-  straight_rail, summary, tool,
+  begin_line, draw, one_pleat, open_page, open_with_hem, straight_hem, straight_rail,
 }
+import ./stored { saved_lines, saved_sketch }
 
 with test_tabs
 

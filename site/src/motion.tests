@@ -1,12 +1,12 @@
 import test_tabs { BrowserTab, TestColor, open_blank_tab, wait }
+import ./captions { hint, tool }
+import ./colors { colors_at, is_paper, is_red }
+import ./downloaded { download }
 import ./gestures {
-  begin_line, colors_at, download, draw, fade_to, hint, is_paper, is_red, open_page, open_with_hem,
-  straight_hem, tool,
+  begin_line, draft_to_the_left, draw, fade_to, open_page, open_with_hem, straight_hem,
 }
 
 with test_tabs
-
-const leftward = [(700, 500), (400, 500), (100, 500)]
 
 fn row_of(tab: BrowserTab, y: Int) -> List<Bool> {
   colors_at(tab, List.filled_by(30, i => (200 + 7 * i, y))).map(is_red)
@@ -18,7 +18,7 @@ test "the third line is a draft, which moves the cloth until the air is stilled"
   expect tool(tab) == "Draft" and tab.is_disabled("Still the air")
   wait(6s)
   at_rest = row_of(tab, 560)
-  draw(tab, leftward)
+  draw(tab, draft_to_the_left)
   wait(3s)
   expect row_of(tab, 560) != at_rest
   tab.click("Still the air")
@@ -36,7 +36,7 @@ test "a draft has to go somewhere" {
 test "Pause holds the cloth where it is, and Play lets it go" {
   set_time_limit(2m)
   tab = open_with_hem(straight_hem)
-  draw(tab, leftward)
+  draw(tab, draft_to_the_left)
   wait(1s)
   moving = row_of(tab, 560)
   tab.click("Pause")

@@ -1,10 +1,10 @@
 // These follow the opacity as a part of the sketch, through Undo, examples, reloads and tabs.
 import test_tabs { css, open_blank_tab, wait }
-import ./gestures {
-  colors_at, draw, expect_near, fade_to, open_page, rgb, saved_lines, saved_sketch, shows_opacity,
-  summary, swipe,
-}
+import ./captions { shows_opacity, summary }
+import ./colors { colors_at, expect_near, rgb }
+import ./gestures { draw, fade_to, open_page, swipe }
 import ./sample_panels { flat_png, open_panel, open_with_panel }
+import ./stored { saved_lines, saved_sketch }
 
 with test_tabs
 

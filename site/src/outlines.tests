@@ -1,10 +1,13 @@
 // These draw round parts of the panel, and look for the cloth there.
 import test_tabs { css, open_blank_tab, wait }
-import ./gestures { colors_at, draw, hint, open_page, saved_sketch, summary, swipe, tool }
+import ./captions { hint, summary, tool }
+import ./colors { colors_at }
+import ./gestures { draw, open_page, swipe }
 import ./sample_panels {
   blue, drag_panel, flat_png, gray, green, is_on_panel, open_panel, open_with_outlines,
   open_with_panel, test_panel, yellow, zoom_to,
 }
+import ./stored { saved_sketch }
 
 with test_tabs
 

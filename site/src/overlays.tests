@@ -1,6 +1,8 @@
 // These lay each download over the panel, and look for the cloth where the page showed it.
 import test_tabs { BrowserTab, TestColor, wait }
-import ./gestures { colors_at, download, draw, expect_near, fade_to, is_paper, rgb }
+import ./colors { colors_at, expect_near, is_paper, rgb }
+import ./downloaded { download }
+import ./gestures { draw, fade_to }
 import ./helpers { winding }
 import ./point { Point, at }
 import ./sample_panels {

@@ -1,5 +1,5 @@
 import test_tabs { BrowserTab, css, open_blank_tab, wait }
-import ./gestures { colors_at }
+import ./colors { colors_at }
 
 with test_tabs
 

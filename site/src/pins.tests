@@ -1,7 +1,7 @@
 import test_tabs { css, wait }
-import ./gestures {
-  begin_line, colors_at, draw, is_paper, one_pleat, open_page, open_with_hem, summary,
-}
+import ./captions { summary }
+import ./colors { colors_at, is_paper }
+import ./gestures { begin_line, draw, one_pleat, open_page, open_with_hem }
 import ./helpers { Jot, level_rail, scribble }
 
 with test_tabs

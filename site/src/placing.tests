@@ -1,11 +1,12 @@
 // These move the panel on the page, and blow the cloth over it.
 import test_tabs { BrowserTab, TestColor, wait }
-import ./gestures {
-  begin_line, colors_at, draw, is_paper, open_page, saved_lines, saved_sketch, tool,
-}
+import ./captions { tool }
+import ./colors { colors_at, is_paper }
+import ./gestures { begin_line, draw, open_page }
 import ./sample_panels {
-  blue, drag_panel, gray, green, open_panel, open_with_panel, test_panel, yellow, zoom_to,
+  blue, drag_panel, green, open_panel, open_with_panel, test_panel, yellow, zoom_to,
 }
+import ./stored { saved_lines, saved_sketch }
 
 with test_tabs
 

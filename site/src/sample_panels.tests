@@ -2,14 +2,15 @@
 import crc
 import gzip
 import test_tabs { BrowserTab, TestColor, becomes_true, role, wait }
-import ./gestures { draw, open_page, saved_sketch }
+import ./gestures { draw, open_page }
+import ./stored { saved_sketch }
 
 pub const green = TestColor { r: 40, g: 170, b: 80, a: 255 }
 pub const blue = TestColor { r: 50, g: 90, b: 220, a: 255 }
 pub const yellow = TestColor { r: 240, g: 220, b: 60, a: 255 }
 pub const gray = TestColor { r: 128, g: 128, b: 128, a: 255 }
 
-// The ticket's panel, 1,000 by 1,500, in four flat quarters of those colors.
+// It's 1,000 by 1,500, in four flat quarters: green and blue above, and yellow and gray below.
 pub const test_panel: [u8] = embed "test_panel.png"
 
 // It's 5,000 by 5,000, and gray.
@@ -66,7 +67,7 @@ pub fn open_panel(tab: BrowserTab, file: [u8]) {
   wait(200ms)
 }
 
-// The ticket's first case. It's paused, so that the cloth doesn't swing.
+// A square of flat cloth in the middle of a panel. It's paused, so that the cloth doesn't swing.
 pub fn open_with_panel(file: [u8] = test_panel) -> BrowserTab {
   tab = open_page()
   tab.click("Pause")
@@ -90,7 +91,7 @@ pub fn drag_panel(tab: BrowserTab, path: [(Int, Int)]) {
   wait(200ms)
 }
 
-// The ticket's fourth case, whose two outlines go round in opposite ways.
+// That cloth behind two outlines, which overlap and go round in opposite ways.
 pub fn open_with_outlines() -> BrowserTab {
   tab = open_with_panel()
   tab.click("In front")

@@ -1,6 +1,7 @@
 // These measure the picture on screens of many sizes.
 import test_tabs { BoundingBox, BrowserTab, css, open_blank_tab, wait }
-import ./gestures { open_page, summary, swipe }
+import ./captions { summary }
+import ./gestures { open_page, swipe }
 
 with test_tabs
 

@@ -1,5 +1,7 @@
 import test_tabs { TestColor, wait }
-import ./gestures { colors_at, is_paper, is_red, one_pleat, open_with_hem, straight_hem, summary }
+import ./captions { summary }
+import ./colors { colors_at, is_paper, is_red }
+import ./gestures { one_pleat, open_with_hem, straight_hem }
 
 with test_tabs
 

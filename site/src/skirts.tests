@@ -3,11 +3,12 @@ import json
 import math { tau }
 import random
 import test_tabs { open_blank_tab, wait }
+import ./captions { summary }
 import ./cloth { Cloth }
+import ./colors { colors_at }
 import ./draft { Draft }
 import ./drape { Drape, Viewpoint }
 import ./frame { Frame }
-import ./gestures { colors_at, summary }
 import ./helpers { leftward, rightward, winding }
 import ./lighting { bands_in }
 import ./line

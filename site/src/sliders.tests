@@ -1,9 +1,12 @@
 // These pull the sliders with a real pointer, and follow Undo and Redo.
 import random
 import test_tabs { BrowserTab, wait }
-import ./gestures { colors_at, open_page, saved_sketch, shows_opacity, summary }
+import ./captions { shows_opacity, summary }
+import ./colors { colors_at }
+import ./gestures { open_page }
 import ./sample_panels { green, open_panel, open_with_panel, test_panel }
 import ./sketch { Sketch }
+import ./stored { saved_sketch }
 
 with test_tabs
 

@@ -1,7 +1,9 @@
 import random
 import test_tabs { BrowserTab, TestColor, becomes_true, wait }
-import ./gestures { colors_at, open_page, paper, saved_sketch }
+import ./colors { colors_at, paper }
+import ./gestures { open_page }
 import ./sample_panels { choose, flat_png, green, open_panel, open_with_panel }
+import ./stored { saved_sketch }
 
 with test_tabs
 
