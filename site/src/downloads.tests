@@ -1,9 +1,7 @@
 import test_tabs { BrowserTab, becomes_true, wait }
 import ./colors { colors_at, expect_near, is_red }
 import ./downloaded { download }
-import ./gestures {
-  draft_to_the_left, draw, fade_to, one_pleat, open_page, open_with_hem, straight_hem,
-}
+import ./gestures { draft_to_the_left, draw, one_pleat, open_page, open_with_hem, slide_to, straight_hem }
 import ./sample_panels { open_with_panel }
 import ./saved_png { colors_in, pixels_in, size_of }
 
@@ -119,7 +117,7 @@ test "cloth that laps over itself beside a steep rail has no hole in it" {
 test "with no panel, faded cloth downloads partly clear, and with nothing of the setting" {
   set_time_limit(2m)
   tab = open_with_panel()
-  fade_to(tab, 50)
+  slide_to(tab, "Opacity", 50)
   tab.click("Remove panel")
   png = download(tab, "Cloth as PNG")
   expect size_of(png) == (2000, 1500)
@@ -135,7 +133,7 @@ test "the whole picture's PNG has all that's on the page" {
   tab = open_page()
   tab.click("Pause")
   tab.type("Repeats", "4")
-  fade_to(tab, each(100, 35))
+  slide_to(tab, "Opacity", each(100, 35))
 
   // These are the wall, the tub, the rod, the bather's shin and the cloth.
   spots = [(30, 330), (500, 735), (80, 62), (722, 655), (160, 200), (330, 200)]

@@ -2,7 +2,7 @@
 import test_tabs { TestColor, wait }
 import ./captions { shows_opacity, summary }
 import ./colors { colors_at, expect_near, rgb }
-import ./gestures { draw, fade_to, one_pleat, open_page, open_with_hem }
+import ./gestures { draw, one_pleat, open_page, open_with_hem, slide_to }
 import ./sample_panels { flat_png, gray, green, open_panel, open_with_panel }
 
 with test_tabs
@@ -20,13 +20,13 @@ test "the panel shows through the print and the ground, and is untouched beside 
   expect shows_opacity(open_page(), 100)
   tab = open_with_panel()
   expect_near(colors_at(tab, [(410, 300), (420, 300)]), [rgb(224, 76, 57), rgb(246, 234, 217)])
-  fade_to(tab, 50)
+  slide_to(tab, "Opacity", 50)
   expect_near(colors_at(tab, [(410, 300), (420, 300), (610, 500)]), [
     rgb(132, 123, 69), rgb(143, 202, 149), rgb(176, 102, 93),
   ])
   expect colors_at(tab, [(400, 100)]) == [green]
   expect shows_opacity(tab, 50) and summary(tab) == "0 folds, 20 stripes"
-  fade_to(tab, 20)
+  slide_to(tab, "Opacity", 20)
   expect_near(colors_at(tab, [(410, 300)]), [rgb(77, 151, 75)])
 }
 
@@ -44,18 +44,18 @@ test "in every print, a pleat's layers, shadows and ink fade as one sheet" {
   solid = colors_at(tab, spots)
   expect not solid.has(gray)
   for percent in [20, 55, 95] {
-    fade_to(tab, percent)
+    slide_to(tab, "Opacity", percent)
     expect_near(colors_at(tab, spots), solid.map(color => over(color, gray, percent)))
   }
 
-  fade_to(tab, 100)
+  slide_to(tab, "Opacity", 100)
   expect colors_at(tab, spots) == solid
 }
 
 test "faded cloth still goes behind an outline, whose pencil doesn't fade" {
   set_time_limit(2m)
   tab = open_with_panel()
-  fade_to(tab, 50)
+  slide_to(tab, "Opacity", 50)
   tab.click("In front")
   draw(tab, [(450, 300), (550, 300), (550, 700), (450, 700)])
   wait(200ms)
@@ -66,7 +66,7 @@ test "faded cloth still goes behind an outline, whose pencil doesn't fade" {
 test "with no panel, the paper and the shadow on the wall show through, and the rod stays" {
   set_time_limit(2m)
   tab = open_with_panel()
-  fade_to(tab, 50)
+  slide_to(tab, "Opacity", 50)
   tab.click("Remove panel")
   wait(200ms)
   expect shows_opacity(tab, 50)
@@ -78,14 +78,14 @@ test "with no panel, the paper and the shadow on the wall show through, and the 
   // These are the rod, and the part of a ring that's over the cloth.
   hanging = [(410, 183), (310, 203)]
   faded = colors_at(tab, hanging)
-  fade_to(tab, 100)
+  slide_to(tab, "Opacity", 100)
   expect faded == colors_at(tab, hanging)
 }
 
 test "the bathroom and the bather show through blowing cloth, and are as solid as before" {
   set_time_limit(2m)
   tab = open_with_panel()
-  fade_to(tab, 50)
+  slide_to(tab, "Opacity", 50)
   tab.click("Remove panel")
   draw(tab, [(300, 400), (900, 400)])
   tab.click("Play")
@@ -97,7 +97,7 @@ test "the bathroom and the bather show through blowing cloth, and are as solid a
   (through, bather) = (colors_at(tab, covered), colors_at(tab, uncovered))
   (band, towel, skin) = (rgb(57, 127, 127), rgb(255, 253, 246), rgb(233, 168, 124))
   expect bather == [towel, skin]
-  fade_to(tab, 100)
+  slide_to(tab, "Opacity", 100)
   solid = colors_at(tab, covered)
   expect solid[1] != towel and colors_at(tab, uncovered) == bather
   expect_near(through, [over(solid[0], band, 50), over(solid[1], towel, 50)])

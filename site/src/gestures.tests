@@ -53,8 +53,9 @@ pub fn open_with_hem(hem: [(Int, Int)]) -> BrowserTab {
   tab
 }
 
-pub fn fade_to(tab: BrowserTab, percent: Int) {
-  tab.type("Opacity", "{percent}")
+// Sets a slider as one step, which ends when the focus leaves it.
+pub fn slide_to(tab: BrowserTab, slider: Str, value: Int) {
+  tab.type(slider, "{value}")
   tab.focus("Undo")
   wait(200ms)
 }

@@ -27,25 +27,6 @@ test "choosing what's already chosen leaves nothing to undo" {
   expect tab.is_disabled("Undo")
 }
 
-test "each pull of a slider is undone in one step" {
-  tab = open_page()
-  slider = tab.bounding_box("Repeats")
-  for pull in [[0.6, 0.8, 0.99], [0.4, 0.2, 0.01]] {
-    for i, share in pull {
-      tab.point_at("Repeats", share * slider.width, slider.height / 2.0)
-      if i == 0 { tab.pointer_down() }
-    }
-
-    tab.pointer_up()
-  }
-
-  expect summary(tab) == "8 folds, 4 stripes"
-  tab.click("Undo")
-  expect summary(tab) == "8 folds, 36 stripes" and tab.value("Repeats") == "36"
-  tab.click("Undo")
-  expect summary(tab) == "8 folds, 20 stripes"
-}
-
 test "undoing in the middle of a line drops the line" {
   tab = open_with_hem(straight_hem)
   tab.press("2")

@@ -2,9 +2,7 @@ import test_tabs { BrowserTab, TestColor, open_blank_tab, wait }
 import ./captions { hint, tool }
 import ./colors { colors_at, is_paper, is_red }
 import ./downloaded { download }
-import ./gestures {
-  begin_line, draft_to_the_left, draw, fade_to, open_page, open_with_hem, straight_hem,
-}
+import ./gestures { begin_line, draft_to_the_left, draw, open_page, open_with_hem, slide_to, straight_hem }
 
 with test_tabs
 
@@ -69,7 +67,7 @@ test "pulling Opacity leaves a paused pose as it is" {
 
   // An SVG's second line has the outline of each layer.
   pose = download(tab, "Cloth as SVG").utf8_lossy().lines()[1]
-  fade_to(tab, 40)
+  slide_to(tab, "Opacity", 40)
   expect download(tab, "Cloth as SVG").utf8_lossy().lines()[1] == pose and tab.is_visible("Play")
 }
 

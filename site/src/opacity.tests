@@ -1,35 +1,17 @@
 // These follow the opacity as a part of the sketch, through Undo, examples, reloads and tabs.
 import test_tabs { css, open_blank_tab, wait }
-import ./captions { shows_opacity, summary }
+import ./captions { shows_opacity }
 import ./colors { colors_at, expect_near, rgb }
-import ./gestures { draw, fade_to, open_page, swipe }
+import ./gestures { draw, open_page, slide_to, swipe }
 import ./sample_panels { flat_png, open_panel, open_with_panel }
 import ./stored { saved_lines, saved_sketch }
 
 with test_tabs
 
-test "one pull is one step for Undo, and goes no lower than 20%" {
-  set_time_limit(2m)
-  tab = open_with_panel()
-  fade_to(tab, 50)
-  slider = tab.bounding_box("Opacity")
-  for i, share in [0.38, 0.25, 0.1, -0.2] {
-    tab.point_at("Opacity", share * slider.width, slider.height / 2.0)
-    if i == 0 { tab.pointer_down() }
-  }
-
-  tab.pointer_up()
-  expect shows_opacity(tab, 20)
-  for percent in [50, 100] {
-    tab.click("Undo")
-    expect shows_opacity(tab, percent) and summary(tab) == "0 folds, 20 stripes"
-  }
-}
-
 test "a drawing is put by with its opacity, which outlasts a reload and shows in every tab" {
   set_time_limit(2m)
   tab = open_with_panel()
-  fade_to(tab, 50)
+  slide_to(tab, "Opacity", 50)
   drawing = saved_sketch(tab)
   tab.click("Theater")
   expect shows_opacity(tab, 100)
@@ -44,14 +26,14 @@ test "a drawing is put by with its opacity, which outlasts a reload and shows in
 
   tab.click("Blank page")
   expect shows_opacity(tab, 50)
-  fade_to(second, 75)
+  slide_to(second, "Opacity", 75)
   expect shows_opacity(tab, 75)
 }
 
 test "new lines and a new panel keep the opacity" {
   set_time_limit(2m)
   tab = open_page()
-  fade_to(tab, 45)
+  slide_to(tab, "Opacity", 45)
   lines = [[(200, 100), (800, 100)], [(200, 600), (800, 600)], [(700, 500), (100, 500)]]
   for i, line in lines {
     tab.press("{i + 1}")
@@ -66,7 +48,7 @@ test "new lines and a new panel keep the opacity" {
 test "an example opens at 100%, and isn't my own for being faded" {
   tab = open_page()
   for example in ["Shower", "Skirt", "Cascade", "Theater", "Theater"] {
-    fade_to(tab, 60)
+    slide_to(tab, "Opacity", 60)
     expect shows_opacity(tab, 60)
     tab.click(example)
     expect shows_opacity(tab, 100) and tab.is_disabled("My drawing")

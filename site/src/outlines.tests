@@ -2,11 +2,8 @@
 import test_tabs { css, open_blank_tab, wait }
 import ./captions { hint, summary, tool }
 import ./colors { colors_at }
-import ./gestures { draw, open_page, swipe }
-import ./sample_panels {
-  blue, drag_panel, flat_png, gray, green, is_on_panel, open_panel, open_with_outlines,
-  open_with_panel, test_panel, yellow, zoom_to,
-}
+import ./gestures { draw, open_page, slide_to, swipe }
+import ./sample_panels { blue, drag_panel, flat_png, gray, green, is_on_panel, open_panel, open_with_outlines, open_with_panel, test_panel, yellow }
 import ./stored { saved_sketch }
 
 with test_tabs
@@ -29,7 +26,7 @@ test "outlines add up whichever way round they go, and move and zoom with the pa
   expect colors_at(tab, [(475, 340), (525, 500), (600, 500)]) == [green, gray, gray]
   expect not colors_at(tab, [(420, 300), (600, 420)]).any(is_on_panel)
   expect summary(tab) == "0 folds, 20 stripes"
-  zoom_to(tab, 200)
+  slide_to(tab, "Zoom", 200)
   expect colors_at(tab, [(420, 300)]) == [green]
   drag_panel(tab, [(500, 400), (560, 400)])
   expect colors_at(tab, [(454, 300), (466, 300)]).map(is_on_panel) == [false, true]
@@ -78,7 +75,7 @@ test "a thin outline is refused with advice, and Clear outlines is one step" {
 test "a drawing comes back on its own panel, in its place and with its outlines" {
   set_time_limit(2m)
   tab = open_with_outlines()
-  zoom_to(tab, 200)
+  slide_to(tab, "Zoom", 200)
   drawing = saved_sketch(tab)
   tab.click("Theater")
   expect saved_sketch(tab).panel == drawing.panel

@@ -2,13 +2,10 @@
 import test_tabs { BrowserTab, TestColor, wait }
 import ./colors { colors_at, expect_near, is_paper, rgb }
 import ./downloaded { download }
-import ./gestures { draw, fade_to }
+import ./gestures { draw, slide_to }
 import ./helpers { winding }
 import ./point { Point, at }
-import ./sample_panels {
-  drag_panel, gray, green, is_on_panel, largest_panel, open_with_outlines, open_with_panel, png_of,
-  turned_jpeg, zoom_to,
-}
+import ./sample_panels { drag_panel, gray, green, is_on_panel, largest_panel, open_with_outlines, open_with_panel, png_of, turned_jpeg }
 import ./saved_png { pixels_in, size_of }
 
 with test_tabs
@@ -73,7 +70,7 @@ test "the downloads cover the whole panel, with the cloth where the page has it"
 test "the downloads still cover the whole panel after a zoom and a drag" {
   set_time_limit(2m)
   tab = open_with_panel()
-  zoom_to(tab, 200)
+  slide_to(tab, "Zoom", 200)
   drag_panel(tab, [(500, 400), (600, 300)])
   from = (200, 675)
   to = (600, 1075)
@@ -90,7 +87,7 @@ test "the downloads have no cloth inside the outlines, and none of their lines" 
 test "the downloads have the outlines where a zoom has taken them, and cut the cloth at the edge" {
   set_time_limit(2m)
   tab = open_with_outlines()
-  zoom_to(tab, 200)
+  slide_to(tab, "Zoom", 200)
   drag_panel(tab, [(500, 400), (900, 400)])
 
   // The panel now begins at (400, -375), and the cloth is left of the outlines.
@@ -136,7 +133,7 @@ test "away from the cloth, Whole picture has the panel's own pixels, and no pape
   (width, height) = each((301, 173), (97, 211))
   speckled = png_of(colors, width, height, y => List.filled_by(width, x => u8((x * x + 2 * y) % 5)))
   tab = open_with_panel(speckled)
-  zoom_to(tab, 737)
+  slide_to(tab, "Zoom", 737)
   drag_panel(tab, [(500, 400), (463, 411)])
   spots = List.filled_by(width * height, i => (i % width, i / width))
   cloth = pixels_in(download(tab, "Cloth as PNG"), spots)
@@ -150,7 +147,7 @@ test "away from the cloth, Whole picture has the panel's own pixels, and no pape
 test "all three downloads have the page's opacity, and are clear inside an outline" {
   set_time_limit(2m)
   tab = open_with_panel()
-  fade_to(tab, 50)
+  slide_to(tab, "Opacity", 50)
   tab.click("In front")
   draw(tab, [(450, 300), (550, 300), (550, 700), (450, 700)])
   spots = [(320, 600), (340, 600), (50, 100), (550, 1000)]
@@ -168,9 +165,9 @@ test "all three downloads have the page's opacity, and are clear inside an outli
 test "cloth fades all over a download, however far the page is zoomed in" {
   set_time_limit(2m)
   tab = open_with_panel()
-  zoom_to(tab, 200)
+  slide_to(tab, "Zoom", 200)
   drag_panel(tab, [(500, 700), (500, 100)])
-  fade_to(tab, 20)
+  slide_to(tab, "Opacity", 20)
 
   // The panel now begins at (0, -975), so the cloth's hem is past its foot.
   cloth = pixels_in(download(tab, "Cloth as PNG"), [(310, 1185), (690, 1499), (500, 1100)])

@@ -2,10 +2,8 @@
 import test_tabs { BrowserTab, TestColor, wait }
 import ./captions { tool }
 import ./colors { colors_at, is_paper }
-import ./gestures { begin_line, draw, open_page }
-import ./sample_panels {
-  blue, drag_panel, green, open_panel, open_with_panel, test_panel, yellow, zoom_to,
-}
+import ./gestures { begin_line, draw, open_page, slide_to }
+import ./sample_panels { blue, drag_panel, green, open_panel, open_with_panel, test_panel, yellow }
 import ./stored { saved_lines, saved_sketch }
 
 with test_tabs
@@ -30,7 +28,7 @@ test "a zoom and a drag move the panel under the cloth, and are a step each" {
   set_time_limit(2m)
   tab = open_with_panel()
   (before, cloth) = (saved_sketch(tab), row_of(tab, 310, 500))
-  zoom_to(tab, 200)
+  slide_to(tab, "Zoom", 200)
   drag_panel(tab, [(500, 400), (530, 350), (600, 300)])
 
   // The panel's quarters now meet at (600, 275), and it begins at x = 100.
@@ -39,20 +37,6 @@ test "a zoom and a drag move the panel under the cloth, and are a step each" {
   expect colors_at(tab, [(97, 700)]).all(is_paper) and row_of(tab, 310, 500) == cloth
   for _ in 0..2 { tab.click("Undo") }
   expect saved_sketch(tab) == before and tab.value("Zoom") == "100"
-}
-
-test "one pull of Zoom is one step" {
-  tab = open_with_panel()
-  slider = tab.bounding_box("Zoom")
-  for i, share in [0.2, 0.6, 0.99] {
-    tab.point_at("Zoom", share * slider.width, slider.height / 2.0)
-    if i == 0 { tab.pointer_down() }
-  }
-
-  tab.pointer_up()
-  expect tab.is_visible("800%")
-  tab.click("Undo")
-  expect tab.is_visible("100%") and saved_lines(tab).size == 2
 }
 
 test "the panel follows a drag past the picture's edge, stops at the center, and Escape drops it" {

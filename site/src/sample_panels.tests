@@ -79,12 +79,6 @@ pub fn open_with_panel(file: [u8] = test_panel) -> BrowserTab {
   tab
 }
 
-pub fn zoom_to(tab: BrowserTab, percent: Int) {
-  tab.type("Zoom", "{percent}")
-  tab.focus("Undo")
-  wait(200ms)
-}
-
 pub fn drag_panel(tab: BrowserTab, path: [(Int, Int)]) {
   tab.click(role(:button, "Panel"))
   draw(tab, path)

@@ -1,24 +1,56 @@
 // These pull the sliders with a real pointer, and follow Undo and Redo.
 import random
 import test_tabs { BrowserTab, wait }
-import ./captions { shows_opacity, summary }
+import ./captions { reading, shows_opacity, summary }
 import ./colors { colors_at }
-import ./gestures { open_page }
+import ./gestures { open_page, slide_to }
 import ./sample_panels { green, open_panel, open_with_panel, test_panel }
 import ./sketch { Sketch }
-import ./stored { saved_sketch }
+import ./stored { saved_lines, saved_sketch }
 
 with test_tabs
 
+fn point_along(tab: BrowserTab, slider: Str, share: F64) {
+  box = tab.bounding_box(slider)
+  tab.point_at(slider, share * box.width, box.height / 2.0)
+}
+
 // One pull, through points that are given as shares of the slider's width.
 fn pull(tab: BrowserTab, slider: Str, shares: [F64]) {
-  box = tab.bounding_box(slider)
-  for i, share in shares {
-    tab.point_at(slider, share * box.width, box.height / 2.0)
-    if i == 0 { tab.pointer_down() }
-  }
-
+  point_along(tab, slider, shares[0])
+  tab.pointer_down()
+  for share in shares[1..] { point_along(tab, slider, share) }
   tab.pointer_up()
+}
+
+test "each pull of a slider is undone in one step" {
+  tab = open_page()
+  for shares in [[0.6, 0.8, 0.99], [0.4, 0.2, 0.01]] { pull(tab, "Repeats", shares) }
+  expect summary(tab) == "8 folds, 4 stripes"
+  tab.click("Undo")
+  expect summary(tab) == "8 folds, 36 stripes" and tab.value("Repeats") == "36"
+  tab.click("Undo")
+  expect summary(tab) == "8 folds, 20 stripes"
+}
+
+test "one pull of Zoom is one step" {
+  tab = open_with_panel()
+  pull(tab, "Zoom", [0.2, 0.6, 0.99])
+  expect reading(tab, "Zoom") == "800%"
+  tab.click("Undo")
+  expect reading(tab, "Zoom") == "100%" and saved_lines(tab).size == 2
+}
+
+test "one pull of Opacity is one step, and goes no lower than 20%" {
+  set_time_limit(2m)
+  tab = open_with_panel()
+  slide_to(tab, "Opacity", 50)
+  pull(tab, "Opacity", [0.38, 0.25, 0.1, -0.2])
+  expect shows_opacity(tab, 20)
+  for percent in [50, 100] {
+    tab.click("Undo")
+    expect shows_opacity(tab, percent) and summary(tab) == "0 folds, 20 stripes"
+  }
 }
 
 test "a peek with any slider leaves Undo and Redo as they were" {
@@ -61,11 +93,10 @@ test "a peek keeps the panel that only Redo can bring back" {
   tab = open_page()
   open_panel(tab, test_panel)
   tab.click("Undo")
-  box = tab.bounding_box("Opacity")
-  tab.point_at("Opacity", box.width / 2.0, box.height / 2.0)
+  point_along(tab, "Opacity", 0.5)
   tab.pointer_down()
   wait(6s)
-  tab.point_at("Opacity", box.width, box.height / 2.0)
+  point_along(tab, "Opacity", 1.0)
   tab.pointer_up()
   tab.click("Redo")
   wait(400ms)
