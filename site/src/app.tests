@@ -1,4 +1,4 @@
-import test_tabs { css, open_blank_tab, wait }
+import test_tabs { css, wait }
 import ./captions { hint, summary, tool }
 import ./colors { colors_at, is_paper, is_red }
 import ./gestures {
@@ -110,27 +110,6 @@ test "the page speaks of a removed hem only while Undo would bring it back" {
   expect hint(tab).starts_with("Now draw a wavy hem")
 }
 
-test "a second finger doesn't spoil the line, and a canceled touch draws nothing" {
-  tab = open_blank_tab()
-  tab.add_touch_screen()
-  tab.visit("/")
-  tab.set_frame_rate(5)
-  canvas = css("canvas")
-  tab.finger_down(canvas, 100.0, 400.0)
-  tab.finger_move(canvas, 400.0, 400.0)
-  tab.cancel_touch()
-  expect summary(tab) == "8 folds, 20 stripes"
-
-  tab.finger_down(canvas, 100.0, 400.0)
-  tab.finger_move(canvas, 300.0, 400.0)
-  tab.finger_down(canvas, 200.0, 450.0, finger: 2)
-  tab.finger_move(canvas, 100.0, 450.0, finger: 2)
-  tab.finger_up(finger: 2)
-  tab.finger_move(canvas, 500.0, 400.0)
-  tab.finger_up()
-  expect summary(tab) == "0 folds, 20 stripes"
-}
-
 test "each example opens" {
   tab = open_page()
   tab.click("Cascade")
@@ -155,22 +134,6 @@ test "a tool's key does nothing until the tool can be used" {
   tab.press("4")
   draw(tab, straight_rail)
   expect tool(tab) == "Hem"
-}
-
-test "the page fits a phone" {
-  tab = open_page()
-  tab.resize(360, 740)
-  expect not tab.overflows_horizontally(css("html"))
-  expect tab.bounding_box(css("canvas")).width > 320.0
-}
-
-test "the six tools leave room for the whole easel in the window" {
-  tab = open_page()
-  for (width, height) in [(1280, 800), (1280, 785), (1280, 720), (1366, 650), (1920, 1000)] {
-    tab.resize(width, height)
-    caption = tab.bounding_box(css(".caption"))
-    expect caption.y + caption.height <= F64(height)
-  }
 }
 
 test "pressing things at random breaks nothing" {

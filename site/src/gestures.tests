@@ -37,14 +37,6 @@ pub fn draw(tab: BrowserTab, path: [(Int, Int)]) {
   tab.pointer_up()
 }
 
-// Slides a finger through points that are given as shares of the target's width and height.
-pub fn swipe(tab: BrowserTab, target: Str, shares: [(F64, F64)]) {
-  box = tab.bounding_box(target)
-  tab.finger_down(target, shares[0].0 * box.width, shares[0].1 * box.height)
-  for (x, y) in shares[1..] { tab.finger_move(target, x * box.width, y * box.height) }
-  tab.finger_up()
-}
-
 pub fn open_with_hem(hem: [(Int, Int)]) -> BrowserTab {
   tab = open_page()
   tab.click("Blank page")

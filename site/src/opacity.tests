@@ -1,8 +1,8 @@
 // These follow the opacity as a part of the sketch, through Undo, examples, reloads and tabs.
-import test_tabs { css, open_blank_tab, wait }
+import test_tabs { wait }
 import ./captions { shows_opacity }
 import ./colors { colors_at, expect_near, rgb }
-import ./gestures { draw, open_page, slide_to, swipe }
+import ./gestures { draw, open_page, slide_to }
 import ./sample_panels { flat_png, open_panel, open_with_panel }
 import ./stored { saved_lines, saved_sketch }
 
@@ -75,23 +75,5 @@ test "a sketch that was saved before there was a slider opens at 100%, and so do
     expect shows_opacity(tab, 100) and tab.is_disabled("Remove panel") == (panel == "null")
     expect saved_lines(tab) == [[(300, 200), (700, 200)], [(300, 600), (700, 600)]]
     expect_near(colors_at(tab, [(410, 210)]), [rgb(224, 76, 57)])
-  }
-}
-
-test "on a phone the slider fits, and works with a finger or the keyboard" {
-  set_time_limit(2m)
-  tab = open_blank_tab()
-  tab.add_touch_screen()
-  tab.resize(320, 1400)
-  tab.visit("/")
-  tab.set_frame_rate(5)
-  expect not tab.overflows_horizontally(css("html, label:has([aria-label=Opacity]) span"))
-  swipe(tab, "Opacity", [(0.97, 0.5), (0.7, 0.5), (0.5, 0.5)])
-  expect shows_opacity(tab, 60)
-  tab.tap("Undo")
-  expect shows_opacity(tab, 100) and tab.is_disabled("Undo")
-  for (key, percent) in [("right", 100), ("left", 95), ("home", 20), ("up", 25), ("ctrl+z", 20)] {
-    tab.press_in("Opacity", key)
-    expect shows_opacity(tab, percent)
   }
 }

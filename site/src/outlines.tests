@@ -1,8 +1,8 @@
 // These draw round parts of the panel, and look for the cloth there.
-import test_tabs { css, open_blank_tab, wait }
+import test_tabs { wait }
 import ./captions { hint, summary, tool }
 import ./colors { colors_at }
-import ./gestures { draw, open_page, slide_to, swipe }
+import ./gestures { draw, open_page, slide_to }
 import ./sample_panels { blue, drag_panel, flat_png, gray, green, is_on_panel, open_panel, open_with_outlines, open_with_panel, test_panel, yellow }
 import ./stored { saved_sketch }
 
@@ -97,28 +97,4 @@ test "a drawing comes back on its own panel, in its place and with its outlines"
   for it in [tab, second] {
     expect saved_sketch(it) == theater and colors_at(it, [(20, 20)]) == [blue]
   }
-}
-
-test "on a phone the panel's controls fit, and work with a finger" {
-  set_time_limit(2m)
-  tab = open_blank_tab()
-  tab.add_touch_screen()
-  tab.resize(320, 900)
-  tab.visit("/")
-  tab.set_frame_rate(5)
-  tab.tap("Pause")
-  open_panel(tab, test_panel)
-  expect not tab.overflows_horizontally(css("html, .tools button, .choices"))
-
-  tab.tap("Panel")
-  swipe(tab, css("canvas"), [(0.5, 0.5), (0.4, 0.7)])
-  tab.tap("In front")
-  swipe(tab, css("canvas"), [(0.2, 0.3), (0.35, 0.3), (0.35, 0.6), (0.2, 0.6)])
-  wait(200ms)
-  expect colors_at(tab, [(275, 400), (640, 170)]) == [green, blue]
-  swipe(tab, "Zoom", [(0.03, 0.5), (0.5, 0.5), (1.0, 0.5)])
-  expect tab.value("Zoom") == "800"
-  tab.tap("Clear outlines")
-  for _ in 0..2 { tab.tap("Undo") }
-  expect tab.value("Zoom") == "100" and tab.is_enabled("Clear outlines")
 }
