@@ -1,7 +1,9 @@
 import test_tabs { BrowserTab, becomes_true, wait }
 import ./colors { colors_at, expect_near, is_red }
-import ./downloaded { download }
-import ./gestures { draft_to_the_left, draw, one_pleat, open_page, open_with_hem, slide_to, straight_hem }
+import ./downloaded { download, download_svg }
+import ./gestures {
+  draft_to_the_left, draw, one_pleat, open_page, open_with_hem, slide_to, straight_hem,
+}
 import ./sample_panels { open_with_panel }
 import ./saved_png { colors_in, pixels_in, size_of }
 
@@ -13,9 +15,7 @@ const sampling_error = 12
 // The layers of `one_pleat` in an SVG, from back to front. They're numbered along the hem, which is
 // the order in which they begin on the rail.
 fn layers_in_svg(tab: BrowserTab) -> List<Int> {
-  lines = download(tab, "Cloth as SVG").utf8_lossy().lines()
-  grounds = lines.filter(line => line.contains("#fff6e3"))
-  starts = grounds.filter_map(line => line.cut('M').1?.cut(',').0.to_float())
+  starts = download_svg(tab).shapes_in("#fff6e3").map(ground => ground[0][0].x)
   starts.map(start => starts.count(other => other < start))
 }
 
@@ -38,12 +38,9 @@ test "the SVG has the stripes that are on the page, and no paper" {
   tab = open_with_hem(straight_hem)
   tab.click("Pause")
   tab.type("Repeats", "4")
-  tab.click("Cloth as SVG")
-  wait(200ms)
-  text = tab.downloads()[0].text()
-  [stripes] =
-    text.lines().filter(line => line.contains("#e8503a")) else panic("one layer has one print")
-  expect stripes.bytes.count(byte => byte == 'M') == 4 and not text.contains("#fbf5e6")
+  svg = download_svg(tab)
+  [stripes] = svg.shapes_in("#e8503a") else panic("one layer has one print")
+  expect stripes.size == 4 and not svg.text.contains("#fbf5e6")
 }
 
 test "there's nothing to download from a blank page" {
@@ -56,12 +53,9 @@ test "the SVG catches the cloth in its pose" {
   set_time_limit(2m)
   tab = open_page()
   wait(3400ms)
-  tab.click("Cloth as SVG")
-  wait(200ms)
 
   // At rest the curtain ends before 630, and this gust carries it to the leg at 725.
-  outlines = tab.downloads()[0].text().lines()[1]
-  xs = outlines.split(' ').list().filter_map(pair => pair.cut(',').0.to_float())
+  xs = download_svg(tab).layer_edges().flat_map(edge => edge.map(point => point.x))
   expect (xs.max() else 0.0).is_near(725.0, 30.0)
 }
 
@@ -125,7 +119,7 @@ test "with no panel, faded cloth downloads partly clear, and with nothing of the
   // The others are on the rod and on the wall's shadow.
   [cloth, rod, shadow] = pixels_in(png, [(820, 600), (820, 366), (1000, 1220)]) else panic("three")
   expect (cloth.a - 128).abs() <= 3 and is_red(cloth) and rod.a == 0 and shadow.a == 0
-  expect download(tab, "Cloth as SVG").contains(`<g opacity="0.5">`)
+  expect download_svg(tab).opacity() == 0.5
 }
 
 test "the whole picture's PNG has all that's on the page" {

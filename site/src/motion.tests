@@ -1,8 +1,10 @@
 import test_tabs { BrowserTab, TestColor, open_blank_tab, wait }
 import ./captions { hint, tool }
 import ./colors { colors_at, is_paper, is_red }
-import ./downloaded { download }
-import ./gestures { begin_line, draft_to_the_left, draw, open_page, open_with_hem, slide_to, straight_hem }
+import ./downloaded { download_svg }
+import ./gestures {
+  begin_line, draft_to_the_left, draw, open_page, open_with_hem, slide_to, straight_hem,
+}
 
 with test_tabs
 
@@ -64,11 +66,9 @@ test "pulling Opacity leaves a paused pose as it is" {
   tab = open_page()
   wait(1200ms)
   tab.click("Pause")
-
-  // An SVG's second line has the outline of each layer.
-  pose = download(tab, "Cloth as SVG").utf8_lossy().lines()[1]
+  pose = download_svg(tab).layer_edges()
   slide_to(tab, "Opacity", 40)
-  expect download(tab, "Cloth as SVG").utf8_lossy().lines()[1] == pose and tab.is_visible("Play")
+  expect download_svg(tab).layer_edges() == pose and tab.is_visible("Play")
 }
 
 // Ways to change what's shown, and end with the sketch as it was.

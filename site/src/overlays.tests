@@ -1,53 +1,27 @@
 // These lay each download over the panel, and look for the cloth where the page showed it.
 import test_tabs { BrowserTab, TestColor, wait }
 import ./colors { colors_at, expect_near, is_paper, rgb }
-import ./downloaded { download }
+import ./downloaded { download, download_svg }
 import ./gestures { draw, slide_to }
-import ./helpers { winding }
-import ./point { Point, at }
-import ./sample_panels { drag_panel, gray, green, is_on_panel, largest_panel, open_with_outlines, open_with_panel, png_of, turned_jpeg }
+import ./sample_panels {
+  drag_panel, gray, green, is_on_panel, largest_panel, open_with_outlines, open_with_panel, png_of,
+  turned_jpeg,
+}
 import ./saved_png { pixels_in, size_of }
 
 with test_tabs
-
-// The numbers from a marker up to the next quote or bracket.
-fn numbers_after(text: Str, marker: Str) -> List<F64> {
-  rest = text.cut_text(marker).1 else panic("it has no {marker}")
-  rest.cut('"').0.cut(')').0.replace(",", " ").words().list().filter_map(it => it.to_float())
-}
-
-fn paths_in(text: Str) -> List<List<Point>> {
-  text.split_text("<path")
-    .list()[1..]
-    .map(it => numbers_after(it, `d="M`).chunks(2).map(xy => at(xy[0], xy[1])))
-}
-
-fn between(text: Str, start: Str, end: Str) -> Text {
-  (text.cut_text(start).1 else panic("it has no {start}")).cut_text(end).0
-}
-
-// Whether an SVG has cloth at each of these spots of its own.
-fn cloth_in_svg(svg: Str, spots: [(Int, Int)]) -> List<Bool> {
-  (scale, shift) = (numbers_after(svg, "scale(")[0], numbers_after(svg, "translate("))
-  layers = paths_in(between(svg, "<clipPath", "</clipPath>"))
-  cutouts = paths_in(between(svg, "<mask", "</mask>"))
-  spots.map(((x, y)) => {
-    spot = at(F64(x) / scale - shift[0], F64(y) / scale - shift[1])
-    layers.any(it => winding(it, spot) != 0) and cutouts.all(it => winding(it, spot) == 0)
-  })
-}
 
 // All three downloads are the test panel's size, and have cloth at just the first of these spots.
 fn expect_cloth(tab: BrowserTab, on_cloth: [(Int, Int)], off_cloth: [(Int, Int)]) {
   spots = on_cloth + off_cloth
   wanted = List.filled_by(spots.size, i => i < on_cloth.size)
   (whole, cloth) = (download(tab, "Whole picture"), download(tab, "Cloth as PNG"))
-  svg = download(tab, "Cloth as SVG").utf8_lossy()
+  svg = download_svg(tab)
   expect size_of(whole) == (1000, 1500) and size_of(cloth) == (1000, 1500)
-  expect svg.contains(`width="1000" height="1500" viewBox="0 0 1000 1500"`)
+  expect svg.text.contains(`width="1000" height="1500" viewBox="0 0 1000 1500"`)
   expect pixels_in(whole, spots).map(color => not is_on_panel(color)) == wanted
   expect pixels_in(cloth, spots).map(color => color.a) == wanted.map(it => if it { 255 } else { 0 })
-  expect cloth_in_svg(svg, spots) == wanted and not svg.contains("<image")
+  expect svg.has_cloth_at(spots) == wanted and not svg.text.contains("<image")
 }
 
 // Spots that are this far inside two opposite corners of a box, along each side.
@@ -157,9 +131,9 @@ test "all three downloads have the page's opacity, and are clear inside an outli
   cloth = pixels_in(download(tab, "Cloth as PNG"), spots)
   expect_near(cloth[..2], [rgb(224, 76, 57, a: 128), rgb(246, 234, 217, a: 128)])
   expect cloth[2..].all(color => color.a == 0)
-  svg = download(tab, "Cloth as SVG").utf8_lossy()
-  expect numbers_after(svg, `<g opacity="`) == [0.5] and not svg.contains("<image")
-  expect cloth_in_svg(svg, spots) == [true, true, false, false]
+  svg = download_svg(tab)
+  expect svg.opacity() == 0.5 and not svg.text.contains("<image")
+  expect svg.has_cloth_at(spots) == [true, true, false, false]
 }
 
 test "cloth fades all over a download, however far the page is zoomed in" {
@@ -190,5 +164,5 @@ test "the largest panel is taken, and gives downloads of its size" {
     expect size_of(download(tab, button)) == (5000, 5000)
   }
 
-  expect download(tab, "Cloth as SVG").contains(`width="5000" height="5000"`)
+  expect download_svg(tab).text.contains(`width="5000" height="5000"`)
 }
