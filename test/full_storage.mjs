@@ -3,12 +3,9 @@
 // It takes hundreds, with storage filled to the last character, which a page test can't do.
 import assert from "node:assert/strict";
 import { withPage } from "./support/browser.mjs";
+import { below, oneOf } from "./support/random.mjs";
 
 const runs = Number(process.env.RUNS ?? 40), stepsInARun = 20, plenty = 1e6;
-
-let seed = 1;
-const below = (limit) => (seed = seed * 48271 % 2147483647) % limit;
-const oneOf = (choices) => choices[below(choices.length)];
 
 // Each hem that's drawn in a run is known by its number of folds, which no example has.
 const examples = { Shower: 8, Skirt: 10, Cascade: 4, Theater: 9 };
@@ -26,8 +23,6 @@ function hemWith(folds, movesInALoop) {
 // This runs in the page. It takes a step, and returns what's then shown and what's saved.
 async function step(kind, given) {
   const canvas = document.querySelector("canvas"), box = canvas.getBoundingClientRect();
-  const button = (name) => [...document.querySelectorAll("button")]
-    .find((it) => (it.ariaLabel ?? it.textContent).replace(/^\d/, "") === name);
   const point = (type, [x, y]) => canvas.dispatchEvent(new PointerEvent(type, {
     pointerId: 1, bubbles: true,
     clientX: box.left + x * box.width / 1000, clientY: box.top + y * box.height / 750,
@@ -41,7 +36,7 @@ async function step(kind, given) {
   } else if (kind === "recolor") {
     document.querySelector(".swatch[aria-pressed=false]").click();
   } else if (kind !== "look") {
-    button(kind).click();
+    buttonNamed(kind).click();
     if (given) {
       point("pointerdown", given[0]);
       for (const spot of given) point("pointermove", spot);
@@ -58,7 +53,7 @@ async function step(kind, given) {
     folds: summary.includes("fold") ? parseInt(summary) : null,
     palette: document.querySelector(".swatch[aria-pressed=true]").ariaLabel.toLowerCase(),
     canUse: ["Hem", "Draft", "Undo", "Redo", "My drawing", "Blank page"]
-      .filter((name) => !button(name).disabled),
+      .filter((name) => !buttonNamed(name).disabled),
     hasNotice: document.body.textContent.includes("couldn't be saved"),
     saved: [foldsOf(sketch), foldsOf(putBy)],
     savedPalette: sketch?.palette ?? "tomato",
@@ -73,7 +68,6 @@ await withPage(process.env.SITE, async ({ send, run }) => {
   }
 
   // Painting would take most of the time, so the page gets no frames.
-  await send("Page.enable");
   await send("Page.addScriptToEvaluateOnNewDocument", { source: "requestAnimationFrame = () => 0" });
 
   for (let done = 0; done < runs; done++) {

@@ -4,17 +4,15 @@
 import assert from "node:assert/strict";
 import { readFileSync } from "node:fs";
 import { withPage } from "./support/browser.mjs";
+import { pointerOn } from "./support/pointer.mjs";
 
-// This runs in the page, and leaves its steps in `easel`.
+const panelPath = "site/src/test_panel.png";
+
+// This runs in the page, and leaves its ways to read a download in `downloads`.
 function setUp(panelBytes) {
   const canvas = document.querySelector("canvas");
   const panel = new File([new Uint8Array(panelBytes)], "panel.png", { type: "image/png" });
   const urlOf = URL.createObjectURL;
-  const frame = () => new Promise(requestAnimationFrame);
-  const settle = async () => { for (let i = 0; i < 3; i++) await frame(); };
-  const fire = (field, kind) => field.dispatchEvent(new Event(kind, { bubbles: true }));
-  const button = (name) => [...document.querySelectorAll("button")]
-    .find((it) => (it.ariaLabel ?? it.textContent).replace(/^\d/, "") === name);
 
   // A file is handed to the browser without its type, which an SVG needs to be painted.
   const download = (name) => new Promise((resolve) => {
@@ -23,7 +21,7 @@ function setUp(panelBytes) {
       resolve(new Blob([file], { type }));
       return urlOf(file);
     };
-    button(name).click();
+    buttonNamed(name).click();
   });
 
   async function painted(files) {
@@ -40,26 +38,7 @@ function setUp(panelBytes) {
   // Then a pixel of the canvas is a pixel of the picture.
   canvas.style.width = "1000px";
 
-  window.easel = {
-    settle,
-    corner: () => canvas.getBoundingClientRect().toJSON(),
-    async click(name) {
-      button(name).click();
-      await settle();
-    },
-    async slide(name, value) {
-      const slider = Object.assign(document.querySelector(`[aria-label=${name}]`), { value });
-      fire(slider, "input");
-      fire(slider, "change");
-      await settle();
-    },
-    async openPanel() {
-      const chosen = new DataTransfer();
-      chosen.items.add(panel);
-      const field = Object.assign(document.querySelector("[type=file]"), { files: chosen.files });
-      fire(field, "change");
-      while (button("Remove panel").disabled) await frame();
-    },
+  window.downloads = {
     async colorsIn(name, spots) {
       const pen = await painted([await download(name)]);
       return spots.map(([x, y]) => [...pen.getImageData(x, y, 1, 1).data]);
@@ -78,50 +57,42 @@ function setUp(panelBytes) {
   };
 }
 
-await withPage(process.env.SITE, async ({ send, run }) => {
-  const easel = (...step) => run((name, ...args) => window.easel[name](...args), ...step);
-  async function draw(...path) {
-    const { left, top } = await easel("corner");
-    const mouse = (type, [x, y]) => send("Input.dispatchMouseEvent", {
-      type, x: left + x, y: top + y, button: "left", clickCount: 1,
-    });
-    await mouse("mousePressed", path[0]);
-    for (const spot of path.slice(1)) await mouse("mouseMoved", spot);
-    await mouse("mouseReleased", path.at(-1));
-    await easel("settle");
-  }
+await withPage(process.env.SITE, async (page) => {
+  const { click, slide, openPanel, draw } = pointerOn(page);
+  const colorsIn = (...args) => page.run((...args) => downloads.colorsIn(...args), ...args);
+  const differences = (name) => page.run((name) => downloads.differences(name), name);
 
-  await run(setUp, [...readFileSync("site/src/test_panel.png")]);
-  await easel("click", "Blank page");
-  await easel("openPanel");
-  await draw([300, 200], [700, 200]);
-  await draw([300, 600], [700, 600]);
-  await easel("slide", "Opacity", 50);
-  await easel("click", "In front");
-  await draw([450, 300], [550, 300], [550, 700], [450, 700]);
+  await page.run(setUp, [...readFileSync(panelPath)]);
+  await click("Blank page");
+  await openPanel(panelPath);
+  await draw([[300, 200], [700, 200]]);
+  await draw([[300, 600], [700, 600]]);
+  await slide("Opacity", 50);
+  await click("In front");
+  await draw([[450, 300], [550, 300], [550, 700], [450, 700]]);
 
   // These are a stripe, the ground, the bare panel, and the inside of the outline.
   const spots = [[320, 600], [340, 600], [50, 100], [550, 1000]];
-  const [stripe, ground, ...clear] = await easel("colorsIn", "Cloth as SVG", spots);
+  const [stripe, ground, ...clear] = await colorsIn("Cloth as SVG", spots);
   const isNear = (color, wanted) => color.every((it, i) => Math.abs(it - wanted[i]) <= 3);
   assert(isNear(stripe, [224, 76, 57, 128]), `the stripe is ${stripe}`);
   assert(isNear(ground, [246, 234, 217, 128]), `the ground is ${ground}`);
   assert.deepEqual(clear.map((color) => color[3]), [0, 0]);
 
-  await easel("slide", "Zoom", 200);
+  await slide("Zoom", 200);
   for (const example of ["Shower", "Skirt", "Cascade", "Theater"]) {
-    await easel("click", example);
+    await click(example);
 
     // Even when it's solid, an SVG has its edges smoothed and its shadows' washes rounded a little
     // differently from a canvas. That difference has to fade with the cloth.
-    const solid = await easel("differences", "Cloth as SVG");
+    const solid = await differences("Cloth as SVG");
     assert(solid.filter((gap) => gap > 12).length < 2000, `${example}: the solid SVG`);
 
     for (const opacity of [100, 95, 55, 20]) {
-      await easel("slide", "Opacity", opacity);
-      const png = await easel("differences", "Cloth as PNG");
+      await slide("Opacity", opacity);
+      const png = await differences("Cloth as PNG");
       assert(png.every((gap) => gap <= 3), `${example}: the PNG at ${opacity}%`);
-      const svg = await easel("differences", "Cloth as SVG");
+      const svg = await differences("Cloth as SVG");
       const faded = solid.map((gap) => Math.round(gap * opacity / 100));
       assert(svg.every((gap, i) => gap <= faded[i] + 3), `${example}: the SVG at ${opacity}%`);
     }

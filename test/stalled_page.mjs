@@ -4,9 +4,7 @@
 import assert from "node:assert/strict";
 import { withPage } from "./support/browser.mjs";
 import { pointerOn } from "./support/pointer.mjs";
-
-let seed = 1;
-const below = (limit) => (seed = seed * 48271 % 2147483647) % limit;
+import { below } from "./support/random.mjs";
 
 // No two of its spots are close enough to count as one.
 const shakyLine = (top) =>

@@ -35,6 +35,12 @@ function connect(commands, answers) {
   });
 }
 
+// Any function that runs in the page can call this. A tool's name comes after its number.
+function buttonNamed(name) {
+  return [...document.querySelectorAll("button")]
+    .find((it) => (it.ariaLabel ?? it.textContent).replace(/^\d/, "") === name);
+}
+
 // `steps` is given `send`, for a DevTools command, and `run`, which calls a function in the page.
 export async function withPage(site, steps) {
   const server = serve(site);
@@ -72,6 +78,8 @@ export async function withPage(site, steps) {
     await send("Emulation.setEmulatedMedia", {
       features: [{ name: "prefers-reduced-motion", value: "reduce" }],
     });
+    await send("Page.enable");
+    await send("Page.addScriptToEvaluateOnNewDocument", { source: `${buttonNamed}` });
     await send("Page.navigate", { url: `http://127.0.0.1:${server.address().port}/` });
     while (!await run(() => document.querySelector("canvas") !== null));
     await steps({ send, run });

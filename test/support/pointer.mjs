@@ -1,4 +1,4 @@
-// Presses buttons and draws lines in a page that `withPage` has opened.
+// Presses buttons, sets sliders and draws lines in a page that `withPage` has opened.
 import { readFileSync } from "node:fs";
 import { setTimeout as sleep } from "node:timers/promises";
 
@@ -11,8 +11,17 @@ export function pointerOn({ send, run }) {
   });
 
   async function click(name) {
-    await run((name) => [...document.querySelectorAll("button")]
-      .find((it) => it.textContent.replace(/^\d/, "") === name).click(), name);
+    await run((name) => buttonNamed(name).click(), name);
+    await settle();
+  }
+
+  async function slide(name, value) {
+    await run((name, value) => {
+      const slider = Object.assign(document.querySelector(`[aria-label=${name}]`), { value });
+      for (const kind of ["input", "change"]) {
+        slider.dispatchEvent(new Event(kind, { bubbles: true }));
+      }
+    }, name, value);
     await settle();
   }
 
@@ -58,6 +67,7 @@ export function pointerOn({ send, run }) {
 
   return {
     click,
+    slide,
     openPanel,
     draw,
     summary: () => run(() => document.querySelector(".summary").textContent),
