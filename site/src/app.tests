@@ -2,7 +2,8 @@ import test_tabs { css, wait }
 import ./captions { hint, summary, tool }
 import ./colors { colors_at, is_paper, is_red }
 import ./gestures {
-  begin_line, draw, one_pleat, open_page, open_with_hem, straight_hem, straight_rail,
+  begin_line, draw, make_plain_drawing, one_pleat, open_page, open_with_hem, straight_hem,
+  straight_rail,
 }
 import ./stored { saved_lines }
 
@@ -134,6 +135,20 @@ test "a tool's key does nothing until the tool can be used" {
   tab.press("4")
   draw(tab, straight_rail)
   expect tool(tab) == "Hem"
+}
+
+test "P pauses and plays, and Ctrl+Z and Ctrl+Shift+Z undo and redo" {
+  tab = open_page()
+  make_plain_drawing(tab)
+  for (offered, gone) in [("Play", "Pause"), ("Pause", "Play")] {
+    tab.press("p")
+    expect tab.is_visible(offered) and not tab.is_visible(gone)
+  }
+
+  tab.press("ctrl+z")
+  expect summary(tab) == "A bare rail"
+  tab.press("ctrl+shift+z")
+  expect summary(tab) == "0 folds, 20 stripes"
 }
 
 test "pressing things at random breaks nothing" {

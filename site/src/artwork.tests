@@ -1,10 +1,12 @@
 import test_tabs { BrowserTab, TestColor, becomes_true, css, wait }
 import ./captions { hint, summary }
 import ./colors { colors_at, is_paper }
-import ./gestures { open_page, open_with_hem, straight_hem }
+import ./downloaded { download, download_svg }
+import ./gestures { draw, open_page, open_with_hem, straight_hem }
 import ./sample_panels {
   blue, choose, flat_png, gray, green, open_panel, open_with_panel, test_panel, turned_jpeg, yellow,
 }
+import ./saved_png { size_of }
 import ./stored { fill_storage, saved_lines, saved_sketch }
 
 with test_tabs
@@ -108,14 +110,46 @@ test "the panel outlasts a reload, and is the same in another tab" {
   for tab in [first, second] { expect colors_at(tab, [(100, 100)]) == [yellow] }
 }
 
-test "if the browser has lost the panel's file, the page says so" {
+fn open_with_lost_panel() -> BrowserTab {
   tab = open_with_panel()
   tab.store_file("panel/{saved_sketch(tab).panel?.id else ""}", none)
   tab.reload()
   wait(200ms)
+  tab
+}
+
+test "if the browser has lost the panel's file, the page says so" {
+  tab = open_with_lost_panel()
   expect hint(tab).contains("couldn't find") and colors_at(tab, [(400, 100)]).all(is_paper)
   open_panel(tab, test_panel)
   expect hint(tab).starts_with("Drag") and colors_at(tab, [(400, 100)]) == [green]
+}
+
+test "a refused line is spoken of before a lost panel, whose cloth still downloads" {
+  set_time_limit(2m)
+  tab = open_with_lost_panel()
+  expect hint(tab).starts_with("The browser couldn't find")
+  draw(tab, [(300, 600), (320, 600)])
+  expect hint(tab).starts_with("That hem is too narrow")
+  tab.press("escape")
+  expect hint(tab).starts_with("The browser couldn't find")
+
+  tab.click("Whole picture")
+  message = "The browser couldn't make the picture."
+  expect becomes_true(2s, () => tab.has_text(css(".toasts"), message))
+  expect tab.downloads().is_empty()
+  expect size_of(download(tab, "Cloth as PNG")) == (1000, 1500)
+  expect download_svg(tab).text.contains(`width="1000" height="1500"`)
+}
+
+test "a lost panel is spoken of before full storage is" {
+  set_time_limit(2m)
+  tab = open_with_lost_panel()
+  fill_storage(tab)
+  tab.click("Blank page")
+  expect summary(tab) == "A blank page" and hint(tab).starts_with("The browser couldn't find")
+  tab.click("Remove panel")
+  expect hint(tab).starts_with("Storage is full")
 }
 
 test "examples and Blank page keep the panel, which doesn't make an example my own" {

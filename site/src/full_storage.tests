@@ -3,7 +3,10 @@ import json
 import math { tau }
 import test_tabs { BrowserTab, becomes_true, css, wait }
 import ./captions { hint, summary }
-import ./gestures { draw, open_page, open_with_hem, straight_hem, straight_rail }
+import ./gestures {
+  draw, make_plain_drawing, open_page, open_with_hem, plain_hem, plain_rail, straight_hem,
+  straight_rail,
+}
 import ./point { at }
 import ./sample_panels { choose, test_panel }
 import ./sketch { Sketch }
@@ -26,7 +29,7 @@ test "with storage full, Blank page and a new rail leave my drawing saved" {
   expect summary(tab) == "A blank page" and says_it_cannot_save(tab)
   if each(false, true) {
     tab.click("Dismiss")
-    draw(tab, [(300, 200), (700, 200)])
+    draw(tab, plain_rail)
     expect summary(tab) == "A bare rail" and hint(tab).contains("your changes can't be saved")
   }
 
@@ -104,4 +107,22 @@ test "a sketch that can't be saved takes no panel, which would be saved over the
   expect becomes_true(2s, () => tab.has_text(css(".toasts"), "couldn't store"))
   expect summary(tab) == "A blank page" and tab.is_disabled("Remove panel")
   expect saved_lines(tab) == [straight_rail, straight_hem]
+}
+
+test "a refused line or a removed hem is spoken of before full storage is" {
+  set_time_limit(2m)
+  tab = open_page()
+  make_plain_drawing(tab)
+  fill_storage(tab)
+  tab.reload()
+  tab.click("Blank page")
+  expect hint(tab).starts_with("Storage is full")
+  draw(tab, [(300, 200), (320, 200)])
+  expect hint(tab).starts_with("That rail is too short")
+  draw(tab, plain_rail)
+  expect hint(tab).starts_with("Storage is full")
+  draw(tab, plain_hem)
+  tab.click("Rail")
+  draw(tab, [(300, 700), (700, 700)])
+  expect hint(tab).starts_with("That rail is too low")
 }

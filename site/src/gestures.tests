@@ -3,6 +3,8 @@ import test_tabs { BrowserTab, css, open_tab, wait }
 
 pub const straight_rail = [(200, 100), (800, 100)]
 pub const straight_hem = [(200, 600), (800, 600)]
+pub const plain_rail = [(300, 200), (700, 200)]
+pub const plain_hem = [(300, 600), (700, 600)]
 pub const draft_to_the_left = [(700, 500), (400, 500), (100, 500)]
 
 // Right to 600, back and up to 400, and right again.
@@ -43,6 +45,13 @@ pub fn open_with_hem(hem: [(Int, Int)]) -> BrowserTab {
   draw(tab, straight_rail)
   draw(tab, hem)
   tab
+}
+
+// A square of flat cloth in the middle of a blank page.
+pub fn make_plain_drawing(tab: BrowserTab) {
+  tab.click("Blank page")
+  draw(tab, plain_rail)
+  draw(tab, plain_hem)
 }
 
 // Sets a slider as one step, which ends when the focus leaves it.

@@ -3,7 +3,8 @@ import ./captions { hint, tool }
 import ./colors { colors_at, is_paper, is_red }
 import ./downloaded { download_svg }
 import ./gestures {
-  begin_line, draft_to_the_left, draw, open_page, open_with_hem, slide_to, straight_hem,
+  begin_line, draft_to_the_left, draw, make_plain_drawing, open_page, open_with_hem, slide_to,
+  straight_hem,
 }
 
 with test_tabs
@@ -59,6 +60,23 @@ test "a paused pose is still there after a look at the folds" {
   }
 
   expect row_of(tab, 560) == chosen
+}
+
+test "paused cloth isn't ruffled, and has no push stored up for Play" {
+  set_time_limit(2m)
+  tab = open_page()
+  tab.click("Pause")
+  make_plain_drawing(tab)
+  tab.click("Folds")
+  wait(200ms)
+  across = List.filled_by(30, i => (285 + 7 * i, 560))
+  still = colors_at(tab, across)
+  draw(tab, [(480, 560), (400, 560), (320, 560)])
+  wait(400ms)
+  expect colors_at(tab, across) == still
+  tab.click("Play")
+  wait(400ms)
+  expect colors_at(tab, across) == still
 }
 
 test "pulling Opacity leaves a paused pose as it is" {

@@ -1,9 +1,14 @@
 // These draw round parts of the panel, and look for the cloth there.
-import test_tabs { wait }
+import test_tabs { BrowserTab, wait }
 import ./captions { hint, summary, tool }
-import ./colors { colors_at }
+import ./colors { colors_at, expect_near, is_red, rgb }
+import ./downloaded { download, download_svg }
 import ./gestures { draw, open_page, slide_to }
-import ./sample_panels { blue, drag_panel, flat_png, gray, green, is_on_panel, open_panel, open_with_outlines, open_with_panel, test_panel, yellow }
+import ./sample_panels {
+  blue, drag_panel, flat_png, gray, green, is_on_panel, open_panel, open_with_outlines,
+  open_with_panel, test_panel, yellow,
+}
+import ./saved_png { pixels_in }
 import ./stored { saved_sketch }
 
 with test_tabs
@@ -97,4 +102,43 @@ test "a drawing comes back on its own panel, in its place and with its outlines"
   for it in [tab, second] {
     expect saved_sketch(it) == theater and colors_at(it, [(20, 20)]) == [blue]
   }
+}
+
+// An arch, and a bar across its foot.
+fn open_with_gap_between_outlines() -> BrowserTab {
+  tab = open_with_panel()
+  tab.click("In front")
+  draw(tab, [
+    (350, 250), (650, 250), (650, 550), (600, 550), (600, 290), (400, 290), (400, 550), (350, 550),
+  ])
+  draw(tab, [(350, 500), (650, 500), (650, 550), (350, 550)])
+  tab.click("Hem")
+  wait(200ms)
+  tab
+}
+
+test "a gap that only two outlines together surround keeps its cloth" {
+  set_time_limit(2m)
+  tab = open_with_gap_between_outlines()
+  expect_near(colors_at(tab, [(490, 340)]), [rgb(224, 76, 57)])
+  expect colors_at(tab, [(490, 270), (490, 525)]) == [green, yellow]
+  spots = [(480, 680), (480, 540), (480, 1050)]
+  expect pixels_in(download(tab, "Cloth as PNG"), spots).map(color => color.a) == [255, 0, 0]
+  expect download_svg(tab).has_cloth_at(spots) == [true, false, false]
+}
+
+test "the same file opened again is a new panel, and one Undo brings back the old one" {
+  set_time_limit(2m)
+  tab = open_with_gap_between_outlines()
+  slide_to(tab, "Zoom", 200)
+  before = saved_sketch(tab)
+  open_panel(tab, test_panel)
+  expect tab.value("Zoom") == "100" and tab.is_disabled("Clear outlines")
+  expect colors_at(tab, [(490, 270)]).all(is_red)
+  tab.click("Undo")
+  wait(400ms)
+  expect saved_sketch(tab) == before and tab.value("Zoom") == "200"
+
+  // At 200%, the top of the arch ends at y = 205, just below the rail.
+  expect tab.is_enabled("Clear outlines") and colors_at(tab, [(490, 203)]) == [green]
 }

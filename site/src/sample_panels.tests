@@ -2,7 +2,7 @@
 import crc
 import gzip
 import test_tabs { BrowserTab, TestColor, becomes_true, role, wait }
-import ./gestures { draw, open_page }
+import ./gestures { draw, open_page, plain_hem, plain_rail }
 import ./stored { saved_sketch }
 
 pub const green = TestColor { r: 40, g: 170, b: 80, a: 255 }
@@ -67,14 +67,14 @@ pub fn open_panel(tab: BrowserTab, file: [u8]) {
   wait(200ms)
 }
 
-// A square of flat cloth in the middle of a panel. It's paused, so that the cloth doesn't swing.
+// The plain drawing, on a panel. It's paused, so that the cloth doesn't swing.
 pub fn open_with_panel(file: [u8] = test_panel) -> BrowserTab {
   tab = open_page()
   tab.click("Pause")
   tab.click("Blank page")
   open_panel(tab, file)
-  draw(tab, [(300, 200), (700, 200)])
-  draw(tab, [(300, 600), (700, 600)])
+  draw(tab, plain_rail)
+  draw(tab, plain_hem)
   wait(200ms)
   tab
 }

@@ -115,6 +115,30 @@ test "each repeat of a held arrow key is a step" {
   }
 }
 
+test "Undo keeps 200 steps" {
+  set_time_limit(5m)
+  tab = open_with_panel()
+  tab.reload()
+  tab.click("Pause")
+  tab.focus("Zoom")
+  for _ in 0..205 { tab.press("right") }
+  expect reading(tab, "Zoom") == "305%"
+  for _ in 0..199 { tab.press("ctrl+z") }
+  expect reading(tab, "Zoom") == "106%"
+  tab.click("Undo")
+  expect tab.is_disabled("Undo") and reading(tab, "Zoom") == "105%"
+}
+
+test "Light goes from 70° on the left to 70° on the right, in steps of 5" {
+  tab = open_page()
+  tab.press_in("Light", "home")
+  expect reading(tab, "Light") == "70° from the left"
+  for _ in 0..14 { tab.press_in("Light", "right") }
+  expect tab.value("Light") == "0" and reading(tab, "Light") == "from the front"
+  tab.press_in("Light", "end")
+  expect reading(tab, "Light") == "70° from the right"
+}
+
 type Move = pull(slider: Text, shares: List<F64>) | key(slider: Text) | press(Text)
 
 // Each pull stops at one end of its slider, so about half of them stop where they began.

@@ -35,23 +35,24 @@ export function pointerOn({ send, run }) {
     while (await run(() => document.querySelector("[aria-label=Zoom]").disabled)) await settle();
   }
 
-  function point(pointerType, kind, x, y) {
+  function point({ pointerType = "mouse", button = "left" }, kind, x, y) {
     if (pointerType === "touch") {
       const touchPoints = kind === "up" ? [] : [{ x, y }];
       return send("Input.dispatchTouchEvent", { type: touchEvents[kind], touchPoints });
     }
 
     return send("Input.dispatchMouseEvent", {
-      type: mouseEvents[kind], pointerType, x, y, button: "left", clickCount: 1,
+      type: mouseEvents[kind], pointerType, x, y, button, clickCount: 1,
     });
   }
 
   // The path is in the picture's pixels. Given a `gap` in milliseconds, the moves are sent at that
-  // pace, as a hand's would be. Otherwise each waits until the page has dealt with the last.
-  async function draw(path, { gap, pointerType = "mouse" } = {}) {
+  // pace, as a hand's would be. Otherwise each waits until the page has dealt with the last. The
+  // other options are a `pointerType` and a mouse's `button`.
+  async function draw(path, { gap, ...pointer } = {}) {
     const box = await run(() => document.querySelector("canvas").getBoundingClientRect().toJSON());
     const goTo = (kind, [x, y]) =>
-      point(pointerType, kind, box.left + x * box.width / 1000, box.top + y * box.height / 750);
+      point(pointer, kind, box.left + x * box.width / 1000, box.top + y * box.height / 750);
 
     await goTo("down", path[0]);
     const start = performance.now(), moves = [];
