@@ -1,7 +1,7 @@
 import widgets/toasts
 import widgets/tooltips
 import ./artwork
-import ./library
+import ./saving
 import ./sidebar { Sidebar }
 import ./stage { Stage }
 import ./studio
@@ -11,7 +11,7 @@ import ./words
 live hint = words.hint(studio.tool, studio.sketch, studio.curtain)
 
 live warning =
-  words.warning(studio.refusal, studio.has_lost_hem, artwork.is_lost, library.is_held_back)
+  words.warning(studio.refusal, studio.has_lost_hem, artwork.is_lost, saving.is_held_back)
 
 live summary = words.summary(studio.shown, studio.curtain)
 

@@ -4,6 +4,7 @@ import widgets/toasts
 import ./library
 import ./panel { Panel }
 import ./panel_files { Fault }
+import ./saving
 import ./sketch { Sketch }
 import ./studio
 import ./upkeep
@@ -12,7 +13,7 @@ import ./upkeep
 data Loaded { id: Text, pixels: ImageBitmap? }
 
 var loaded: Loaded? = none
-live wanted = library.sketch.panel?.id
+live wanted = saving.sketch.panel?.id
 
 pub live is_loading = @loaded?.id != @wanted
 pub live pixels = if @is_loading { none } else { @loaded?.pixels }
@@ -46,7 +47,7 @@ fn lay_down(file: File, panel: Panel, decoded: ImageBitmap) {
   }
 
   is_stored = await panel_files.store(panel.id, file)
-  if is_stored and library.keep_if_saved(Sketch { ..library.sketch, panel }) {
+  if is_stored and library.keep_if_saved(Sketch { ..saving.sketch, panel }) {
     studio.interrupt()
     put_up(Loaded { id: panel.id, pixels: decoded })
   } else {

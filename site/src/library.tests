@@ -2,6 +2,7 @@ import json
 import random
 import test_tabs { BrowserTab, wait }
 import ./captions { summary, tool }
+import ./examples { Example }
 import ./gestures {
   begin_line, draw, one_pleat, open_page, open_with_hem, straight_hem, straight_rail,
 }

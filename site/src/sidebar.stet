@@ -8,6 +8,7 @@ import ./examples { Example }
 import ./fabric { Palette, Pattern, full_opacity, least_opacity, opacity_step }
 import ./library
 import ./panel { least_zoom, most_zoom }
+import ./saving
 import ./sketch { Sketch }
 import ./stripes { fewest_stripes, most_stripes }
 import ./studio
@@ -33,8 +34,8 @@ view Examples() {
         </button>
       }
       <button
-        disabled={library.put_by is none}
-        on.click={if library.put_by is some(drawing) { studio.open(drawing) }}
+        disabled={saving.put_by is none}
+        on.click={if saving.put_by is some(drawing) { studio.open(drawing) }}
       >
         "My drawing"
       </button>

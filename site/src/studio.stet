@@ -3,6 +3,7 @@ import ./curtain { hang }
 import ./library
 import ./panel { Panel, Zoom, rims_of }
 import ./point { Point }
+import ./saving
 import ./sketch { Part, Refusal, Sketch }
 import ./strokes { Spot, spot_near }
 
@@ -24,7 +25,7 @@ pub type Trail =
 // What a pointer has done since it came down. Any other pointer is ignored.
 pub data Gesture { pointer: Int, trail: Trail }
 
-pub live sketch = library.sketch
+pub live sketch = saving.sketch
 
 var chosen_tool = Tool.hem
 pub var gesture: Gesture? = none

@@ -5,24 +5,35 @@
 import browser
 import ./library
 import ./panel_files
+import ./saving
+
+// This is apart from the rest, so that the steps are gone through only when they change.
+live ids_in_history = library.gather(sketch => sketch.panel?.id)
+
+// The panels that this tab shows, or that its Undo, Redo or My drawing can bring back.
+live needed_ids = Set.of(
+  (@ids_in_history + [saving.sketch.panel?.id, saving.put_by?.panel?.id]).filter_map(it => it)
+)
+
+fn can_bring_back(id: Str) -> Bool { @needed_ids.has(id) or saving.is_in_storage(id) }
 
 // A browser has locks only on https or localhost. Without them, no file is known to be spare.
 fn has_locks() -> Bool { navigator.supports("locks") }
 
 task hold_what_is_needed {
-  restart on library.panel_ids
+  restart on @needed_ids
 
   if not has_locks() { return }
-  for id in library.panel_ids { hold(id) }
+  for id in @needed_ids { hold(id) }
   sweep()
 }
 
 action hold(id: Text) {
   skip if running for id
 
-  while library.panel_ids.has(id) {
+  while @needed_ids.has(id) {
     _ = await navigator.locks.request(id, LockOptions(mode: :shared), _ => {
-      await until not library.panel_ids.has(id)
+      await until not @needed_ids.has(id)
     }) catch _ {
       return
     }
@@ -47,7 +58,7 @@ action sweep() {
   restart if running
 
   loop {
-    spare = (await panel_files.ids()).filter(id => not library.can_bring_back(id))
+    spare = (await panel_files.ids()).filter(id => not can_bring_back(id))
     if spare.is_empty() { return }
     for id in spare { await remove_unless_held(id) }
     await sleep(5s)
@@ -57,7 +68,7 @@ action sweep() {
 fn remove_unless_held(id: Str) {
   _ = await navigator.locks.request(id, LockOptions(if_available: true), lock => {
     // Another tab may have saved it and closed since the files were listed.
-    if lock is not none and not library.can_bring_back(id) { await panel_files.remove(id) }
+    if lock is not none and not can_bring_back(id) { await panel_files.remove(id) }
   }) catch _ {
     return
   }
