@@ -1,7 +1,7 @@
 // Opens a panel, and keeps the pixels of the sketch's panel at hand.
 import browser
 import widgets/toasts
-import ./library
+import ./history
 import ./panel { Panel }
 import ./panel_files { Fault }
 import ./saving
@@ -42,12 +42,12 @@ pub action open(file: File) {
 
 // The file is stored first, so that no saved sketch names a panel that isn't there.
 fn lay_down(file: File, panel: Panel, decoded: ImageBitmap) {
-  claim before library.keep_if_saved(sketch) {
+  claim before history.keep_if_saved(sketch) {
     identical(sketch.panel, some(panel)) and panel_files.store(panel.id, _) returned true
   }
 
   is_stored = await panel_files.store(panel.id, file)
-  if is_stored and library.keep_if_saved(Sketch { ..saving.sketch, panel }) {
+  if is_stored and history.keep_if_saved(Sketch { ..saving.sketch, panel }) {
     studio.interrupt()
     put_up(Loaded { id: panel.id, pixels: decoded })
   } else {

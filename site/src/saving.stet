@@ -2,7 +2,7 @@
 import json
 import storage
 import ./examples { Example, is_own }
-import ./library
+import ./history
 import ./sketch { Sketch }
 
 const sketch_key = "sketch"
@@ -94,5 +94,5 @@ fn would_erase_a_drawing(sketch: Sketch) -> Bool {
 // After another tab's change, a late save here would erase that tab's work, and so would Undo.
 fn give_way() {
   @backlog = :nothing
-  library.forget()
+  history.forget()
 }

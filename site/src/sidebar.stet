@@ -6,7 +6,7 @@ import ./downloads { Downloads }
 import ./drape { Viewpoint }
 import ./examples { Example }
 import ./fabric { Palette, Pattern, full_opacity, least_opacity, opacity_step }
-import ./library
+import ./history
 import ./panel { least_zoom, most_zoom }
 import ./saving
 import ./sketch { Sketch }
@@ -71,7 +71,7 @@ view OwnPanel() {
         max={most_zoom}
         value={@zoom}
         on.input={studio.slide_zoom(value)}
-        on.change={library.end_slide()}
+        on.change={history.end_slide()}
       />
     </label>
     <button
@@ -109,8 +109,8 @@ view Fabric() {
         min={fewest_stripes}
         max={most_stripes}
         value={studio.sketch.stripe_count}
-        on.input={library.slide(Sketch { ..studio.sketch, stripe_count: value })}
-        on.change={library.end_slide()}
+        on.input={history.slide(Sketch { ..studio.sketch, stripe_count: value })}
+        on.change={history.end_slide()}
       />
     </label>
     <label>
@@ -122,8 +122,8 @@ view Fabric() {
         max={full_opacity}
         step={opacity_step}
         value={studio.sketch.opacity}
-        on.input={library.slide(Sketch { ..studio.sketch, opacity: value })}
-        on.change={library.end_slide()}
+        on.input={history.slide(Sketch { ..studio.sketch, opacity: value })}
+        on.change={history.end_slide()}
       />
     </label>
   </fieldset>
@@ -163,8 +163,8 @@ view Staging() {
         max="70"
         step="5"
         value={studio.sketch.light}
-        on.input={library.slide(Sketch { ..studio.sketch, light: value })}
-        on.change={library.end_slide()}
+        on.input={history.slide(Sketch { ..studio.sketch, light: value })}
+        on.change={history.end_slide()}
       />
     </label>
   </fieldset>

@@ -1,6 +1,6 @@
 // The tool in hand, the line that's being drawn, and the ways to change the sketch.
 import ./curtain { hang }
-import ./library
+import ./history
 import ./panel { Panel, Zoom, rims_of }
 import ./point { Point }
 import ./saving
@@ -34,7 +34,7 @@ pub var refusal: Refusal? = none
 // What was left when the last line, a rail, removed the hem. That's news only while Undo would
 // bring the hem back, which a slider or another tab can put an end to.
 var bared: Sketch? = none
-pub live has_lost_hem = @bared == @sketch and library.can_undo
+pub live has_lost_hem = @bared == @sketch and history.can_undo
 
 // A tool can't be used until the lines before it are there, or the panel that it works on.
 pub fn can_use(tool: Tool) -> Bool {
@@ -90,22 +90,22 @@ pub fn pick(tool: Tool) {
 
 pub fn change(sketch: Sketch) {
   interrupt()
-  library.keep(sketch)
+  history.keep(sketch)
 }
 
 pub fn open(sketch: Sketch) {
-  library.open(sketch)
+  history.open(sketch)
   pick(if sketch.rail is none { :rail } else { :hem })
 }
 
 pub fn undo() {
   interrupt()
-  library.go_back()
+  history.go_back()
 }
 
 pub fn redo() {
   interrupt()
-  library.go_forward()
+  history.go_forward()
 }
 
 // The lines go, and the fabric and the panel stay.
@@ -124,7 +124,7 @@ pub fn clear_outlines() {
 
 pub fn slide_zoom(zoom: Zoom) {
   panel = @sketch.panel else return
-  library.slide(Sketch { ..@sketch, panel: panel.zoomed(zoom) })
+  history.slide(Sketch { ..@sketch, panel: panel.zoomed(zoom) })
 }
 
 pub fn press(pointer: Int, point: Point) {
@@ -160,8 +160,8 @@ pub fn release(pointer: Int) {
   finished = @gesture.take() else return
   match finished.trail {
     :line(part, spots) => finish_line(part, spots)
-    :outline(spots) => library.keep(@sketch.outlined(spots)) catch refusal { @refusal = refusal }
-    :drag(from, to) => library.keep(dragged(to - from))
+    :outline(spots) => history.keep(@sketch.outlined(spots)) catch refusal { @refusal = refusal }
+    :drag(from, to) => history.keep(dragged(to - from))
   }
 }
 
@@ -172,7 +172,7 @@ fn finish_line(part: Part, spots: [Spot]) {
     return
   }
 
-  library.keep(redrawn)
+  history.keep(redrawn)
   if had_hem and redrawn.hem is none { @bared = redrawn }
 
   // The tools lead through a first drawing. After that, one hem is usually followed by another.

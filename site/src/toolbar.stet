@@ -1,7 +1,7 @@
 // The tools and commands above the picture, and their keys.
 import icons { Icon }
 import widgets/shortcuts { Command }
-import ./library
+import ./history
 import ./motion
 import ./studio { Tool }
 
@@ -48,10 +48,10 @@ pub view Toolbar() {
       }
     </div>
     <div class="row">
-      <IconButton label="Undo" disabled={not library.can_undo} on.click={studio.undo()}>
+      <IconButton label="Undo" disabled={not history.can_undo} on.click={studio.undo()}>
         <Icon name={icons.undo_2}/>
       </IconButton>
-      <IconButton label="Redo" disabled={not library.can_redo} on.click={studio.redo()}>
+      <IconButton label="Redo" disabled={not history.can_redo} on.click={studio.redo()}>
         <Icon name={icons.redo_2}/>
       </IconButton>
       <IconButton

@@ -3,12 +3,12 @@
 // What a tab's Undo remembers isn't saved, so no other tab can read it. Instead each tab holds a
 // shared lock on each panel that it needs, which the browser lets go of however the tab ends.
 import browser
-import ./library
+import ./history
 import ./panel_files
 import ./saving
 
 // This is apart from the rest, so that the steps are gone through only when they change.
-live ids_in_history = library.gather(sketch => sketch.panel?.id)
+live ids_in_history = history.gather(sketch => sketch.panel?.id)
 
 // The panels that this tab shows, or that its Undo, Redo or My drawing can bring back.
 live needed_ids = Set.of(

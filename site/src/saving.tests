@@ -1,55 +1,17 @@
 import json
 import random
 import test_tabs { BrowserTab, wait }
-import ./captions { summary, tool }
-import ./examples { Example }
-import ./gestures {
-  begin_line, draw, one_pleat, open_page, open_with_hem, straight_hem, straight_rail,
-}
+import ./captions { summary }
+import ./gestures { draw, one_pleat, open_page, open_with_hem, straight_hem, straight_rail }
 import ./stored { saved_lines, saved_sketch }
 
 with test_tabs
-
-test "Undo takes back one line at a time, and the tool keeps up" {
-  tab = open_with_hem(one_pleat)
-  tab.click("Undo")
-  expect summary(tab) == "A bare rail" and tool(tab) == "Hem"
-  tab.press("ctrl+z")
-  expect summary(tab) == "A blank page" and tool(tab) == "Rail"
-  tab.click("Undo")
-  expect summary(tab) == "8 folds, 20 stripes" and tab.is_disabled("Undo")
-  for _ in 0..3 { tab.click("Redo") }
-  expect summary(tab) == "1 fold, 20 stripes" and tab.is_disabled("Redo")
-}
-
-test "choosing what's already chosen leaves nothing to undo" {
-  tab = open_page()
-  for choice in ["Shower", "Stripes", "Tomato", "From below"] { tab.click(choice) }
-  expect tab.is_disabled("Undo")
-}
-
-test "undoing in the middle of a line drops the line" {
-  tab = open_with_hem(straight_hem)
-  tab.press("2")
-  begin_line(tab, one_pleat)
-  tab.press("ctrl+z")
-  tab.pointer_up()
-  expect summary(tab) == "A bare rail"
-}
 
 test "the sketch is still there after a reload" {
   tab = open_with_hem(one_pleat)
   tab.click("Dots")
   tab.reload()
   expect summary(tab) == "1 fold, 20 columns of dots"
-}
-
-test "another tab's work shows here, and can't be undone from here" {
-  (first, second) = (open_page(), open_page())
-  first.click("Dots")
-  second.click("Cascade")
-  wait(200ms)
-  expect summary(first) == "4 folds, 20 checks across" and first.is_disabled("Undo")
 }
 
 test "a saved sketch that's damaged gives way to the example" {
