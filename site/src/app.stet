@@ -10,8 +10,18 @@ import ./words
 
 live hint = words.hint(studio.tool, studio.sketch, studio.curtain)
 
-live warning =
-  words.warning(studio.refusal, studio.has_lost_hem, artwork.is_lost, saving.is_held_back)
+// The first that applies is shown, so news of the last line comes before any lasting trouble.
+live warning: Text? = if studio.has_lost_hem {
+  words.lost_hem
+} else if studio.refusal is some(refusal) {
+  refusal.advice
+} else if artwork.is_lost {
+  words.lost_panel
+} else if saving.is_held_back {
+  words.full_storage
+} else {
+  none
+}
 
 live summary = words.summary(studio.shown, studio.curtain)
 

@@ -1,7 +1,16 @@
 // What the page says about the sketch.
 import ./curtain { Curtain }
-import ./sketch { Refusal, Sketch }
+import ./sketch { Sketch }
 import ./studio { Tool }
+
+pub const lost_hem =
+  "That rail is too low, so the hem was removed, along with any draft. Undo brings them back."
+
+pub const lost_panel =
+  "The browser couldn't find this sketch's panel. Reload, or open the panel again."
+
+pub const full_storage =
+  "Storage is full, so your changes can't be saved without erasing an earlier drawing."
 
 pub fn hint(tool: Tool, sketch: Sketch, hung: Curtain?) -> Text {
   folds = hung?.cloth().fold_count() else 0
@@ -20,24 +29,6 @@ pub fn hint(tool: Tool, sketch: Sketch, hung: Curtain?) -> Text {
     :folds => "Blue dots show what's hidden. Press a pin to bring the other side to the front."
     :panel => "Drag the panel into place under the cloth. Zoom brings it closer."
     :in_front => "Draw round a part of the panel, such as an arm, and the cloth goes behind it."
-  }
-}
-
-// What went wrong with the last line, or else with the panel or with saving, if anything did.
-pub fn warning(
-  refusal: Refusal?,
-  has_lost_hem: Bool,
-  has_lost_panel: Bool,
-  is_held_back: Bool,
-) -> Text? {
-  if has_lost_hem {
-    "That rail is too low, so the hem was removed, along with any draft. Undo brings them back."
-  } else if has_lost_panel and refusal is none {
-    "The browser couldn't find this sketch's panel. Reload, or open the panel again."
-  } else if is_held_back and refusal is none {
-    "Storage is full, so your changes can't be saved without erasing an earlier drawing."
-  } else {
-    refusal?.advice
   }
 }
 
