@@ -2,6 +2,7 @@
 import ./frame { Frame, last_rib, share_down }
 import ./line
 import ./point { Point, ease, mix }
+import ./shapes { picture_width }
 
 // The bather keeps this far from the cloth if there's room, and this far inside the picture.
 const elbow_room = 90.0
@@ -36,7 +37,7 @@ pub fn Draft.new(stroke: [Point], frame: Frame, has_bather: Bool = true) -> Draf
   Draft {
     path,
     heading: if is_rightward { 1.0 } else { -1.0 },
-    leg: if has_bather { leg.clamp(margin, 1000.0 - margin) } else { none },
+    leg: if has_bather { leg.clamp(margin, picture_width - margin) } else { none },
     reach: min(0.7 * line.length(path), 300.0),
     height: path.sum(point => point.y) / F64(path.size),
   }

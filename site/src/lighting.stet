@@ -5,8 +5,11 @@ import ./plan { Layer }
 import ./point { Point, at, ease, mix }
 import ./weave { Strip, Thread, last_thread }
 
+pub const leftmost_light = -70
+pub const rightmost_light = 70
+
 // Where the light is, in degrees to the right of the viewer.
-pub type LightAngle = Int where -70 <= it <= 70
+pub type LightAngle = Int where leftmost_light <= it <= rightmost_light
 
 // What cloth catches when it shows its own color. More is a highlight, and less is shade.
 const plain_light = 0.86

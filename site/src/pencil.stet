@@ -7,11 +7,14 @@ import ./line
 import ./panel { Panel }
 import ./point { Point, at, mix }
 import ./pose { Pose }
-import ./shapes { Shape, fill, oval, picture_height, stroke }
+import ./shapes { Shape, fill, oval, picture_height, picture_width, stroke }
 import ./sketch { Sketch }
 import ./strokes { Spot, points_of }
 
 const blue = "#1287d6"
+
+// A suggested hem ends at least this far inside the picture.
+const margin = 20.0
 
 pub fn line_so_far(spots: [Spot]) -> List<Shape> {
   path = points_of(spots)
@@ -47,7 +50,7 @@ fn suggested_hem(rail: [Point]) -> List<Point> {
   List.filled_by(121, i => {
     share = F64(i) / 120.0
     angle = share * 3.0 * tau
-    x = mix(max(left - 40.0, 20.0), min(right + 40.0, 980.0), share)
+    x = mix(max(left - 40.0, margin), min(right + 40.0, picture_width - margin), share)
     at(x + 42.0 * (2.0 * angle).sin(), y + 32.0 * angle.cos())
   })
 }

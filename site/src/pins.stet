@@ -1,7 +1,7 @@
 // A pin for each fold, which turns that fold the other way round.
 import ./cloth { Cloth }
 import ./point { Point, at }
-import ./shapes { picture_height, picture_width }
+import ./shapes { picture_height, picture_width, pixels_across, pixels_down }
 import ./studio
 import ./weave { Strip }
 
@@ -31,8 +31,8 @@ fn places(cloth: Cloth) -> List<Point> {
 
 fn spots_for_pins() -> List<Point> {
   var spots = List<Point>()
-  for x in 0..1000 by 10 {
-    for y in 0..750 by 10 { spots.push(inside_picture(at(F64(x), F64(y)))) }
+  for x in 0..pixels_across by 10 {
+    for y in 0..pixels_down by 10 { spots.push(inside_picture(at(F64(x), F64(y)))) }
   }
 
   spots

@@ -3,8 +3,11 @@ import math { tau }
 import ./fabric { Opacity, full_opacity }
 import ./point { Point, at }
 
-pub const picture_width = 1000.0
-pub const picture_height = 750.0
+// The picture's size, in whole pixels and then as lengths.
+pub const pixels_across = 1000
+pub const pixels_down = 750
+pub const picture_width = F64(pixels_across)
+pub const picture_height = F64(pixels_down)
 
 pub const ink = "#261f2e"
 

@@ -7,6 +7,7 @@ import ./drape { Viewpoint }
 import ./examples { Example }
 import ./fabric { Palette, Pattern, full_opacity, least_opacity, opacity_step }
 import ./history
+import ./lighting { leftmost_light, rightmost_light }
 import ./panel { least_zoom, most_zoom }
 import ./saving
 import ./sketch { Sketch }
@@ -159,8 +160,8 @@ view Staging() {
       <input
         type="range"
         aria-label="Light"
-        min="-70"
-        max="70"
+        min={leftmost_light}
+        max={rightmost_light}
         step="5"
         value={studio.sketch.light}
         on.input={history.slide(Sketch { ..studio.sketch, light: value })}

@@ -2,20 +2,24 @@
 import json { Json }
 import ./line
 import ./point { Point, at }
+import ./shapes { pixels_across, pixels_down }
 
 pub const most_spots = 1500
 
 // A pen that has moved less than this hasn't said anything new.
 const least_step = 3.0
 
-pub data Spot { x: Int, y: Int } where 0 <= x <= 1000 and 0 <= y <= 750
+pub data Spot { x: Int, y: Int } where 0 <= x <= pixels_across and 0 <= y <= pixels_down
 pub Spot is Json
 
 pub type Stroke = List<Spot> where 2 <= it.size <= most_spots
 
 // A pen that leaves the picture draws along its edge.
 pub fn spot_near(point: Point) -> Spot {
-  Spot { x: point.x.round().to_int_clamped(0, 1000), y: point.y.round().to_int_clamped(0, 750) }
+  Spot {
+    x: point.x.round().to_int_clamped(0, pixels_across),
+    y: point.y.round().to_int_clamped(0, pixels_down),
+  }
 }
 
 pub fn Spot.point(self) -> Point { at(F64(@x), F64(@y)) }
