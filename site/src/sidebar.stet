@@ -6,7 +6,6 @@ import ./downloads { Downloads }
 import ./drape { Viewpoint }
 import ./examples { Example }
 import ./fabric { Palette, Pattern, full_opacity, least_opacity, opacity_step }
-import ./history
 import ./lighting { leftmost_light, rightmost_light }
 import ./panel { least_zoom, most_zoom }
 import ./saving
@@ -62,19 +61,15 @@ view OwnPanel() {
         "Remove panel"
       </button>
     </div>
-    <label>
-      <span>"Zoom" <small>"{@zoom}%"</small></span>
-      <input
-        type="range"
-        aria-label="Zoom"
-        disabled={studio.sketch.panel is none}
-        min={least_zoom}
-        max={most_zoom}
-        value={@zoom}
-        on.input={studio.slide_zoom(value)}
-        on.change={history.end_slide()}
-      />
-    </label>
+    <Slider
+      label="Zoom"
+      reading="{@zoom}%"
+      disabled={studio.sketch.panel is none}
+      min={least_zoom}
+      max={most_zoom}
+      value={@zoom}
+      on.input={studio.slide_zoom(value)}
+    />
     <button
       disabled={studio.sketch.panel?.outlines.is_empty() else true}
       on.click={studio.clear_outlines()}
@@ -100,33 +95,23 @@ view Fabric() {
     <div class="choices">
       for palette in Palette.all { <Swatch palette={palette}/> }
     </div>
-    <label>
-      <span>
-        "Repeats" <small>"{studio.sketch.stripe_count}, with those inside the folds"</small>
-      </span>
-      <input
-        type="range"
-        aria-label="Repeats"
-        min={fewest_stripes}
-        max={most_stripes}
-        value={studio.sketch.stripe_count}
-        on.input={history.slide(Sketch { ..studio.sketch, stripe_count: value })}
-        on.change={history.end_slide()}
-      />
-    </label>
-    <label>
-      <span>"Opacity" <small>"{studio.sketch.opacity}%"</small></span>
-      <input
-        type="range"
-        aria-label="Opacity"
-        min={least_opacity}
-        max={full_opacity}
-        step={opacity_step}
-        value={studio.sketch.opacity}
-        on.input={history.slide(Sketch { ..studio.sketch, opacity: value })}
-        on.change={history.end_slide()}
-      />
-    </label>
+    <Slider
+      label="Repeats"
+      reading="{studio.sketch.stripe_count}, with those inside the folds"
+      min={fewest_stripes}
+      max={most_stripes}
+      value={studio.sketch.stripe_count}
+      on.input={studio.slide(Sketch { ..studio.sketch, stripe_count: value })}
+    />
+    <Slider
+      label="Opacity"
+      reading="{studio.sketch.opacity}%"
+      min={least_opacity}
+      max={full_opacity}
+      step={opacity_step}
+      value={studio.sketch.opacity}
+      on.input={studio.slide(Sketch { ..studio.sketch, opacity: value })}
+    />
   </fieldset>
 }
 
@@ -155,18 +140,22 @@ view Staging() {
         </button>
       }
     </div>
-    <label>
-      <span>"Light" <small>{words.light(studio.sketch.light)}</small></span>
-      <input
-        type="range"
-        aria-label="Light"
-        min={leftmost_light}
-        max={rightmost_light}
-        step="5"
-        value={studio.sketch.light}
-        on.input={history.slide(Sketch { ..studio.sketch, light: value })}
-        on.change={history.end_slide()}
-      />
-    </label>
+    <Slider
+      label="Light"
+      reading={words.light(studio.sketch.light)}
+      min={leftmost_light}
+      max={rightmost_light}
+      step="5"
+      value={studio.sketch.light}
+      on.input={studio.slide(Sketch { ..studio.sketch, light: value })}
+    />
   </fieldset>
+}
+
+// The caller gives its range, its value and `on.input`. One pull is one step for Undo.
+view Slider(label: Str, reading: Str, ...input) {
+  <label>
+    <span>{label} <small>{reading}</small></span>
+    <input type="range" aria-label={label} ... on.change={studio.end_slide()}/>
+  </label>
 }

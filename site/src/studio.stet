@@ -122,9 +122,14 @@ pub fn clear_outlines() {
   change(Sketch { ..@sketch, panel: Panel { ..panel, outlines: [] } })
 }
 
+// A change by a slider that's still being pulled.
+pub fn slide(sketch: Sketch) { history.slide(sketch) }
+
+pub fn end_slide() { history.end_slide() }
+
 pub fn slide_zoom(zoom: Zoom) {
   panel = @sketch.panel else return
-  history.slide(Sketch { ..@sketch, panel: panel.zoomed(zoom) })
+  slide(Sketch { ..@sketch, panel: panel.zoomed(zoom) })
 }
 
 pub fn press(pointer: Int, point: Point) {
