@@ -1,6 +1,7 @@
 // These scribble outlines, and compare what's rubbed out with what can be reached from outside.
 import ./helpers { Jot, tall_panel, winding }
-import ./panel { Outline, Panel, Place, rims_of }
+import ./in_front { InFront }
+import ./panel { Outline, Panel, Place }
 import ./point { Point, at }
 import ./scene
 import ./sketch { Sketch }
@@ -10,7 +11,7 @@ import ./sway { Sway }
 fn cutouts_for(spots: [Spot]) -> List<List<Point>> {
   stroke = Stroke.of(spots) else panic("it has two spots")
   panel = Panel { ..tall_panel, outlines: [Outline { stroke, place: Place {} }] }
-  picture = scene.picture(Sketch { panel }, none, rims_of(panel.outlines), Sway {})
+  picture = scene.picture(Sketch { panel }, none, InFront(panel.outlines), Sway {})
   picture.cutouts.map(shape => shape.paths[0])
 }
 

@@ -8,13 +8,14 @@ import ./panel { Panel }
 import ./panel_files
 import ./scene
 import ./shapes { Crop, Picture }
+import ./sketch { Sketch }
 import ./studio
 import ./svg
 
 const saved_width = 2000
 
 fn current_picture() -> Picture {
-  scene.picture(studio.shown, studio.curtain, studio.rims, motion.sway)
+  scene.picture(studio.shown, studio.curtain, studio.in_front, motion.sway)
 }
 
 fn save_whole_picture() {
@@ -55,7 +56,8 @@ fn png_of(picture: Picture, panel: Panel?) -> Blob? {
 fn save_svg() {
   curtain = studio.curtain else return
   pose = curtain.pose(motion.sway)
-  text = svg.of_cloth(curtain.drapery, pose, studio.shown.opacity, studio.shown.panel)
+  Sketch { opacity, panel, .. } = studio.shown
+  text = svg.of_cloth(curtain.drapery, pose, opacity, panel, studio.in_front)
   Files.download(File([text], "cloth.svg", type: "image/svg+xml"))
 }
 

@@ -1,7 +1,6 @@
 // An artist's own panel, where it lies under the cloth, and the parts of it that are in front.
 import json { Json }
 import ./point { Point, at }
-import ./rims { rim_of }
 import ./shapes { Area, Crop, picture_height, picture_width }
 import ./strokes { Stroke, points_of }
 
@@ -64,21 +63,8 @@ pub fn Panel.loops(self) -> List<List<Point>> {
   })
 }
 
-// Each outline's rim, where it was drawn. They're too slow to find again at every frame.
-pub fn rims_of(outlines: [Outline]) -> List<List<Point>> {
-  outlines.map(outline => rim_of(outline.stroke))
-}
-
-// Where each of those rims is in the picture now. The cloth is hidden inside them.
-pub fn Panel.cutouts(self, rims: [List<Point>]) -> List<List<Point>> {
-  require rims.size == @outlines.size
-  claim result.size == @outlines.size
-
-  List.filled_by(rims.size, i => @carried(rims[i], @outlines[i].place))
-}
-
 // Where some points are now, that were drawn on the panel when it had that place.
-fn Panel.carried(self, points: [Point], place: Place) -> List<Point> {
+pub fn Panel.carried(self, points: [Point], place: Place) -> List<Point> {
   (then, now) = (@area_at(place), @area())
   growth = now.size.x / then.size.x
   points.map(point => now.corner + (point - then.corner) * growth)

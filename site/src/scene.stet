@@ -6,6 +6,7 @@ import ./curtain { Curtain }
 import ./draft { Draft }
 import ./fabric { Opacity }
 import ./frame { Frame }
+import ./in_front { InFront }
 import ./point { Point, at, ease }
 import ./pose { Pose }
 import ./rod
@@ -18,8 +19,7 @@ import ./wind
 
 const paper = "#fbf5e6"
 
-// `rims` are those of the sketch's outlines.
-pub fn picture(sketch: Sketch, hung: Curtain?, rims: [List<Point>], sway: Sway) -> Picture {
+pub fn picture(sketch: Sketch, hung: Curtain?, in_front: InFront, sway: Sway) -> Picture {
   claim if sketch.rail is not none and hung is some(curtain) {
     curtain.drapery.is_shown_by(result.cloth, curtain.pose(sway))
   }
@@ -36,7 +36,7 @@ pub fn picture(sketch: Sketch, hung: Curtain?, rims: [List<Point>], sway: Sway) 
   var picture = Picture { backdrop: [fill(sheet, paper)], cloth_opacity: sketch.opacity }
   if sketch.panel is some(panel) {
     picture.panel = panel.area()
-    picture.cutouts = panel.cutouts(rims).map(path => fill(path, ink))
+    picture.cutouts = in_front.cutouts(panel).map(path => fill(path, ink))
     if hung is some(curtain) { picture.cloth = curtain.drapery.draw(curtain.pose(sway)) }
     return picture
   }
@@ -62,11 +62,11 @@ pub proof fn shapes_ignore_the_opacity(
   sketch: Sketch,
   opacity: Opacity,
   hung: Curtain?,
-  rims: [List<Point>],
+  in_front: InFront,
   sway: Sway,
 ) {
-  claim if picture(sketch, hung, rims, sway) returns before {
-    if picture(Sketch { ..sketch, opacity }, hung, rims, sway) returns after {
+  claim if picture(sketch, hung, in_front, sway) returns before {
+    if picture(Sketch { ..sketch, opacity }, hung, in_front, sway) returns after {
       identical(after, Picture { ..before, cloth_opacity: opacity })
     }
   }

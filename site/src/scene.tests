@@ -23,7 +23,7 @@ test "a draft that's too weak to reach the leg alarms nobody" {
 test "the bather is behind the cloth, unless it leaves them no room" {
   (example, is_in_front) = each((Example.shower, false), (Example.theater, true))
   sketch = Sketch { ..example.sketch(), draft: Example.shower.sketch().draft }
-  drawn = picture(sketch, hang(sketch), [], Sway {})
+  drawn = picture(sketch, hang(sketch), InFront([]), Sway {})
   skin = "#e9a87c"
   expect drawn.foreground.any(shape => shape.color == skin) == is_in_front
   expect drawn.backdrop.any(shape => shape.color == skin) == not is_in_front
@@ -32,7 +32,7 @@ test "the bather is behind the cloth, unless it leaves them no room" {
 test "on a panel there's the same cloth on the paper, and nothing else" {
   staged = each(Example.all).sketch()
   sketch = Sketch { ..staged, panel: tall_panel }
-  drawn = picture(sketch, hang(sketch), [], Sway {})
-  expect drawn.cloth == picture(staged, hang(staged), [], Sway {}).cloth
+  drawn = picture(sketch, hang(sketch), InFront([]), Sway {})
+  expect drawn.cloth == picture(staged, hang(staged), InFront([]), Sway {}).cloth
   expect (drawn.backdrop + drawn.hanging + drawn.foreground).map(shape => shape.color) == [paper]
 }

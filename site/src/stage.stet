@@ -47,7 +47,7 @@ fn animate(canvas: HTMLCanvasElement) {
 }
 
 fn paint(canvas: HTMLCanvasElement, showing: Showing) {
-  var picture = scene.picture(showing.sketch, studio.curtain, studio.rims, showing.sway)
+  var picture = scene.picture(showing.sketch, studio.curtain, studio.in_front, showing.sway)
   picture.pencil = pencil_marks(showing)
   painter.paint(canvas, picture, Crop.of_picture(showing.width), artwork.pixels)
 }

@@ -1,7 +1,8 @@
 // The tool in hand, the line that's being drawn, and the ways to change the sketch.
 import ./curtain { hang }
 import ./history
-import ./panel { Panel, Zoom, rims_of }
+import ./in_front { InFront }
+import ./panel { Panel, Zoom }
 import ./point { Point }
 import ./saving
 import ./sketch { Part, Refusal, Sketch }
@@ -66,7 +67,7 @@ pub live curtain = hang(@lined, is_hem_finished: not (@is_shaping and @part_in_h
 
 // The rims are found again only when the outlines change.
 live outlines = @sketch.panel?.outlines else []
-pub live rims = rims_of(@outlines)
+pub live in_front = InFront(@outlines)
 
 fn previewed(part: Part, spots: [Spot]) -> Sketch? {
   some(@sketch.redrawn(part, spots, is_finished: false)) catch _ { none }

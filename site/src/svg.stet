@@ -3,53 +3,65 @@
 import markup
 import ./drapery { Drapery }
 import ./fabric { Opacity, alpha_of, full_opacity }
-import ./panel { Panel, rims_of }
+import ./in_front { InFront }
+import ./panel { Panel }
 import ./point { Point }
 import ./pose { Pose }
-import ./shapes { Crop, Shape, fill, picture_height, picture_width }
+import ./shapes { Crop, Shape, fill, pixels_across, pixels_down }
 
-pub fn of_cloth(drapery: Drapery, pose: Pose, opacity: Opacity, panel: Panel?) -> Text {
+pub fn of_cloth(
+  drapery: Drapery,
+  pose: Pose,
+  opacity: Opacity,
+  panel: Panel?,
+  in_front: InFront,
+) -> Text {
   claim document.calls.size == 1
-  claim before document(shapes, _, faded_to, given) {
-    drapery.is_shown_by(shapes, pose) and faded_to == opacity and identical(given, panel)
+  claim before document(shapes, _, faded_to, given, cut_out) {
+    drapery.is_shown_by(shapes, pose)
+      and faded_to == opacity
+      and identical(given, panel)
+      and identical(cut_out, in_front)
   }
 
-  outlines = drapery.drape.layers.map(layer => pose.outline(layer.strip))
-  document(drapery.draw(pose), outlines, opacity: opacity, panel: panel)
+  layer_edges = drapery.drape.layers.map(layer => pose.outline(layer.strip))
+  document(drapery.draw(pose), layer_edges, opacity: opacity, panel: panel, in_front: in_front)
 }
 
-// `outlines` has each layer's, and together they keep the shadows on the cloth.
+// The layers' edges keep the shadows on the cloth. A file that covers a panel has the panel's size,
+// and any other has only the picture's proportions.
 fn document(
   shapes: [Shape],
-  outlines: [List<Point>],
+  layer_edges: [List<Point>],
   opacity: Opacity = full_opacity,
   panel: Panel? = none,
+  in_front: InFront = InFront([]),
 ) -> Text {
-  clips = outlines.map(outline => clip(outline))
-  elements = faded(shapes.map(shape => element(shape)), opacity)
-  if panel is some(under) { return laid_on(under, clips, elements).text() }
+  clips = layer_edges.map(edge => clip(edge))
+  var elements = faded(shapes.map(shape => element(shape)), opacity)
+  if panel is some(under) { elements = [laid_on(under, in_front, elements)] }
 
+  crop = panel?.crop()
+  (width, height) = (crop?.width, crop?.height)
   file: Html = """
-    <svg xmlns="http://www.w3.org/2000/svg" viewBox="0 0 {picture_width} {picture_height}" stroke-linecap="round" stroke-linejoin="round">
+    <svg xmlns="http://www.w3.org/2000/svg" width="{width}" height="{height}" viewBox="0 0 {width else pixels_across} {height else pixels_down}" stroke-linecap="round" stroke-linejoin="round">
     <clipPath id="cloth">{clips}</clipPath>
     {elements}</svg>
     """
   file.text()
 }
 
-// The file is the panel's size. Its mask hides what's off the panel, or inside an outline.
-fn laid_on(panel: Panel, clips: [Html], elements: [Html]) -> Html {
-  Crop { corner, scale, width, height } = panel.crop()
+// Moves the cloth into the panel's own pixels. A mask hides what's off the panel, or in an outline.
+fn laid_on(panel: Panel, in_front: InFront, elements: [Html]) -> Html {
+  Crop { corner, scale, .. } = panel.crop()
   size = panel.area().size
-  cutouts = panel.cutouts(rims_of(panel.outlines)).map(path => element(fill(path, "#000000")))
+  cutouts = in_front.cutouts(panel).map(path => element(fill(path, "#000000")))
   """
-    <svg xmlns="http://www.w3.org/2000/svg" width="{width}" height="{height}" viewBox="0 0 {width} {height}" stroke-linecap="round" stroke-linejoin="round">
-    <clipPath id="cloth">{clips}</clipPath>
     <mask id="shown" maskUnits="userSpaceOnUse" x="{corner.x}" y="{corner.y}" width="{size.x}" height="{size.y}">
     <rect x="{corner.x}" y="{corner.y}" width="{size.x}" height="{size.y}" fill="#ffffff"/>
     {cutouts}</mask>
     <g transform="scale({scale}) translate({-corner.x} {-corner.y})"><g mask="url(#shown)">
-    {elements}</g></g></svg>
+    {elements}</g></g>
     """
 }
 
@@ -63,7 +75,7 @@ fn faded(take elements: List<Html>, opacity: Opacity) -> List<Html> {
   [group]
 }
 
-fn clip(outline: [Point]) -> Html { "<path d=\"{path_data(outline)}\"/>" }
+fn clip(edge: [Point]) -> Html { "<path d=\"{path_data(edge)}\"/>" }
 
 fn element(shape: Shape) -> Html {
   path = shape.paths.map(points => path_data(points)).join(" ")

@@ -1,3 +1,4 @@
+import ./helpers { tall_panel }
 import ./point { at }
 import ./shapes { stroke }
 
@@ -29,4 +30,12 @@ test "every path of a shape is written" (count: u8) {
   paths = List.filled_by(Int(count) + 1, i => List.filled(2, at(F64(i), 0.0)))
   text = document([Shape { paths, color: "#ff0000" }], [])
   for i in 0..paths.size { expect text.contains("M{i}.0,0.0 {i}.0,0.0") }
+}
+
+test "a file has a size of its own only on a panel" {
+  start = `<svg xmlns="http://www.w3.org/2000/svg" `
+  end = ` stroke-linecap="round" stroke-linejoin="round">`
+  expect document([], []).lines()[0] == start + `viewBox="0 0 1000 750"` + end
+  expect document([], [], panel: tall_panel).lines()[0]
+    == start + `width="1000" height="1500" viewBox="0 0 1000 1500"` + end
 }
