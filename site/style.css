@@ -80,8 +80,8 @@ h1 span {
   font-size: 0.72rem;
 }
 
-.panel, .caption { justify-self: center; width: min(100%, var(--widest-picture)) }
-.panel { position: relative; border: 3px solid var(--ink); box-shadow: 5px 5px 0 #261f2e30 }
+.picture-frame, .caption { justify-self: center; width: min(100%, var(--widest-picture)) }
+.picture-frame { position: relative; border: 3px solid var(--ink); box-shadow: 5px 5px 0 #261f2e30 }
 
 canvas {
   display: block;

@@ -54,7 +54,7 @@ pub fn Panel.crop(self) -> Crop {
 }
 
 // Where each outline is in the picture now. It ends where it began.
-pub fn Panel.loops(self) -> List<List<Point>> {
+pub fn Panel.outline_paths(self) -> List<List<Point>> {
   claim result.size == @outlines.size
 
   @outlines.map(outline => {

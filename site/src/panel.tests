@@ -57,7 +57,7 @@ test "an outline is closed, and stays on the spots of the panel that it was draw
   outlines: Outlines = [Outline { stroke, place: then }]
   drawn_on = Panel { ..tall_panel, width, height, place: then, outlines }
   moved = Panel { ..drawn_on, place: now }
-  [path] = moved.loops() else panic("it has one outline")
+  [path] = moved.outline_paths() else panic("it has one outline")
   expect path.size == stroke.size + 1 and path.first() == path.last()
   for i, spot in stroke {
     expect shares_of(moved, path[i]).distance_to(shares_of(drawn_on, spot.point())) < 1e-9

@@ -21,7 +21,9 @@ pub fn line_so_far(spots: [Spot]) -> List<Shape> {
   line_along(path) + [fill(oval(path[path.size - 1], 5.5, 5.5), blue)]
 }
 
-pub fn outlines(panel: Panel) -> List<Shape> { panel.loops().flat_map(path => line_along(path)) }
+pub fn outlines(panel: Panel) -> List<Shape> {
+  panel.outline_paths().flat_map(path => line_along(path))
+}
 
 fn line_along(path: [Point]) -> List<Shape> {
   [stroke(path, "#ffffff", 7.0, opacity: 0.7), stroke(path, blue, 3.5)]

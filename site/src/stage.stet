@@ -101,7 +101,7 @@ task drop_line_on_blur {
 }
 
 pub view Stage(description: Str) {
-  <div class="panel">
+  <div class="picture-frame">
     <canvas
       class.grabbing={studio.tool is :folds | :panel}
       role="img"
