@@ -1,27 +1,31 @@
 // The page's moving state: how the cloth is swinging, and whether it's paused.
+import ./curtain { Curtain }
 import ./frame { last_rib }
 import ./point { Point }
+import ./sketch { Sketch }
 import ./strokes { Stroke }
 import ./studio
 import ./sway { Sway }
 import ./weave { hem_row }
 
+data Lines { rail: Stroke?, hem: Stroke?, draft: Stroke? }
+
+// What the cloth hangs from, and what its draft blows toward. A panel takes the leg away.
+data Hanging { lines: Lines, leg: F64? }
+
+// The pose that someone paused on. It comes back whenever its lines do, whatever the leg.
+data Paused { lines: Lines, sway: Sway }
+
 pub var sway = Sway {}
 pub var is_paused = Window.matches_media("(prefers-reduced-motion: reduce)")
 
-// The lines that the cloth was hung from, its draft and that draft's leg, at the last frame.
-var hung_from: (Stroke?, Stroke?) = (none, none)
-var blown_by: Stroke? = none
-var blown_to: F64? = none
-
-// The pose that someone paused on. It comes back whenever its lines and its draft do.
-data Paused { hung_from: (Stroke?, Stroke?), blown_by: Stroke?, sway: Sway }
-
+// What `sway` belongs to. It's none if the last frame had no finished cloth.
+var hanging: Hanging? = none
 var paused_on: Paused? = none
 
 pub fn toggle_pause() {
   @is_paused = not @is_paused
-  @paused_on = Paused { hung_from: @hung_from, blown_by: @blown_by, sway: @sway }
+  @paused_on = if @hanging?.lines is some(lines) { Paused { lines, sway: @sway } } else { none }
 }
 
 // A hand at this point has moved some way to the right.
@@ -31,28 +35,34 @@ pub fn ruffle(point: Point, distance: F64) {
 }
 
 pub fn advance(seconds: F64) {
-  lines = (studio.shown.rail, studio.shown.hem)
-  if studio.curtain is some(curtain) and not studio.is_shaping {
-    is_newly_hung = lines != @hung_from
-    leg = curtain.draft?.leg
-    if not @is_paused {
-      // Cloth that has just been hung gives a little swing.
-      middle = curtain.frame.resting_at(last_rib / 2, hem_row)
-      if is_newly_hung { @sway.push(curtain.frame, middle, 22.0) }
-      @sway.advance(curtain.frame, curtain.draft, seconds)
-    } else if is_newly_hung or studio.shown.draft != @blown_by or leg != @blown_to {
-      @sway = match @paused_on {
-        some(pose) if pose.hung_from == lines and pose.blown_by == studio.shown.draft => pose.sway
-        else => Sway.held(curtain.frame, curtain.draft)
-      }
-    }
+  curtain = studio.curtain else return rest()
+  if studio.is_shaping { return rest() }
 
-    @hung_from = lines
-    @blown_by = studio.shown.draft
-    @blown_to = leg
-  } else {
-    // Cloth that's being drawn stays on the pen's line.
-    @sway = Sway {}
-    @hung_from = (none, none)
+  Sketch { rail, hem, draft, .. } = studio.shown
+  now = Hanging { lines: Lines { rail, hem, draft }, leg: curtain.draft?.leg }
+  if @is_paused { hold(curtain, now) } else { swing(curtain, now, seconds) }
+  @hanging = now
+}
+
+// Cloth that's being drawn stays on the pen's line.
+fn rest() {
+  @sway = Sway {}
+  @hanging = none
+}
+
+fn hold(curtain: Curtain, now: Hanging) {
+  if @hanging == now { return }
+  @sway = match @paused_on {
+    some(paused) if paused.lines == now.lines => paused.sway
+    else => Sway.held(curtain.frame, curtain.draft)
   }
+}
+
+fn swing(curtain: Curtain, now: Hanging, seconds: F64) {
+  // Cloth that has just been hung gives a little swing.
+  if @hanging?.lines.rail != now.lines.rail or @hanging?.lines.hem != now.lines.hem {
+    @sway.push(curtain.frame, curtain.frame.resting_at(last_rib / 2, hem_row), 22.0)
+  }
+
+  @sway.advance(curtain.frame, curtain.draft, seconds)
 }
