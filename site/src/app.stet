@@ -23,7 +23,7 @@ live warning: Text? = if studio.has_lost_hem {
   none
 }
 
-live summary = words.summary(studio.shown, studio.curtain)
+live summary = words.summary(studio.sketch_on_show, studio.curtain)
 
 view Page() {
   <main on.keydown={toolbar.press_key(event)}>

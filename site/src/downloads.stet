@@ -15,12 +15,12 @@ import ./svg
 const saved_width = 2000
 
 fn current_picture() -> Picture {
-  scene.picture(studio.shown, studio.curtain, studio.in_front, motion.sway)
+  scene.picture(studio.sketch_on_show, studio.curtain, studio.in_front, motion.sway)
 }
 
 fn save_whole_picture() {
   picture = current_picture()
-  panel = studio.shown.panel
+  panel = studio.sketch_on_show.panel
 
   // A panel is saved with no paper under it.
   backdrop = if panel is none { picture.backdrop } else { [] }
@@ -29,7 +29,7 @@ fn save_whole_picture() {
 
 fn save_cloth() {
   Picture { cloth, cloth_opacity, cutouts, .. } = current_picture()
-  save_png(Picture { cloth, cloth_opacity, cutouts }, studio.shown.panel, "cloth.png")
+  save_png(Picture { cloth, cloth_opacity, cutouts }, studio.sketch_on_show.panel, "cloth.png")
 }
 
 action save_png(picture: Picture, panel: Panel?, name: Text) {
@@ -56,7 +56,7 @@ fn png_of(picture: Picture, panel: Panel?) -> Blob? {
 fn save_svg() {
   curtain = studio.curtain else return
   pose = curtain.pose(motion.sway)
-  Sketch { opacity, panel, .. } = studio.shown
+  Sketch { opacity, panel, .. } = studio.sketch_on_show
   text = svg.of_cloth(curtain.drapery, pose, opacity, panel, studio.in_front)
   Files.download(File([text], "cloth.svg", type: "image/svg+xml"))
 }

@@ -38,7 +38,7 @@ pub fn advance(seconds: F64) {
   curtain = studio.curtain else return rest()
   if studio.is_shaping { return rest() }
 
-  Sketch { rail, hem, draft, .. } = studio.shown
+  Sketch { rail, hem, draft, .. } = studio.sketch_on_show
   now = Hanging { lines: Lines { rail, hem, draft }, leg: curtain.draft?.leg }
   if @is_paused { hold(curtain, now) } else { swing(curtain, now, seconds) }
   @hanging = now

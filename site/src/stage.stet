@@ -31,7 +31,7 @@ fn animate(canvas: HTMLCanvasElement) {
     is_moving = painted?.sway != motion.sway or studio.gesture is not none
     width = sharpness.width(canvas.client_width, window.device_pixel_ratio, is_moving)
     showing = Showing {
-      sketch: studio.shown,
+      sketch: studio.sketch_on_show,
       tool: studio.tool,
       gesture: studio.gesture,
       sway: motion.sway,

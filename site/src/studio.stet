@@ -26,6 +26,7 @@ pub type Trail =
 // What a pointer has done since it came down. Any other pointer is ignored.
 pub data Gesture { pointer: Int, trail: Trail }
 
+// The sketch as it stands, without any line or drag that's under way.
 pub live sketch = saving.sketch
 
 var chosen_tool = Tool.hem
@@ -51,25 +52,39 @@ pub live tool = [@chosen_tool, Tool.hem].first_where(it => can_use(it)) else Too
 
 live part_in_hand = if @gesture?.trail is some(:line(part, _)) { some(part) } else { none }
 
-// The sketch with the line so far.
-live preview = match @gesture?.trail {
-  some(:line(part, spots)) => previewed(part, spots)
+// The sketch as it would be with the line that's being drawn, if that line would be taken so far.
+live with_line_so_far = match @gesture?.trail {
+  some(:line(part, spots)) => redrawn_so_far(part, spots)
   else => none
 }
 
-// The Folds tool shows the cloth in still air, so that each fold stays by its pin.
-live lined = if @tool == :folds { Sketch { ..@sketch, draft: none } } else { @preview else @sketch }
+// Whether that line is a rail or a hem.
+pub live is_shaping = @with_line_so_far is not none and @part_in_hand != :draft
 
-// The cloth isn't hung again at each step of a drag.
-pub live shown = if @gesture?.trail is some(:drag(from, to)) { dragged(to - from) } else { @lined }
-pub live is_shaping = @preview is not none and @part_in_hand != :draft
-pub live curtain = hang(@lined, is_hem_finished: not (@is_shaping and @part_in_hand == :hem))
+// This has the lines that the cloth is hung from. The Folds tool leaves out the draft, so that each
+// fold stays by its pin.
+live sketch_to_hang = if @tool == :folds {
+  Sketch { ..@sketch, draft: none }
+} else {
+  @with_line_so_far else @sketch
+}
+
+pub live curtain =
+  hang(@sketch_to_hang, is_hem_finished: not (@is_shaping and @part_in_hand == :hem))
+
+// This is what's painted and downloaded. It differs from `sketch_to_hang` only by a drag of the
+// panel that's under way, so that the cloth isn't hung again at each step of the drag.
+pub live sketch_on_show = if @gesture?.trail is some(:drag(from, to)) {
+  dragged(to - from)
+} else {
+  @sketch_to_hang
+}
 
 // The rims are found again only when the outlines change.
 live outlines = @sketch.panel?.outlines else []
 pub live in_front = InFront(@outlines)
 
-fn previewed(part: Part, spots: [Spot]) -> Sketch? {
+fn redrawn_so_far(part: Part, spots: [Spot]) -> Sketch? {
   some(@sketch.redrawn(part, spots, is_finished: false)) catch _ { none }
 }
 
