@@ -1,8 +1,10 @@
 import test_tabs { BrowserTab, becomes_true, wait }
+import ./captions { summary }
 import ./colors { colors_at, expect_near, is_red }
 import ./downloaded { download, download_svg }
 import ./gestures {
   draft_to_the_left, draw, one_pleat, open_page, open_with_hem, slide_to, straight_hem,
+  straight_rail,
 }
 import ./sample_panels { open_with_panel }
 import ./saved_png { colors_in, pixels_in, size_of }
@@ -17,6 +19,19 @@ const sampling_error = 12
 fn layers_in_svg(tab: BrowserTab) -> List<Int> {
   starts = download_svg(tab).shapes_in("#fff6e3").map(ground => ground[0][0].x)
   starts.map(start => starts.count(other => other < start))
+}
+
+test "README.md's first cloth comes out as it says" {
+  set_time_limit(2m)
+  tab = open_page()
+  tab.click("Blank page")
+  draw(tab, straight_rail)
+  expect summary(tab) == "A bare rail"
+  draw(tab, [(200, 540), (600, 540), (400, 600), (800, 600)])
+  expect summary(tab) == "1 fold, 20 stripes"
+  png = download(tab, "Cloth as PNG")
+  expect tab.downloads()[0].name == "cloth.png" and size_of(png) == (2000, 1500)
+  expect colors_in(png, [(500, 400), (50, 50)]).map(color => color.a) == [255, 0]
 }
 
 test "the picture and the cloth download as large PNGs" {
